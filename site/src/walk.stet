@@ -1,0 +1,44 @@
+// Where the visitor has walked, and how high that has left her.
+import ./stairs { Flight, Landing, Place, leads, total_rise }
+
+pub type Walk {
+  pub readonly start: Landing,
+  pub readonly landing: Landing,
+  pub readonly altitude: Int = 0,
+  pub readonly climbed: Int = 0,
+  pub readonly descended: Int = 0,
+  // Every flight that she has taken, in order.
+  pub readonly history: List<Flight> = [],
+  // The thread that she pays out behind her. Going back along it winds it in.
+  pub readonly thread: List<Flight> = [],
+}
+  claim @altitude == @climbed - @descended
+  claim @climbed == @history.sum(flight => max(flight.rise(), 0))
+  claim @descended == @history.sum(flight => max(-flight.rise(), 0))
+  // She never gets anywhere but by walking.
+  claim leads(@history, @start, @landing)
+  // She's never lost: winding in all of the thread leaves her at the start, at altitude 0.
+  claim leads(@thread, @start, @landing) and total_rise(@thread) == @altitude
+
+pub fn Walk.new(start: Landing) -> Walk { Walk { start, landing: start } }
+
+pub fn Walk.place(self) -> Place { Place { landing: @landing, altitude: @altitude } }
+
+// Returns false if the flight doesn't start where she stands.
+pub fn Walk.cross(edit self, flight: Flight) -> Bool {
+  claim result == (flight.from == old @landing)
+  claim if not result { identical(self, old self) }
+  claim if result { @history == old @history + [flight] and @start == old @start }
+  claim if result {
+    @landing == flight.to and @altitude == old @altitude + flight.rise()
+  }
+
+  if flight.from != @landing { return false }
+  rise = flight.rise()
+  if rise > 0 { @climbed += rise } else { @descended -= rise }
+  @altitude += rise
+  @landing = flight.to
+  @history.push(flight)
+  if @thread.last() == flight.reversed() { _ = @thread.pop() } else { @thread.push(flight) }
+  true
+}
