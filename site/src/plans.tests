@@ -1,0 +1,36 @@
+import ./stairs { leads }
+import ./treads { pace, span }
+
+test "each courtyard rises by what its wing was designed for" {
+  expect wings.map(wing => wing.courtyards.map(courtyard => courtyard.rise())) == [[7, -5]]
+}
+
+test "Fig Court climbs all the way round, and Well Court descends all the way" {
+  rises = wings[0].courtyards.map(courtyard => courtyard.lap().map(flight => flight.rise()))
+  expect rises == [[2, 1, 2, 2], [-2, -1, -1, -1]]
+}
+
+test "every landing can be reached from every other, by the wing's own flights" {
+  for wing in wings {
+    expect wing.landings().has(wing.gate)
+    expect wing.towers.all(tower => wing.landings().has(tower.landing))
+    for from in wing.landings() {
+      for to in wing.landings() {
+        route = wing.route(from, to)
+        expect leads(route, from, to) and route.all(flight => wing.flights().has(flight))
+      }
+    }
+  }
+}
+
+test "no two flights leave a landing by the same side" {
+  for wing in wings {
+    for flight in wing.flights() { expect wing.exit(flight.from, flight.heading()) == flight }
+  }
+}
+
+test "every flight is long enough that no tread is hidden behind the next" {
+  for flight in wings.flat_map(wing => wing.flights()) {
+    expect span(flight) > flight.rise().abs() * pace
+  }
+}
