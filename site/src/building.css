@@ -1,0 +1,15 @@
+path { stroke-linejoin: round }
+
+.floor, .tread { fill: var(--stone-top); stroke: var(--stone-line); stroke-width: 3 }
+.inlay { fill: var(--stone-lit); opacity: 0.45 }
+.lit { fill: var(--stone-lit); stroke: var(--stone-lit); stroke-width: 1.5 }
+.shaded { fill: var(--stone-shaded); stroke: var(--stone-shaded); stroke-width: 1.5 }
+.lit_pier { fill: url(#lit-pier) }
+.shaded_pier { fill: url(#shaded-pier) }
+.window { fill: var(--window) }
+.door { fill: var(--window); stroke: var(--stone-top); stroke-width: 5 }
+.lit_roof { fill: var(--roof) }
+.shaded_roof { fill: color-mix(in oklab, var(--roof) 65%, #1c1838) }
+
+#lit-pier stop { stop-color: var(--stone-lit) }
+#shaded-pier stop { stop-color: var(--stone-shaded) }
