@@ -1,18 +1,24 @@
-import ./building { Building }
-import ./masonry
-import ./plans { wings }
+import widgets/shortcuts
+import ./altimeter { Altimeter }
+import ./controls { Controls }
+import ./journey
+import ./scene { Scene }
+
+var listener = shortcuts.Listener()
+
+fn press(event: KeyEvent) {
+  order = @listener.press(event, controls.commands) else return
+
+  // A key that's held repeats faster than she walks, and mustn't pile up flights.
+  if not (event.repeat and journey.is_walking) { controls.obey(order) }
+}
 
 view Page() {
-  frame = masonry.frame(wings[0])
-
-  <main>
-    <svg
-      class="drawing"
-      viewBox="{frame.left} {frame.top} {frame.width} {frame.height}"
-      role="img"
-      aria-label={wings[0].name}
-    >
-      <Building wing={wings[0]}/>
-    </svg>
+  <main on.keydown={press(event)}>
+    <div class="stage">
+      <Scene/>
+      <div class="corner top-left"><Altimeter/></div>
+      <div class="corner bottom-left"><Controls/></div>
+    </div>
   </main>
 }

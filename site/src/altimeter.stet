@@ -1,0 +1,10 @@
+import ./journey
+import ./words { signed }
+
+pub view Altimeter() {
+  <section class="altimeter" aria-label="Altimeter">
+    <span class="eyebrow">"Altitude"</span>
+    <strong class="altitude">{signed(journey.altitude)}</strong>
+    <span class="tally">"{journey.climbed} up − {journey.descended} down"</span>
+  </section>
+}

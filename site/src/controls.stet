@@ -1,0 +1,63 @@
+// The buttons and keys that move the visitor.
+import icons { Icon }
+import widgets/shortcuts { Command }
+import ./journey
+import ./stairs { Heading }
+import ./words { signed }
+
+pub type Order = head(Heading) | step_back | retrace_all | stop
+
+pub const commands: List<Command<Order>> = [
+  Command { id: :head(:north), label: "Walk north ↗", keys: "up" },
+  Command { id: :head(:east), label: "Walk east ↘", keys: "right" },
+  Command { id: :head(:south), label: "Walk south ↙", keys: "down" },
+  Command { id: :head(:west), label: "Walk west ↖", keys: "left" },
+  Command { id: :step_back, label: "Step back", keys: "z" },
+  Command { id: :retrace_all, label: "Retrace all", keys: "r" },
+  Command { id: :stop, label: "Stop", keys: "escape" },
+]
+
+pub fn obey(order: Order) {
+  match order {
+    :head(heading) => journey.head(heading)
+    :step_back => journey.step_back()
+    :retrace_all => journey.retrace_all()
+    :stop => journey.stop()
+  }
+}
+
+pub view Controls() {
+  <div class="controls">
+    <div class="compass" role="group" aria-label="Flights from here">
+      for heading in [Heading.west, Heading.north, Heading.south, Heading.east] {
+        <Way heading={heading}/>
+      }
+    </div>
+    <div class="others">
+      <button disabled={not journey.is_walking} on.click={obey(:stop)}>
+        <Icon name={icons.hand}/>"Stop"
+      </button>
+      <button disabled={journey.thread_at_end.is_empty()} on.click={obey(:step_back)}>
+        <Icon name={icons.undo_2}/>"Step back"
+      </button>
+      <button disabled={journey.thread_at_end.is_empty()} on.click={obey(:retrace_all)}>
+        <Icon name={icons.rewind}/>"Retrace all"
+      </button>
+    </div>
+  </div>
+}
+
+view Way(heading: Heading) {
+  live flight = journey.wing.exit(journey.bound_for, heading)
+
+  <button
+    class="way {heading.name}"
+    aria-label="Walk {heading.name}"
+    aria-describedby="rise-{heading.name}"
+    disabled={@flight is none}
+    on.click={obey(:head(heading))}
+  >
+    <Icon name={icons.arrow_up_right}/>
+    <span id="rise-{heading.name}">{@flight.map(it => signed(it.rise())) else ""}</span>
+  </button>
+}

@@ -1,0 +1,25 @@
+import test_tabs { BrowserTab, becomes_true, css, open_tab }
+
+pub fn open_page() -> BrowserTab {
+  tab = open_tab("/")
+  tab.set_frame_rate(10)
+  tab
+}
+
+pub fn let_her_arrive(tab: BrowserTab) { expect becomes_true(2m, () => tab.is_disabled("Stop")) }
+
+// Presses an arrow key for each of N, E, S and W, and waits for her to stop.
+pub fn walk(tab: BrowserTab, headings: Str) {
+  for heading in headings.chars {
+    tab.press(match heading {
+      'N' => "up"
+      'E' => "right"
+      'S' => "down"
+      else => "left"
+    })
+  }
+
+  let_her_arrive(tab)
+}
+
+pub fn altimeter(tab: BrowserTab) -> Text { tab.texts(css(".altitude, .tally")).join(" = ") }

@@ -1,0 +1,92 @@
+// The visitor's state, and every way to move her.
+import ./plans { wings }
+import ./stairs { Flight, Heading, Landing, retraced }
+import ./stride { Stride }
+import ./treads { floor_of }
+import ./walk { Walk }
+
+// In parts of a pace each second. She hurries when she has far to go.
+const strolling_speed = 190.0
+const hurry_per_flight = 30.0
+const top_speed = 640.0
+
+pub live wing = wings[0]
+pub var walk = Walk(wings[0].gate)
+
+// The flights that she has yet to finish, and how far she has gone along the first.
+pub var ahead: List<Flight> = []
+var gone = 0.0
+pub var faces_left = false
+
+live under_way = @ahead.first().map(flight => Stride { flight, gone: @gone })
+pub live is_walking = not @ahead.is_empty()
+
+// Where she'll be when she stops.
+pub live bound_for: Landing = @ahead.last()?.to else @walk.landing
+pub live thread_at_end = thread_after(@walk, @ahead)
+
+// These count each step as she takes it, and not just at the end of its flight.
+live rise_so_far = @under_way.map(it => it.rise()) else 0
+pub live climbed = @walk.climbed + max(@rise_so_far, 0)
+pub live descended = @walk.descended + max(-@rise_so_far, 0)
+pub live altitude = @climbed - @descended
+
+pub live feet = @under_way.map(it => it.feet()) else standing_on(@walk.landing)
+
+fn standing_on(landing: Landing) -> (F64, F64) {
+  middle = floor_of(landing).middle()
+  (F64(middle.x), F64(middle.y))
+}
+
+fn thread_after(take so_far: Walk, route: [Flight]) -> List<Flight> {
+  for flight in route { _ = so_far.cross(flight) }
+  so_far.thread
+}
+
+// She always finishes the flight that she's on, so a new route starts from the end of it.
+pub fn route_to(landing: Landing) -> List<Flight> {
+  @wing.route(@ahead.first()?.to else @walk.landing, landing)
+}
+
+pub fn stop() { @ahead.truncate(1) }
+
+pub fn go_to(landing: Landing) {
+  stop()
+  @ahead.append(route_to(landing))
+}
+
+pub fn head(heading: Heading) {
+  if @wing.exit(@bound_for, heading) is some(flight) { @ahead.push(flight) }
+}
+
+pub fn step_back() {
+  if @thread_at_end.last() is some(flight) { @ahead.push(flight.reversed()) }
+}
+
+pub fn retrace_all() {
+  stop()
+  @ahead.append(retraced(@thread_at_end))
+}
+
+task keep_walking {
+  run while @is_walking
+
+  var last_frame = await Window.next_frame()
+  loop {
+    now = await Window.next_frame()
+
+    // A hidden tab gets no frames, and she waits for it to be shown again.
+    advance(min(now - last_frame, 100.0) / 1000.0)
+    last_frame = now
+  }
+}
+
+fn advance(seconds: F64) {
+  flight = @ahead.first() else return
+  @faces_left = flight.heading() is :south | :west
+  @gone += seconds * min(strolling_speed + hurry_per_flight * F64(@ahead.size), top_speed)
+  if @gone < stride.length(flight) { return }
+  @gone = 0.0
+  _ = @ahead.remove(0)
+  _ = @walk.cross(flight)
+}

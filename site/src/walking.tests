@@ -1,0 +1,69 @@
+import test_tabs { css, wait }
+import ./helpers { altimeter, let_her_arrive, open_page, walk }
+
+with test_tabs
+
+test "a lap ends at the same spot in the drawing, seven steps higher" {
+  tab = open_page()
+  expect altimeter(tab) == "0 = 0 up − 0 down"
+  walk(tab, "N")
+  expect altimeter(tab) == "+3 = 3 up − 0 down"
+  expect tab.attribute(css(".visitor"), "transform") == "translate(36 672)"
+  walk(tab, "WNES")
+  expect altimeter(tab) == "+10 = 10 up − 0 down"
+  expect tab.attribute(css(".visitor"), "transform") == "translate(36 672)"
+  walk(tab, "NESW")
+  expect altimeter(tab) == "+5 = 10 up − 5 down"
+}
+
+test "the altimeter counts each step as it's taken" {
+  tab = open_page()
+  tab.set_frame_rate(60)
+  tab.click("Walk north")
+  var seen = List<Text>()
+  for _ in 0..40 {
+    reading = tab.texts(css(".altitude"))[0]
+    if seen.last() != reading { seen.push(reading) }
+    wait(20ms)
+  }
+
+  expect seen == ["0", "+1", "+2", "+3"]
+}
+
+test "the compass offers just the flights that there are, with the rise of each" {
+  tab = open_page()
+  expect tab.is_disabled("Walk east")
+  walk(tab, "ESWN")
+  expect altimeter(tab) == "+3 = 3 up − 0 down"
+  expect tab.texts(css(".way")) == ["+2", "−1", "−3", "+1"]
+}
+
+test "each press of Step back undoes one more flight, however quickly they come" {
+  tab = open_page()
+  walk(tab, "NWNE")
+  tab.click("Step back")
+  tab.click("Step back")
+  let_her_arrive(tab)
+  expect altimeter(tab) == "+5 = 9 up − 4 down"
+}
+
+test "Retrace all winds in the whole thread, even from the middle of a flight" {
+  tab = open_page()
+  walk(tab, "NWNES")
+  tab.press("left")
+  tab.press("up")
+  wait(300ms)
+  tab.click("Retrace all")
+  let_her_arrive(tab)
+  expect altimeter(tab) == "0 = 12 up − 12 down"
+  expect tab.attribute(css(".thread"), "d") == ""
+  expect tab.is_disabled("Step back")
+}
+
+test "Stop halts her at the next landing" {
+  tab = open_page()
+  for key in ["up", "left", "up"] { tab.press(key) }
+  tab.click("Stop")
+  let_her_arrive(tab)
+  expect altimeter(tab) == "+3 = 3 up − 0 down"
+}
