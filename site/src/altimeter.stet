@@ -6,5 +6,6 @@ pub view Altimeter() {
     <span class="eyebrow">"Altitude"</span>
     <strong class="altitude">{signed(journey.altitude)}</strong>
     <span class="tally">"{journey.climbed} up − {journey.descended} down"</span>
+    <span class="forecast">{journey.weather.label}</span>
   </section>
 }

@@ -3,6 +3,7 @@ import ./altimeter { Altimeter }
 import ./controls { Controls }
 import ./journey
 import ./scene { Scene }
+import ./sky { Drift, Sky }
 
 var listener = shortcuts.Listener()
 
@@ -15,8 +16,10 @@ fn press(event: KeyEvent) {
 
 view Page() {
   <main on.keydown={press(event)}>
-    <div class="stage">
+    <div class="stage weather-{journey.weather.name}">
+      <Sky air={journey.weather.air}/>
       <Scene/>
+      if journey.weather.air != :stars { <Drift air={journey.weather.air}/> }
       <div class="corner top-left"><Altimeter/></div>
       <div class="corner bottom-left"><Controls/></div>
     </div>

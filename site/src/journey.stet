@@ -1,4 +1,5 @@
 // The visitor's state, and every way to move her.
+import ./climate
 import ./plans { wings }
 import ./stairs { Flight, Heading, Landing, retraced }
 import ./stride { Stride }
@@ -30,6 +31,7 @@ live rise_so_far = @under_way.map(it => it.rise()) else 0
 pub live climbed = @walk.climbed + max(@rise_so_far, 0)
 pub live descended = @walk.descended + max(-@rise_so_far, 0)
 pub live altitude = @climbed - @descended
+pub live weather = climate.weather_at(@altitude)
 
 pub live feet = @under_way.map(it => it.feet()) else standing_on(@walk.landing)
 

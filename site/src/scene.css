@@ -1,2 +1,7 @@
-.drawing { position: absolute; inset: 0; width: 100%; height: 100% }
-.thread { fill: none; stroke: var(--thread); stroke-width: 5; stroke-linecap: round; stroke-linejoin: round }
+.drawing { position: absolute; inset: 0; width: 100%; height: 100%; touch-action: none; user-select: none; cursor: grab }
+.drawing.pointing { cursor: pointer }
+
+.thread, .planned { fill: none; stroke-linecap: round; stroke-linejoin: round }
+.thread { stroke: var(--thread); stroke-width: 5 }
+.planned { stroke: #33222e; stroke-width: 12; stroke-dasharray: 0 32; opacity: 0.55 }
+.chosen { fill: #ffd257; opacity: 0.75 }

@@ -1,20 +1,116 @@
-// The drawing, with everything that's in it.
+// The drawing, which can be panned, zoomed and pointed at.
+import extra/gestures { Motion, Placement }
+import extra/zoomable/buttons
 import ./building { Building }
 import ./journey
 import ./masonry
+import ./residents { Resident }
+import ./shapes
+import ./stairs { Landing }
+import ./treads { floor_of }
+import ./viewing
 import ./visitor { Track, Visitor }
 
+const closest_scale = 4.0
+
 pub view Scene() {
+  var pointers = gestures.Pointers.new()
+  var camera = Placement {}
+  var hovered: Landing? = none
   live frame = masonry.frame(journey.wing)
+
+  fn move_camera(motion: Motion) {
+    @camera.follow(motion, min_scale: 1.0, max_scale: closest_scale)
+    @camera = viewing.kept_in_sight(@camera, @frame)
+  }
+
+  fn drag(motion: Motion, event: PointerEvent) {
+    @hovered = none
+    move_camera(viewing.in_frame(motion, @frame, event.width, event.height))
+  }
+
+  // The buttons zoom about the visitor, so that she stays in sight.
+  fn zoom(scale: F64) {
+    (x, y) = journey.feet
+    move_camera(Motion {
+      x: @camera.x + x * @camera.scale,
+      y: @camera.y + y * @camera.scale,
+      scale,
+    })
+
+    if @camera.scale <= 1.0 { @camera = Placement {} }
+  }
+
+  fn landing_under(event: PointerEvent) -> Landing? {
+    at = viewing.in_frame(Motion { x: event.x, y: event.y }, @frame, event.width, event.height)
+    (x, y) = @camera.point_under(at.x, at.y)
+    viewing.landing_at(journey.wing, x, y)
+  }
+
+  fn move_pointer(event: PointerEvent) {
+    if @pointers.move(event) is some(motion) {
+      drag(motion, event)
+    } else if not event.touch {
+      @hovered = landing_under(event)
+    }
+  }
+
+  fn lift_pointer(event: PointerEvent) {
+    @hovered = none
+    if @pointers.lift(event) and landing_under(event) is some(landing) { journey.go_to(landing) }
+  }
+
+  // The camera trails her, so it goes on until it has caught up.
+  task follow_visitor {
+    restart on journey.is_walking
+
+    loop {
+      _ = await Window.next_frame()
+      is_held = @pointers.count() > 0 or @camera == Placement {}
+      wanted = if is_held { @camera } else { viewing.showing(@camera, @frame, journey.feet) }
+      (across, down) = (wanted.x - @camera.x, wanted.y - @camera.y)
+      if across.hypot(down) < 5.0 and not journey.is_walking { return }
+      @camera.x += across / 3.0
+      @camera.y += down / 3.0
+    }
+  }
 
   <svg
     class="drawing"
+    class.pointing={@hovered is not none}
     viewBox="{@frame.left} {@frame.top} {@frame.width} {@frame.height}"
     role="img"
     aria-label="A drawing of {journey.wing.name}"
+    on.pointerdown={if event.button == 0 { @pointers.press(event) }}
+    on.pointermove={move_pointer(event)}
+    on.pointerup={lift_pointer(event)}
+    on.pointercancel={@pointers.cancel(event)}
+    on.pointerleave={@hovered = none}
+    on.wheel.prevent={drag(gestures.wheel(event, always_zooms: true), event)}
   >
-    <Building wing={journey.wing}/>
-    <Track class="thread" route={journey.walk.thread}/>
-    <Visitor/>
+    <g
+      class="camera"
+      transform="translate({@camera.x.to_fixed(0)} {@camera.y.to_fixed(0)}) scale({@camera.scale.to_fixed(3)})"
+    >
+      <Contents hovered={@hovered}/>
+    </g>
   </svg>
+  <buttons.Buttons
+    can_zoom_in={@camera.scale < closest_scale}
+    can_zoom_out={@camera != Placement {}}
+    on.zoom={zoom(value)}
+  />
+}
+
+view Contents(hovered: Landing?) {
+  <Building wing={journey.wing}/>
+  if hovered is some(landing) {
+    <path class="chosen" d={shapes.top(:floor, floor_of(landing)).path}/>
+  }
+  <Track class="thread" route={journey.walk.thread}/>
+  <Track class="planned" route={hovered.map(it => journey.route_to(it)) else journey.ahead}/>
+  for tower in journey.wing.towers {
+    <Resident tower={tower} folk={journey.weather.folk}/>
+  }
+  <Visitor/>
 }

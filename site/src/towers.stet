@@ -18,6 +18,8 @@ pub fn foot(tower: Tower) -> Point {
   if tower.stands == :to_the_north { middle.south(-side * pace) } else { middle.east(-side * pace) }
 }
 
+pub fn doorstep(tower: Tower) -> Point { halfway(foot(tower), floor_of(tower.landing).middle()) }
+
 pub fn tip(tower: Tower) -> Point { foot(tower).up(wall_height + roof_height(tower.roof)) }
 
 pub fn draw(tower: Tower, pier_depth: Int) -> List<Shape> {

@@ -67,3 +67,13 @@ test "Stop halts her at the next landing" {
   let_her_arrive(tab)
   expect altimeter(tab) == "+3 = 3 up − 0 down"
 }
+
+test "after a lap the stones are the same, and the weather and the residents aren't" {
+  tab = open_page()
+  walk(tab, "N")
+  expect tab.texts(css(".forecast")) == ["Blossom wind"]
+  expect tab.count(css(".weather-blossom .resident .hare")) == 3 and tab.count(css(".petals")) == 1
+  walk(tab, "WNES")
+  expect tab.texts(css(".forecast")) == ["Falling leaves"]
+  expect tab.count(css(".weather-autumn .resident .fox")) == 3 and tab.count(css(".leaves")) == 1
+}

@@ -1,0 +1,61 @@
+import test_tabs { BrowserTab, css }
+import ./helpers { altimeter, let_her_arrive, open_page, walk }
+
+with test_tabs
+
+fn click_at(tab: BrowserTab, x: F64, y: F64) {
+  tab.point_at(css(".drawing"), x, y)
+  tab.pointer_down()
+  tab.pointer_up()
+}
+
+fn drag_by(tab: BrowserTab, across: F64) {
+  tab.point_at(css(".drawing"), 36.0, 672.0)
+  tab.pointer_down()
+  tab.point_at(css(".drawing"), 36.0 + across, 672.0)
+  tab.pointer_up()
+}
+
+test "clicking a tower walks to its door, and clicking the sky does nothing" {
+  tab = open_page()
+  click_at(tab, 400.0, -500.0)
+  expect tab.is_disabled("Stop")
+  click_at(tab, 1008.0, -450.0)
+  let_her_arrive(tab)
+  expect altimeter(tab) == "+6 = 7 up − 1 down"
+}
+
+test "a second click changes her mind at the next landing" {
+  tab = open_page()
+  click_at(tab, 1008.0, -450.0)
+  click_at(tab, -252.0, 1008.0)
+  let_her_arrive(tab)
+  expect altimeter(tab) == "0 = 3 up − 3 down"
+}
+
+test "a drag pans without walking, and a click then finds the landing where it now is" {
+  tab = open_page()
+  drag_by(tab, 500.0)
+  expect tab.is_disabled("Stop")
+  click_at(tab, 536.0, 672.0)
+  let_her_arrive(tab)
+  expect altimeter(tab) == "+3 = 3 up − 0 down"
+}
+
+test "the drawing can't be dragged out of sight, and zooming out puts it back" {
+  tab = open_page()
+  for _ in 0..5 { drag_by(tab, 900.0) }
+  expect tab.attribute(css(".camera"), "transform") == "translate(1064 0) scale(1.000)"
+  tab.click("Zoom out")
+  expect tab.attribute(css(".camera"), "transform") == "translate(0 0) scale(1.000)"
+}
+
+test "the camera follows her when it's zoomed in" {
+  tab = open_page()
+  tab.set_frame_rate(30)
+  tab.click("Zoom in")
+  tab.click("Zoom in")
+  walk(tab, "NNN")
+  (her, stage) = (tab.bounding_box(css(".visitor")), tab.bounding_box(css(".stage")))
+  expect 0.0 < her.x < stage.width - her.width and 0.0 < her.y < stage.height - her.height
+}

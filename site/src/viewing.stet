@@ -1,0 +1,73 @@
+// Sums for the camera and the pointer.
+import extra/gestures { Motion, Placement }
+import ./masonry { Frame }
+import ./stairs { Landing }
+import ./towers
+import ./treads { Point, floor_of }
+import ./wing { Tower, Wing }
+
+// How near a landing's middle, in the drawing's units, the pointer has to be to choose it.
+const landing_reach = 290.0
+const tower_reach = 110.0
+
+// The camera keeps this much room round the visitor's waist, in the drawing's units.
+const clearance = 190.0
+const waist_height = 90.0
+
+// Turns a motion in the pixels of an element into one in the units of the frame that's fitted in
+// it.
+pub fn in_frame(motion: Motion, frame: Frame, width: F64, height: F64) -> Motion {
+  unit = max(F64(frame.width) / width, F64(frame.height) / height)
+  (x, y) = middle(frame)
+  Motion {
+    ..motion,
+    x: x + (motion.x - width / 2.0) * unit,
+    y: y + (motion.y - height / 2.0) * unit,
+    dx: motion.dx * unit,
+    dy: motion.dy * unit,
+  }
+}
+
+pub fn middle(frame: Frame) -> (F64, F64) {
+  (F64(frame.left) + F64(frame.width) / 2.0, F64(frame.top) + F64(frame.height) / 2.0)
+}
+
+// The nearest placement that has some of the drawing at the middle of the frame.
+pub fn kept_in_sight(placement: Placement, frame: Frame) -> Placement {
+  (x, y) = middle(frame)
+  scale = placement.scale
+  Placement {
+    x: placement.x.clamp(x - F64(frame.left + frame.width) * scale, x - F64(frame.left) * scale),
+    y: placement.y.clamp(y - F64(frame.top + frame.height) * scale, y - F64(frame.top) * scale),
+    scale,
+  }
+}
+
+// The nearest placement that has the visitor well inside the frame.
+pub fn showing(placement: Placement, frame: Frame, feet: (F64, F64)) -> Placement {
+  (x, y) = (feet.0 * placement.scale, (feet.1 - waist_height) * placement.scale)
+  margin = clearance * placement.scale
+  Placement {
+    ..placement,
+    x: inside(placement.x + x, frame.left, frame.width, margin) - x,
+    y: inside(placement.y + y, frame.top, frame.height, margin) - y,
+  }
+}
+
+fn inside(at: F64, start: Int, length: Int, margin: F64) -> F64 {
+  at.clamp(F64(start) + margin, F64(start + length) - margin)
+}
+
+// The landing that's meant by pointing here. A tower stands for the landing at its door.
+pub fn landing_at(wing: Wing, x: F64, y: F64) -> Landing? {
+  if wing.towers.first_where(it => covers(it, x, y)) is some(tower) { return tower.landing }
+  nearest = try wing.landings().min_by(it => distance(floor_of(it).middle(), x, y))
+  if distance(floor_of(nearest).middle(), x, y) <= landing_reach { nearest } else { none }
+}
+
+fn covers(tower: Tower, x: F64, y: F64) -> Bool {
+  foot = towers.foot(tower)
+  (x - F64(foot.x)).abs() <= tower_reach and F64(towers.tip(tower).y) <= y <= F64(foot.y)
+}
+
+fn distance(point: Point, x: F64, y: F64) -> F64 { (F64(point.x) - x).hypot(F64(point.y) - y) }
