@@ -1,7 +1,9 @@
 import widgets/shortcuts
+import widgets/toasts
 import ./altimeter { Altimeter }
 import ./controls { Controls }
 import ./journey
+import ./notebook { Notebook }
 import ./scene { Scene }
 import ./sky { Drift, Sky }
 
@@ -15,7 +17,7 @@ fn press(event: KeyEvent) {
 }
 
 view Page() {
-  <main on.keydown={press(event)}>
+  <main class="light" on.keydown={press(event)}>
     <div class="stage weather-{journey.weather.name}">
       <Sky air={journey.weather.air}/>
       <Scene/>
@@ -23,5 +25,7 @@ view Page() {
       <div class="corner top-left"><Altimeter/></div>
       <div class="corner bottom-left"><Controls/></div>
     </div>
+    <Notebook/>
+    <toasts.ToastList/>
   </main>
 }

@@ -1,10 +1,14 @@
 // The visitor's state, and every way to move her.
+import widgets/toasts
+import ./circuits { Circuit, Turn }
 import ./climate
 import ./plans { wings }
 import ./stairs { Flight, Heading, Landing, retraced }
 import ./stride { Stride }
 import ./treads { floor_of }
+import ./visit { Discovery, Visit }
 import ./walk { Walk }
+import ./words { signed }
 
 // In parts of a pace each second. She hurries when she has far to go.
 const strolling_speed = 190.0
@@ -12,7 +16,8 @@ const hurry_per_flight = 30.0
 const top_speed = 640.0
 
 pub live wing = wings[0]
-pub var walk = Walk(wings[0].gate)
+pub var visit = Visit(wings[0])
+pub live walk = @visit.walk
 
 // The flights that she has yet to finish, and how far she has gone along the first.
 pub var ahead: List<Flight> = []
@@ -61,6 +66,10 @@ pub fn head(heading: Heading) {
   if @wing.exit(@bound_for, heading) is some(flight) { @ahead.push(flight) }
 }
 
+pub fn lap(circuit: Circuit, turn: Turn) {
+  @ahead.append(circuits.round_trip(@wing, circuit, turn, @bound_for))
+}
+
 pub fn step_back() {
   if @thread_at_end.last() is some(flight) { @ahead.push(flight.reversed()) }
 }
@@ -90,5 +99,11 @@ fn advance(seconds: F64) {
   if @gone < stride.length(flight) { return }
   @gone = 0.0
   _ = @ahead.remove(0)
-  _ = @walk.cross(flight)
+  for discovery in @visit.cross(@wing, flight) { announce(discovery) }
+}
+
+fn announce(discovery: Discovery) {
+  match discovery {
+    :circuit(it) => toasts.show("New circuit: {it.name}, {words.each_way(it.rise(:clockwise))}.")
+  }
 }

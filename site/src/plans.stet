@@ -20,8 +20,8 @@ fn twin_courts() -> Wing {
     name: "The Twin Courts",
     gate: i,
     courtyards: [
-      Courtyard { name: "Fig Court", ring: [a, b, e, d] },
-      Courtyard { name: "Well Court", ring: [b, c, f, e] },
+      Courtyard { name: "Fig", ring: [a, b, e, d] },
+      Courtyard { name: "Well", ring: [b, c, f, e] },
     ],
     spurs: through([d, g]) + through([b, h]) + through([e, i]),
     towers: [

@@ -6,6 +6,7 @@ import ./journey
 import ./masonry
 import ./residents { Resident }
 import ./shapes
+import ./signs { CourtyardSign, TowerSign }
 import ./stairs { Landing }
 import ./treads { floor_of }
 import ./viewing
@@ -109,7 +110,9 @@ view Contents(hovered: Landing?) {
   }
   <Track class="thread" route={journey.walk.thread}/>
   <Track class="planned" route={hovered.map(it => journey.route_to(it)) else journey.ahead}/>
+  for courtyard in journey.wing.courtyards { <CourtyardSign courtyard={courtyard}/> }
   for tower in journey.wing.towers {
+    <TowerSign tower={tower}/>
     <Resident tower={tower} folk={journey.weather.folk}/>
   }
   <Visitor/>

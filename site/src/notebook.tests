@@ -1,0 +1,29 @@
+import test_tabs { css }
+import ./helpers { altimeter, let_her_arrive, open_page, walk }
+
+with test_tabs
+
+test "a courtyard's rise is a secret until she has been round it, and is then noted once" {
+  tab = open_page()
+  walk(tab, "NENW")
+  expect tab.texts(css(".medallion .rise")) == ["?", "?"] and tab.count(css(".circuit")) == 0
+  walk(tab, "S")
+  expect tab.is_visible("New circuit: Well Court, −5 clockwise and +5 the other way.")
+  walk(tab, "ENWS")
+  expect tab.texts(css(".medallion .rise")) == ["?", "−5"]
+  expect tab.texts(css(".circuit strong, .circuit small, .circuit button"))
+    == ["Well Court", "Drops clockwise", "−5", "+5"]
+}
+
+test "lap buttons add up to just what they say, even from a landing that's off the circuit" {
+  tab = open_page()
+  walk(tab, "NWNESNESWS")
+  expect altimeter(tab) == "+2 = 10 up − 8 down"
+  spot = tab.attribute(css(".visitor"), "transform")
+  tab.click("−7: counterclockwise round Fig Court")
+  tab.click("−5: clockwise round Well Court")
+  tab.click("−5: clockwise round Well Court")
+  let_her_arrive(tab)
+  expect altimeter(tab) == "−15 = 19 up − 34 down"
+  expect tab.attribute(css(".visitor"), "transform") == spot
+}
