@@ -29,5 +29,6 @@ fn twin_courts() -> Wing {
       Tower { name: "Belfry", landing: h, stands: :to_the_north, roof: :spire },
       Tower { name: "Library", landing: g, stands: :to_the_west, roof: :battlements },
     ],
+    tour: [[2, 0], [1, 2], [-1, 4], [2, 6], [4, 1]],
   }
 }

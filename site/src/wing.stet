@@ -1,8 +1,8 @@
 // A wing of the building is one drawing, which repeats at every height.
-import ./stairs { Flight, Heading, Landing, through, total_rise }
+import ./stairs { Flight, Heading, Landing, leads, through, total_rise }
 
 // Its landings are listed clockwise.
-pub data Courtyard { key name: Text, ring: List<Landing> }
+pub data Courtyard { key name: Text, ring: List<Landing> } where ring.size >= 4
 
 pub type Roof = dome | spire | battlements
 
@@ -19,15 +19,42 @@ pub data Wing {
   // The flights that go round no courtyard.
   spurs: List<Flight>,
   towers: List<Tower>,
+  // The first invitations. Each is so many clockwise laps of each courtyard from the gate.
+  tour: List<List<Int>>,
 }
 
 // One clockwise lap.
-pub fn Courtyard.lap(self) -> List<Flight> { through(@ring + [@ring[0]]) }
+pub fn Courtyard.lap(self) -> List<Flight> {
+  claim leads(result, @ring[0], @ring[0])
+  claim every flight in result { @has(flight.from, flight.to) }
+
+  List.filled_by(@ring.size, i => Flight { from: @ring[i], to: @after(i) })
+}
 
 pub fn Courtyard.rise(self) -> Int { total_rise(@lap()) }
 
+fn Courtyard.after(self, corner: Size) -> Landing { @ring.get(corner + 1) else @ring[0] }
+
+spec fn Courtyard.has(self, from: Landing, to: Landing) -> Bool {
+  any i in 0..@ring.size { @ring[i] == from and @after(i) == to }
+}
+
+// Whether the plan has this flight, in one direction or the other.
+spec fn Wing.has(self, flight: Flight) -> Bool {
+  @spurs.has(flight) or @spurs.has(flight.reversed()) or any yard in @courtyards {
+    yard.has(flight.from, flight.to) or yard.has(flight.to, flight.from)
+  }
+}
+
+// Whether this route can be walked here, from the one landing to the other.
+pub spec fn Wing.allows(self, route: [Flight], from: Landing, to: Landing) -> Bool {
+  leads(route, from, to) and every flight in route { @has(flight) }
+}
+
 // Every flight, in both of its directions.
 pub fn Wing.flights(self) -> List<Flight> {
+  claim every flight in result { @has(flight) }
+
   var flights = List<Flight>()
   for flight in @courtyards.flat_map(courtyard => courtyard.lap()) + @spurs {
     if not flights.has(flight) { flights.extend([flight, flight.reversed()]) }
@@ -55,13 +82,19 @@ pub fn Wing.tower_at(self, landing: Landing) -> Tower? {
 
 // The route with the fewest flights, whatever height it ends at.
 pub fn Wing.route(self, from: Landing, to: Landing) -> List<Flight> {
+  claim @allows(result, from, to)
+
   flights = @flights()
   var routes = Map<Landing, List<Flight>>(), waiting = Deque<Landing>()
   routes[from] = []
   waiting.push_back(from)
   while waiting.pop_front() is some(landing) {
+    invariant every end, route in routes { @allows(route, from, end) }
+
     if landing == to { return routes[landing] }
     for flight in flights {
+      invariant every end, route in routes { @allows(route, from, end) }
+
       if flight.from != landing or routes.has(flight.to) { continue }
       routes[flight.to] = routes[landing] + [flight]
       waiting.push_back(flight.to)

@@ -1,0 +1,24 @@
+import ./plans { wings }
+import ./walk { Walk }
+
+test "the tours lead to the heights that they were designed for" {
+  heights = wings.map(wing => List.filled_by(wing.tour.size, n => nth(wing, n).room.altitude))
+  expect heights == [[14, 3, -18, -16, 29]]
+}
+
+test "steering along an invitation's way ends in its room, and the next is somewhere else" {
+  for wing in wings {
+    for number in 0..30 {
+      invitation = nth(wing, number)
+      var walk = Walk(wing.gate)
+      for flight in invitation.way {
+        expect walk.cross(
+          wing.exit(walk.landing, flight.heading()) else panic("there's no such flight")
+        )
+      }
+
+      expect walk.place() == invitation.room
+      expect nth(wing, number + 1).room != invitation.room
+    }
+  }
+}
