@@ -3,6 +3,7 @@ import widgets/toasts
 import ./altimeter { Altimeter }
 import ./controls { Controls }
 import ./journey
+import ./letters { Doorstep, Welcome }
 import ./notebook { Notebook }
 import ./scene { Scene }
 import ./sky { Drift, Sky }
@@ -24,8 +25,12 @@ view Page() {
       if journey.weather.air != :stars { <Drift air={journey.weather.air}/> }
       <div class="corner top-left"><Altimeter/></div>
       <div class="corner bottom-left"><Controls/></div>
+      <div class="corner speech" aria-live="polite">
+        if journey.is_at_a_door { <Doorstep place={journey.walk.place()}/> }
+      </div>
     </div>
     <Notebook/>
+    if journey.call is some(call) { <Welcome call={call}/> }
     <toasts.ToastList/>
   </main>
 }

@@ -37,10 +37,10 @@ pub view Controls() {
       <button disabled={not journey.is_walking} on.click={obey(:stop)}>
         <Icon name={icons.hand}/>"Stop"
       </button>
-      <button disabled={journey.thread_at_end.is_empty()} on.click={obey(:step_back)}>
+      <button disabled={journey.walk_at_end.thread.is_empty()} on.click={obey(:step_back)}>
         <Icon name={icons.undo_2}/>"Step back"
       </button>
-      <button disabled={journey.thread_at_end.is_empty()} on.click={obey(:retrace_all)}>
+      <button disabled={journey.walk_at_end.thread.is_empty()} on.click={obey(:retrace_all)}>
         <Icon name={icons.rewind}/>"Retrace all"
       </button>
     </div>

@@ -6,7 +6,7 @@ import ./plans { wings }
 import ./stairs { Flight, Heading, Landing, retraced }
 import ./stride { Stride }
 import ./treads { floor_of }
-import ./visit { Discovery, Visit }
+import ./visit { Call, Discovery, Visit }
 import ./walk { Walk }
 import ./words { signed }
 
@@ -24,12 +24,16 @@ pub var ahead: List<Flight> = []
 var gone = 0.0
 pub var faces_left = false
 
+// The call that she's paying, until she takes her leave.
+pub var call: Call? = none
+
 live under_way = @ahead.first().map(flight => Stride { flight, gone: @gone })
 pub live is_walking = not @ahead.is_empty()
+pub live is_at_a_door = not @is_walking and @wing.tower_at(@walk.landing) is not none
 
 // Where she'll be when she stops.
-pub live bound_for: Landing = @ahead.last()?.to else @walk.landing
-pub live thread_at_end = thread_after(@walk, @ahead)
+pub live walk_at_end = continued(@walk, @ahead)
+pub live bound_for = @walk_at_end.landing
 
 // These count each step as she takes it, and not just at the end of its flight.
 live rise_so_far = @under_way.map(it => it.rise()) else 0
@@ -45,9 +49,9 @@ fn standing_on(landing: Landing) -> (F64, F64) {
   (F64(middle.x), F64(middle.y))
 }
 
-fn thread_after(take so_far: Walk, route: [Flight]) -> List<Flight> {
+fn continued(take so_far: Walk, route: [Flight]) -> Walk {
   for flight in route { _ = so_far.cross(flight) }
-  so_far.thread
+  so_far
 }
 
 // She always finishes the flight that she's on, so a new route starts from the end of it.
@@ -59,8 +63,11 @@ pub fn stop() { @ahead.truncate(1) }
 
 pub fn go_to(landing: Landing) {
   stop()
-  @ahead.append(route_to(landing))
+  go_on_to(landing)
 }
+
+// Goes there after whatever she has already set out to do.
+pub fn go_on_to(landing: Landing) { @ahead.append(@wing.route(@bound_for, landing)) }
 
 pub fn head(heading: Heading) {
   if @wing.exit(@bound_for, heading) is some(flight) { @ahead.push(flight) }
@@ -71,13 +78,15 @@ pub fn lap(circuit: Circuit, turn: Turn) {
 }
 
 pub fn step_back() {
-  if @thread_at_end.last() is some(flight) { @ahead.push(flight.reversed()) }
+  if @walk_at_end.thread.last() is some(flight) { @ahead.push(flight.reversed()) }
 }
 
 pub fn retrace_all() {
   stop()
-  @ahead.append(retraced(@thread_at_end))
+  @ahead.append(retraced(@walk_at_end.thread))
 }
+
+pub fn take_leave() { @call = none }
 
 task keep_walking {
   run while @is_walking
@@ -104,6 +113,10 @@ fn advance(seconds: F64) {
 
 fn announce(discovery: Discovery) {
   match discovery {
+    :host(it) => {
+      @call = it
+      @ahead.clear()
+    }
     :circuit(it) => toasts.show("New circuit: {it.name}, {words.each_way(it.rise(:clockwise))}.")
   }
 }

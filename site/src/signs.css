@@ -7,3 +7,5 @@ circle, rect { fill: var(--paper); stroke: var(--stone-line); stroke-width: 3 }
 
 .signboard text { font-size: 40px }
 .signboard rect { stroke: none; opacity: 0.85 }
+.wanted rect { fill: var(--thread); opacity: 1 }
+.wanted text { fill: white; font-weight: 700 }

@@ -23,12 +23,16 @@ pub view CourtyardSign(courtyard: Courtyard) {
   </g>
 }
 
+// The tower that she's invited to also shows the height that she's wanted at.
 pub view TowerSign(tower: Tower) {
   tip = towers.tip(tower)
-  reach = 11 * tower.name.char_count() + 26
+  wanted = journey.visit.destination
+  is_wanted = wanted.landing == tower.landing
+  label = if is_wanted { "{tower.name} {signed(wanted.altitude)}" } else { tower.name }
+  reach = 11 * label.char_count() + 26
 
-  <g class="signboard" transform="translate({tip.x} {tip.y - 52})">
+  <g class="signboard" class.wanted={is_wanted} transform="translate({tip.x} {tip.y - 52})">
     <rect x={-reach} y="-32" width={2 * reach} height="64" rx="32"/>
-    <text y="14">{tower.name}</text>
+    <text y="14">{label}</text>
   </g>
 }

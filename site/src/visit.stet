@@ -1,25 +1,58 @@
 // All that the visitor has done and found in one wing.
 import ./circuits { Circuit }
-import ./stairs { Flight }
+import ./invitations
+import ./solving
+import ./stairs { Flight, Place }
 import ./walk { Walk }
 import ./wing { Wing }
 
-pub type Visit { pub readonly walk: Walk, pub readonly circuits: List<Circuit> = [] }
+// An invitation that she has answered, with the flights that it took and the fewest that would do.
+pub data Call { room: Place, flights: Int, fewest: Int }
 
-pub type Discovery = circuit(Circuit)
+pub type Visit {
+  pub readonly walk: Walk,
+  pub readonly destination: Place,
+  pub readonly circuits: List<Circuit> = [],
+  // Each room whose door she has come to, in the order that she found them.
+  pub readonly rooms: List<Place> = [],
+  pub readonly calls: List<Call> = [],
+}
 
-pub fn Visit.new(wing: Wing) -> Visit { Visit { walk: Walk(wing.gate) } }
+pub type Discovery = circuit(Circuit) | host(Call)
+
+pub fn Call.is_shortest(self) -> Bool { @flights == @fewest }
+
+pub fn Visit.new(wing: Wing) -> Visit {
+  Visit { walk: Walk(wing.gate), destination: invitations.nth(wing, 0).room }
+}
 
 // Walks one flight, and returns what she finds at the end of it.
 pub fn Visit.cross(edit self, wing: Wing, flight: Flight) -> List<Discovery> {
-  var found = List<Discovery>()
   if not @walk.cross(flight) { panic("a flight has to start where she stands") }
+  here = @walk.place()
+  if wing.tower_at(here.landing) is not none and not @rooms.has(here) { @rooms.push(here) }
+
+  var found = List<Discovery>()
   if circuits.closed_by(wing, @walk.history) is some(circuit) and not @knows(circuit.name) {
     @circuits.push(circuit)
     found.push(:circuit(circuit))
   }
 
+  if here == @destination { found.push(:host(@pay_call(wing))) }
   found
 }
 
 pub fn Visit.knows(self, circuit: Str) -> Bool { @circuits.any(it => it.name == circuit) }
+
+fn Visit.pay_call(edit self, wing: Wing) -> Call {
+  start = @calls.last()?.room else Place { landing: wing.gate, altitude: 0 }
+  call = Call {
+    room: @destination,
+    flights: @walk.history.size - @calls.sum(it => it.flights),
+    fewest: solving.fewest_flights(wing, start, @destination),
+  }
+
+  @calls.push(call)
+  @destination = invitations.nth(wing, @calls.size).room
+  call
+}

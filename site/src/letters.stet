@@ -1,0 +1,91 @@
+// What the residents say to the visitor: by letter, at the door, and when she finds her host.
+import icons { Icon }
+import widgets/dialog
+import ./journey
+import ./residents { Portrait }
+import ./rooms { how_far, room_at }
+import ./stairs { Place }
+import ./visit { Call }
+import ./words { signed }
+
+pub view Invitation(place: Place) {
+  var shows_hint = false
+  live room = room_at(journey.wing, place)
+  live number = journey.visit.calls.size + 1
+
+  <section class="invitation" aria-label="Invitation">
+    <span class="eyebrow">
+      "Invitation {@number}"
+      if @number <= journey.wing.tour.size { " of {journey.wing.tour.size}" }
+    </span>
+    <div class="speaker">
+      <Portrait altitude={place.altitude}/>
+      <p class="request">
+        "{@room.resident} expects you in the "
+        <b>{@room.tower}</b>
+        " at altitude "
+        <b class="height">{signed(place.altitude)}</b> "."
+      </p>
+    </div>
+    <p class="gap">"That's {how_far(place.altitude - journey.altitude)}."</p>
+    <div class="row">
+      <button
+        class="small"
+        disabled={journey.bound_for == place.landing}
+        on.click={journey.go_on_to(place.landing)}
+      >
+        <Icon name={icons.door_open}/>"Go to the door"
+      </button>
+      <button
+        class="small ghost"
+        aria-expanded={@shows_hint}
+        on.click={@shows_hint = not @shows_hint}
+      >
+        <Icon name={icons.signpost}/>"Ask the way"
+      </button>
+    </div>
+    if @shows_hint {
+      <p class="hint">{rooms.directions(journey.wing, journey.walk_at_end.place(), place)}</p>
+    }
+  </section>
+}
+
+// The resident of the room whose door she has stopped at.
+pub view Doorstep(place: Place) {
+  room = room_at(journey.wing, place)
+  wanted = journey.visit.destination
+
+  <div class="doorstep speaker">
+    <Portrait altitude={place.altitude}/>
+    <div>
+      <span class="eyebrow">"{room.resident} · {room.tower} {signed(place.altitude)}"</span>
+      <p class="remark">"“{room.remark}”"</p>
+      if wanted.landing == place.landing {
+        <p class="gap">
+          "Right door, wrong height. Your host is {how_far(wanted.altitude - place.altitude)}."
+        </p>
+      }
+    </div>
+  </div>
+}
+
+pub view Welcome(call: Call) {
+  room = room_at(journey.wing, call.room)
+
+  <dialog.Dialog aria-label="You have arrived" on.close={journey.take_leave()}>
+    <div class="welcome">
+      <Portrait altitude={call.room.altitude}/>
+      <span class="eyebrow">"{room.tower}, altitude {signed(call.room.altitude)}"</span>
+      <h2>"You found {room.resident}"</h2>
+      <p class="remark">"“{room.remark}”"</p>
+      <p class="score">
+        if call.is_shortest() {
+          "★ You took {call.flights} flights, and there's no shorter way."
+        } else {
+          "You took {call.flights} flights. The shortest way takes {call.fewest}."
+        }
+      </p>
+      <button class="primary" on.click={journey.take_leave()}>"Open the next invitation"</button>
+    </div>
+  </dialog.Dialog>
+}

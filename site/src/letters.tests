@@ -1,0 +1,53 @@
+import test_tabs { css }
+import ./helpers { altimeter, let_her_arrive, open_page, walk }
+
+with test_tabs
+
+test "the right door at the wrong height is someone else's" {
+  tab = open_page()
+  expect tab.texts(css(".request, .invitation .gap")) == [
+    "Delphine the heron expects you in the Tea House at altitude +14.",
+    "That's 14 steps above you.",
+  ]
+  expect tab.texts(css(".signboard")) == ["Tea House +14", "Belfry", "Library"]
+  walk(tab, "NWN")
+  expect tab.texts(css(".doorstep .eyebrow, .doorstep .gap")) == [
+    "Lionel the hare · Tea House +7",
+    "Right door, wrong height. Your host is 7 steps above you.",
+  ]
+  expect tab.count(css(".welcome")) == 0
+}
+
+test "the shortest way earns a star, and a longer one is told what it could have been" {
+  tab = open_page()
+  walk(tab, "NWNESWN")
+  expect tab.is_visible("You found Delphine the heron")
+  expect tab.texts(css(".score")) == ["★ You took 7 flights, and there's no shorter way."]
+  tab.click("Open the next invitation")
+  expect tab.texts(css(".invitation .eyebrow, .invitation .gap"))
+    == ["Invitation 2 of 5", "That's 11 steps below you."]
+  walk(tab, "EW" + "SEN" + "ESWN" + "ESWN" + "N")
+  expect tab.texts(css(".score")) == ["You took 14 flights. The shortest way takes 12."]
+}
+
+test "she stops at her host's door, even if she was going further" {
+  tab = open_page()
+  walk(tab, "NWNESWNES")
+  expect altimeter(tab) == "+14 = 14 up − 0 down" and tab.count(css(".welcome")) == 1
+}
+
+test "doing just what the hint says finds the room, without waiting between the presses" {
+  tab = open_page()
+  walk(tab, "NWNES" + "NESW" + "NESW")
+  tab.click("Ask the way")
+  expect tab.texts(css(".hint")) == [
+    "Going straight to the door leaves you at −3, so you need +17. That's 1 lap clockwise round Fig Court and 2 laps counterclockwise round Well Court.",
+  ]
+  tab.click("+7: clockwise round Fig Court")
+  tab.click("+5: counterclockwise round Well Court")
+  tab.click("+5: counterclockwise round Well Court")
+  expect tab.texts(css(".hint")) == ["No more laps. “Go to the door” will take you there."]
+  tab.click("Go to the door")
+  let_her_arrive(tab)
+  expect tab.is_visible("You found Delphine the heron")
+}

@@ -1,0 +1,38 @@
+// What the page says about a room, and about finding it.
+import ./climate
+import ./solving
+import ./stairs { Place, total_rise }
+import ./wing { Wing }
+import ./words { signed }
+
+pub data Room { tower: Text, resident: Text, remark: Text }
+
+pub fn room_at(wing: Wing, place: Place) -> Room {
+  tower =
+    wing.towers.find_where(it => it.landing == place.landing) else panic("a room is in a tower")
+  Room {
+    tower: wing.towers[tower].name,
+    resident: climate.resident(tower, place.altitude),
+    remark: climate.remark(tower, place.altitude),
+  }
+}
+
+pub fn how_far(rise: Int) -> Text {
+  if rise == 0 { return "level with you" }
+  "{rise.abs().with_noun("step", "steps")} {if rise > 0 { "above" } else { "below" }} you"
+}
+
+pub fn directions(wing: Wing, from: Place, room: Place) -> Text {
+  at_door = from.altitude + total_rise(wing.route(from.landing, room.landing))
+  gap = room.altitude - at_door
+  if gap == 0 { return "No more laps. “Go to the door” will take you there." }
+
+  var laps = List<Text>()
+  for i, count in solving.laps_to_rise(wing, gap) {
+    if count == 0 { continue }
+    turn = if count > 0 { "clockwise" } else { "counterclockwise" }
+    laps.push("{count.abs().with_noun("lap", "laps")} {turn} round {wing.courtyards[i].name} Court")
+  }
+
+  "Going straight to the door leaves you at {signed(at_door)}, so you need {signed(gap)}. That's {words.listed(laps)}."
+}
