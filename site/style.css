@@ -13,7 +13,7 @@
 }
 
 main { display: grid; grid-template: 100dvh / minmax(0, 1fr) 23rem; background: var(--paper) }
-.stage { position: relative; overflow: hidden }
+.stage { position: relative; outline: none; overflow: hidden }
 
 .corner { position: absolute; margin: 1rem }
 .top-left { top: 0; left: 0 }

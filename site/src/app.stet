@@ -1,5 +1,7 @@
+import widgets/dialog
 import widgets/shortcuts
 import widgets/toasts
+import widgets/tooltips
 import ./altimeter { Altimeter }
 import ./controls { Controls }
 import ./journey
@@ -19,9 +21,9 @@ fn press(event: KeyEvent) {
 
 view Page() {
   <main class="light" on.keydown={press(event)}>
-    <div class="stage weather-{journey.weather.name}">
+    <div id="stage" tabindex="-1" class="stage weather-{journey.weather.name}">
       <Sky air={journey.weather.air}/>
-      <Scene/>
+      <Scene key={journey.wing.name}/>
       if journey.weather.air != :stars { <Drift air={journey.weather.air}/> }
       <div class="corner top-left"><Altimeter/></div>
       <div class="corner bottom-left"><Controls/></div>
@@ -31,6 +33,8 @@ view Page() {
     </div>
     <Notebook/>
     if journey.call is some(call) { <Welcome call={call}/> }
+    <dialog.ConfirmDialog/>
     <toasts.ToastList/>
+    <tooltips.Tooltips/>
   </main>
 }

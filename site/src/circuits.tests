@@ -1,9 +1,9 @@
+import ./diary { read_route }
 import ./plans { wings }
-import ./routes { from_gate }
 import ./stairs { leads }
 
 fn found(headings: Str) -> (Text, Int)? {
-  circuit = try closed_by(wings[0], from_gate(wings[0], headings))
+  circuit = try closed_by(wings[0], read_route(wings[0], headings))
   (circuit.name, circuit.rise(:clockwise))
 }
 

@@ -3,7 +3,12 @@ import ./walk { Walk }
 
 test "the tours lead to the heights that they were designed for" {
   heights = wings.map(wing => List.filled_by(wing.tour.size, n => nth(wing, n).room.altitude))
-  expect heights == [[14, 3, -18, -16, 29]]
+  expect heights == [
+    [14, 3, -18, -16, 29],
+    [-12, 21, 8, -24, 31],
+    [24, -16, -13, -30, -8],
+    [17, -13, 5, -24, 40],
+  ]
 }
 
 test "steering along an invitation's way ends in its room, and the next is somewhere else" {

@@ -1,13 +1,16 @@
 // The visitor's state, and every way to move her.
+import storage
 import widgets/toasts
 import ./circuits { Circuit, Turn }
 import ./climate
+import ./diary { Diary }
 import ./plans { wings }
 import ./stairs { Flight, Heading, Landing, retraced }
 import ./stride { Stride }
 import ./treads { floor_of }
 import ./visit { Call, Discovery, Visit }
 import ./walk { Walk }
+import ./wing { Wing }
 import ./words { signed }
 
 // In parts of a pace each second. She hurries when she has far to go.
@@ -15,8 +18,10 @@ const strolling_speed = 190.0
 const hurry_per_flight = 30.0
 const top_speed = 640.0
 
-pub live wing = wings[0]
-pub var visit = Visit(wings[0])
+live saved = storage.slot("diary", Diary {}, on.outside_change: resume())
+
+pub var wing = saved_wing()
+pub var visit = @saved.value.visit_to(saved_wing())
 pub live walk = @visit.walk
 
 // The flights that she has yet to finish, and how far she has gone along the first.
@@ -52,6 +57,34 @@ fn standing_on(landing: Landing) -> (F64, F64) {
 fn continued(take so_far: Walk, route: [Flight]) -> Walk {
   for flight in route { _ = so_far.cross(flight) }
   so_far
+}
+
+fn saved_wing() -> Wing {
+  wings.first_where(it => it.name == @saved.value.wing) else wings[0]
+}
+
+// Puts her wherever the diary leaves off.
+fn resume() {
+  @wing = saved_wing()
+  @visit = @saved.value.visit_to(@wing)
+  @ahead.clear()
+  @gone = 0.0
+  @call = none
+}
+
+fn save(history: [Flight]) {
+  (name, trail) = (@wing.name, diary.spell(history))
+  @saved.change(it => it.trails[name] = trail)
+}
+
+pub fn enter(name: Str) {
+  @saved.change(it => it.wing = name)
+  resume()
+}
+
+pub fn start_over() {
+  save([])
+  resume()
 }
 
 // She always finishes the flight that she's on, so a new route starts from the end of it.
@@ -109,6 +142,7 @@ fn advance(seconds: F64) {
   @gone = 0.0
   _ = @ahead.remove(0)
   for discovery in @visit.cross(@wing, flight) { announce(discovery) }
+  save(@walk.history)
 }
 
 fn announce(discovery: Discovery) {

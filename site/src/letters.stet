@@ -2,6 +2,7 @@
 import icons { Icon }
 import widgets/dialog
 import ./journey
+import ./plans
 import ./residents { Portrait }
 import ./rooms { how_far, room_at }
 import ./stairs { Place }
@@ -85,7 +86,28 @@ pub view Welcome(call: Call) {
           "You took {call.flights} flights. The shortest way takes {call.fewest}."
         }
       </p>
-      <button class="primary" on.click={journey.take_leave()}>"Open the next invitation"</button>
+      <Farewell/>
     </div>
   </dialog.Dialog>
+}
+
+view Farewell() {
+  calls = journey.visit.calls
+
+  if calls.size != journey.wing.tour.size {
+    <button class="primary" on.click={journey.take_leave()}>"Open the next invitation"</button>
+    return
+  }
+
+  next = plans.after(journey.wing)
+
+  <div class="hosts">
+    for i, call in calls key i { <Portrait altitude={call.room.altitude}/> }
+  </div>
+  <p class="summary">
+    "You've toured {journey.wing.name}, and found {calls.count(it => it.is_shortest())} of {calls.size} shortest ways. "
+    "The invitations go on for as long as the stairs do."
+  </p>
+  <button class="primary" on.click={journey.enter(next.name)}>"On to {next.name}"</button>
+  <button class="ghost" on.click={journey.take_leave()}>"Stay in this wing"</button>
 }

@@ -51,3 +51,22 @@ test "doing just what the hint says finds the room, without waiting between the 
   let_her_arrive(tab)
   expect tab.is_visible("You found Delphine the heron")
 }
+
+test "the fifth host ends the tour, and points to the next wing" {
+  tab = open_page()
+  tour = [
+    "NWNESWN",
+    "E" + "ESWN".repeat(2) + "SWNE" + "WSEN".repeat(2) + "N",
+    "S" + "ESWN".repeat(2) + "WSENWSW",
+    "EN" + "EESWWN".repeat(2),
+    "ESWN".repeat(2) + "E" + "SENW".repeat(5) + "N",
+  ]
+  for number, trail in tour {
+    if number > 0 { tab.click("Open the next invitation") }
+    walk(tab, trail)
+  }
+
+  expect tab.has_text(css(".summary"), "found 4 of 5 shortest ways")
+  tab.click("On to The Even Cloister")
+  expect tab.texts(css(".wanted")) == ["Dovecote −12"] and tab.count(css(".welcome")) == 0
+}

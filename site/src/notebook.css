@@ -1,3 +1,4 @@
 .notebook { display: flex; flex-direction: column; gap: 0.8rem; padding: 1.1rem 1.25rem; overflow-y: auto; background: var(--paper); box-shadow: var(--lift); z-index: 1 }
 .notebook > :global(*) { flex: none }
 h1 { margin: 0; font: italic 600 1.6rem/1.1 var(--font-heading) }
+.tools { display: flex; gap: 0.15rem }

@@ -2,11 +2,18 @@
 import ./circuit_list { CircuitList }
 import ./journey
 import ./letters { Invitation }
+import ./wing_picker { WingPicker }
 
 pub view Notebook() {
   <aside class="notebook" aria-label="Notebook">
     <h1>"Stairs That Never Arrive"</h1>
-    <Invitation place={journey.visit.destination} key={journey.visit.calls.size}/>
+    <div class="tools">
+      <WingPicker/>
+    </div>
+    <Invitation
+      place={journey.visit.destination}
+      key="{journey.wing.name} {journey.visit.calls.size}"
+    />
     <CircuitList/>
   </aside>
 }

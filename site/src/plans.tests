@@ -2,7 +2,8 @@ import ./stairs { leads }
 import ./treads { pace, span }
 
 test "each courtyard rises by what its wing was designed for" {
-  expect wings.map(wing => wing.courtyards.map(courtyard => courtyard.rise())) == [[7, -5]]
+  expect wings.map(wing => wing.courtyards.map(courtyard => courtyard.rise()))
+    == [[7, -5], [6, -10, 0], [-6, 10, 15], [13, -8, 0, -11, 5]]
 }
 
 test "Fig Court climbs all the way round, and Well Court descends all the way" {

@@ -14,6 +14,7 @@ pub data Tower { key name: Text, landing: Landing, stands: Behind, roof: Roof }
 
 pub data Wing {
   key name: Text,
+  motto: Text,
   gate: Landing,
   courtyards: List<Courtyard>,
   // The flights that go round no courtyard.

@@ -1,0 +1,50 @@
+import test_tabs { css, wait }
+import ./helpers { altimeter, open_page, walk }
+
+with test_tabs
+
+test "a reload keeps her height, her circuits and her invitation" {
+  tab = open_page()
+  walk(tab, "NWNESWN")
+  tab.reload()
+  expect altimeter(tab) == "+14 = 14 up − 0 down"
+  expect tab.texts(css(".medallion .rise")) == ["+7", "?"]
+  expect tab.texts(css(".wanted")) == ["Belfry +3"] and tab.count(css(".welcome")) == 0
+}
+
+test "each wing has its own walk, even if she leaves in the middle of a flight" {
+  tab = open_page()
+  walk(tab, "N")
+  tab.press("left")
+  wait(300ms)
+  tab.click("Wing")
+  tab.click("The Even Cloister")
+  wait(2s)
+  expect altimeter(tab) == "0 = 0 up − 0 down"
+  expect tab.texts(css(".medallion .name")) == ["Lime", "Echo", "Yew"]
+  tab.click("Wing")
+  tab.click("The Twin Courts")
+  expect altimeter(tab) == "+3 = 3 up − 0 down" and tab.is_focused(css(".stage"))
+}
+
+test "starting over asks first" {
+  tab = open_page()
+  walk(tab, "NWNES")
+  tab.click("Start this wing over")
+  tab.click("Cancel")
+  expect altimeter(tab) == "+10 = 10 up − 0 down"
+  tab.click("Start this wing over")
+  tab.click("Start over")
+  expect altimeter(tab) == "0 = 0 up − 0 down"
+  tab.reload()
+  expect altimeter(tab) == "0 = 0 up − 0 down" and tab.count(css(".circuit")) == 0
+}
+
+test "two tabs that steer at once end up with one visitor" {
+  (first, second) = (open_page(), open_page())
+  walk(first, "N")
+  first.press("left")
+  second.press("right")
+  wait(3s)
+  expect altimeter(first) == "+5 = 5 up − 0 down" and altimeter(second) == altimeter(first)
+}

@@ -1,0 +1,53 @@
+// Choosing a wing, and starting one over.
+import icons { Icon }
+import widgets/dialog
+import widgets/menus
+import ./journey
+import ./plans { wings }
+import ./wing { Wing }
+
+pub view WingPicker() {
+  <menus.Select aria-label="Wing" class="picker">
+    view label() { {journey.wing.name} }
+    for wing in wings {
+      <menus.Option
+        selected={wing.name == journey.wing.name}
+        aria-label={wing.name}
+        on.click={enter(wing)}
+      >
+        <span class="choice">{wing.name}<small>{wing.motto}</small></span>
+      </menus.Option>
+    }
+  </menus.Select>
+  <button
+    class="icon ghost"
+    aria-label="Start this wing over"
+    data-tip="Start this wing over"
+    on.click={await ask_to_start_over()}
+  >
+    <Icon name={icons.eraser}/>
+  </button>
+}
+
+// The focus goes to the drawing, so that the arrow keys walk and don't open the list again.
+action enter(wing: Wing) {
+  restart if running
+
+  journey.enter(wing.name)
+  await next_draw()
+  Window.focus("stage")
+}
+
+fn ask_to_start_over() {
+  name = journey.wing.name
+  detail = "You'll be back at its gate, with nothing in the notebook. The other wings are kept."
+  is_sure = await dialog.confirm(
+    "Start {name} over?",
+    detail: detail,
+    accept: "Start over",
+    is_destructive: true,
+  )
+
+  // Another tab may have moved her to another wing while the question was open.
+  if is_sure and journey.wing.name == name { journey.start_over() }
+}
