@@ -2,3 +2,4 @@
 .notebook > :global(*) { flex: none }
 h1 { margin: 0; font: italic 600 1.6rem/1.1 var(--font-heading) }
 .tools { display: flex; gap: 0.15rem }
+h2 { margin: 0 0 0.3rem; padding-bottom: 0.2rem; border-bottom: 1px solid var(--rule) }

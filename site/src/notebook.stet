@@ -1,4 +1,5 @@
 // The visitor's notebook, beside the drawing.
+import ./chart { Chart }
 import ./circuit_list { CircuitList }
 import ./journey
 import ./letters { Invitation }
@@ -14,6 +15,7 @@ pub view Notebook() {
       place={journey.visit.destination}
       key="{journey.wing.name} {journey.visit.calls.size}"
     />
-    <CircuitList/>
+    <section><h2 class="eyebrow">"Circuits"</h2><CircuitList/></section>
+    <section><h2 class="eyebrow">"Map"</h2><Chart/></section>
   </aside>
 }

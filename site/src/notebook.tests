@@ -27,3 +27,18 @@ test "lap buttons add up to just what they say, even from a landing that's off t
   expect altimeter(tab) == "−15 = 19 up − 34 down"
   expect tab.attribute(css(".visitor"), "transform") == spot
 }
+
+test "the map has each room once, in its tower and at its height, and just the weather she has seen" {
+  tab = open_page()
+  expect tab.texts(css(".chart .label")) == ["Fair morning"] and tab.texts(css(".mark")) == ["+14"]
+  walk(tab, "NWNESWN")
+  tab.click("Open the next invitation")
+  walk(tab, "SWEW")
+  expect tab.texts(css(".mark")) == ["+7", "+14", "+16", "+3"]
+  expect tab.texts(css(".met:has(.star)")) == ["+14"]
+  expect tab.attribute(css(".invited"), "transform") == "translate(221 -21)"
+  expect tab.attribute(css("[aria-label='Library +16']"), "transform") == "translate(293 -112)"
+  expect tab.attribute(css(".you"), "transform") == "translate(0 -112)"
+  expect tab.texts(css(".chart .label"))
+    == ["Fair morning", "Blossom wind", "Falling leaves", "Long sunset"]
+}

@@ -24,6 +24,18 @@ pub fn Walk.new(start: Landing) -> Walk { Walk { start, landing: start } }
 
 pub fn Walk.place(self) -> Place { Place { landing: @landing, altitude: @altitude } }
 
+// The lowest and the highest that she has been.
+pub fn Walk.range(self) -> (Int, Int) {
+  var altitude = 0, lowest = 0, highest = 0
+  for flight in @history {
+    altitude += flight.rise()
+    lowest = min(lowest, altitude)
+    highest = max(highest, altitude)
+  }
+
+  (lowest, highest)
+}
+
 // Returns false if the flight doesn't start where she stands.
 pub fn Walk.cross(edit self, flight: Flight) -> Bool {
   claim result == (flight.from == old @landing)

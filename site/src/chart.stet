@@ -1,0 +1,107 @@
+// The notebook's map: each tower as the endless column that it really is.
+import ./climate { layer, layer_height }
+import ./journey
+import ./rooms { room_at }
+import ./stairs { Landing, Place }
+import ./words { signed }
+
+const width = 330
+const step_height = 7
+const heading_height = 18
+
+// The weather is named to the left of this, and the towers stand to its right.
+const towers_left = 112
+
+fn level(altitude: Int) -> Int { -altitude * step_height }
+
+fn column(door: Landing) -> Int {
+  towers = journey.wing.towers
+  index = towers.find_where(it => it.landing == door) else panic("a door is in a tower")
+  towers_left + (width - towers_left) * (2 * index + 1) / (2 * towers.size)
+}
+
+fn ceiling(number: Int) -> Int {
+  level(number * layer_height) - layer_height * step_height / 2
+}
+
+pub view Chart() {
+  live reached = journey.walk.range()
+  live wanted = journey.visit.destination
+  live lowest = layer(min(@reached.0, @wanted.altitude)) - 1
+  live highest = layer(max(@reached.1, @wanted.altitude)) + 1
+  live top = ceiling(@highest)
+  live bottom = ceiling(@lowest - 1)
+
+  <svg
+    class="chart"
+    viewBox="0 {@top - heading_height} {width} {@bottom - @top + heading_height}"
+    role="group"
+    aria-label="Map of the rooms"
+  >
+    for number in @lowest..=@highest {
+      <Layer number={number} is_seen={layer(@reached.0) <= number <= layer(@reached.1)}/>
+    }
+    for tower in journey.wing.towers {
+      <text class="tower" x={column(tower.landing)} y={@top - 6}>{tower.name}</text>
+      <path class="shaft" d="M{column(tower.landing)} {@top}V{@bottom}"/>
+    }
+    <path
+      class="you"
+      d="M0 -4l6 4l-6 4zM{towers_left} 0H{width}"
+      transform="translate(0 {level(journey.altitude)})"
+    />
+    for place in journey.visit.rooms key (column(place.landing), place.altitude) {
+      if place != @wanted { <Mark place={place}/> }
+    }
+    <Mark place={@wanted}/>
+  </svg>
+  <p class="aside key">
+    <span>"● room found"</span>
+    <span class="gold">"● host met"</span>
+    <span class="gold">"★ shortest way"</span>
+    <span class="red">"○ invited"</span>
+  </p>
+}
+
+view Layer(number: Int, is_seen: Bool) {
+  middle = number * layer_height
+  weather = climate.weather_at(middle)
+
+  <g class="layer weather-{weather.name}" class.seen={is_seen}>
+    <rect y={ceiling(number)} width={width} height={layer_height * step_height - 1}/>
+    <text class="scale" x="29" y={level(middle) + 4}>{signed(middle)}</text>
+    if is_seen {
+      <text class="label" x="35" y={level(middle) + 4}>{weather.label}</text>
+    }
+  </g>
+}
+
+view Mark(place: Place) {
+  room = room_at(journey.wing, place)
+  calls = journey.visit.calls.filter(it => it.room == place)
+
+  // Rooms that are one step apart have their heights on opposite sides, so both can be read.
+  is_odd = place.altitude % 2 != 0
+
+  <g
+    class="mark"
+    class.met={not calls.is_empty()}
+    class.invited={place == journey.visit.destination}
+    transform="translate({column(place.landing)} {level(place.altitude)})"
+    role="img"
+    aria-label="{room.tower} {signed(place.altitude)}"
+    data-tip={room.resident}
+  >
+    if calls.any(it => it.is_shortest()) {
+      <path
+        class="star"
+        d="M0 -8l2.3 5l5.4 .6l-4 3.7l1.1 5.4l-4.8 -2.8l-4.8 2.8l1.1 -5.4l-4 -3.7l5.4 -.6z"
+      />
+    } else {
+      <circle r="4"/>
+    }
+    <text x={if is_odd { -9 } else { 9 }} y="4" text-anchor={if is_odd { "end" } else { "start" }}>
+      {signed(place.altitude)}
+    </text>
+  </g>
+}
