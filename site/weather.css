@@ -7,8 +7,9 @@
 @property --roof { syntax: "<color>"; inherits: true; initial-value: white }
 @property --window { syntax: "<color>"; inherits: true; initial-value: white }
 
+[class*="weather-"] { --stone-line: color-mix(in oklab, var(--stone-shaded) 75%, #1c1838) }
+
 .stage {
-  --stone-line: color-mix(in oklab, var(--stone-shaded) 75%, #1c1838);
   transition: 1s;
   transition-property: --sky-high, --sky-low, --stone-top, --stone-lit, --stone-shaded, --roof, --window;
 }

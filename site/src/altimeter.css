@@ -1,10 +1,15 @@
-.altimeter { display: grid; min-width: 9.5rem; padding: 0.7rem 1rem; border-radius: var(--radius); background: var(--paper); box-shadow: var(--lift) }
-.altitude { font: 700 3.4rem/1 var(--font-heading); font-variant-numeric: lining-nums tabular-nums; color: var(--thread) }
-.tally { font-size: 0.85rem; font-variant-numeric: tabular-nums; color: var(--muted-foreground) }
-.forecast { font: italic 1rem/1.5 var(--font-heading) }
+.altimeter {
+  display: grid; grid-template-columns: auto auto; justify-content: space-between; align-items: baseline;
+  padding: 0.55rem 0.9rem; border-radius: var(--radius); background: var(--paper); box-shadow: var(--lift);
+}
+.altitude, .tally { grid-column: 1 / -1; font-variant-numeric: lining-nums tabular-nums }
+.altitude { font-family: var(--font-heading); font-size: 3.2rem; line-height: 1; color: var(--thread) }
+.tally { font-size: 0.85rem; color: var(--muted-foreground) }
+.forecast { grid-area: 1 / 2; font: italic 1rem/1.3 var(--font-heading) }
 
 @media (width < 52rem) {
-  .altimeter { min-width: 0; padding: 0.4rem 0.7rem }
-  .altitude { font-size: 2rem }
+  .altimeter { flex: 0 1 9rem; grid-template-columns: auto; padding: 0.4rem 0.6rem }
+  .altitude { font-size: 2.2rem }
   .tally { font-size: 0.75rem }
+  .forecast { grid-area: auto; font-size: 0.9rem }
 }

@@ -1,3 +1,4 @@
+import icons { Icon }
 import widgets/dialog
 import widgets/shortcuts
 import widgets/toasts
@@ -8,9 +9,11 @@ import ./journey
 import ./letters { Doorstep, Welcome }
 import ./notebook { Notebook }
 import ./scene { Scene }
+import ./side_view { SideView }
 import ./sky { Drift, Sky }
 
 var listener = shortcuts.Listener()
+var shows_side_view = false
 
 fn press(event: KeyEvent) {
   order = @listener.press(event, controls.commands) else return
@@ -25,13 +28,16 @@ view Page() {
       <Sky air={journey.weather.air}/>
       <Scene key={journey.wing.name}/>
       if journey.weather.air != :stars { <Drift air={journey.weather.air}/> }
-      <div class="corner top-left"><Altimeter/></div>
-      <div class="corner bottom-left"><Controls/></div>
-      <div class="corner speech" aria-live="polite">
+      <button class="small give-away" on.click={@shows_side_view = true}>
+        <Icon name={icons.rotate_3d}/>"See it from the side"
+      </button>
+      <div class="instruments"><Altimeter/><Controls/></div>
+      <div class="speech" aria-live="polite">
         if journey.is_at_a_door { <Doorstep place={journey.walk.place()}/> }
       </div>
     </div>
     <Notebook/>
+    if @shows_side_view { <SideView on.close={@shows_side_view = false}/> }
     if journey.call is some(call) { <Welcome call={call}/> }
     <dialog.ConfirmDialog/>
     <toasts.ToastList/>

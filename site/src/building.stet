@@ -1,9 +1,10 @@
 // The stonework, painted.
 import ./masonry
+import ./shapes { Shape }
 import ./wing { Wing }
 
 pub view Building(wing: Wing) {
-  live shapes = masonry.draw(wing)
+  live stones = masonry.draw(wing)
 
   <g class="building">
     // The piers have no feet, and fade into the air below.
@@ -15,8 +16,12 @@ pub view Building(wing: Wing) {
       <stop offset="0.5"/>
       <stop offset="0.92" stop-opacity="0"/>
     </linearGradient>
-    for i, shape in @shapes key i {
-      <path class={shape.paint.name} d={shape.path}/>
-    }
+    <Stones shapes={@stones}/>
   </g>
+}
+
+pub view Stones(shapes: List<Shape>) {
+  for i, shape in shapes key i {
+    <path class={shape.paint.name} d={shape.path}/>
+  }
 }

@@ -52,11 +52,7 @@ view LapButton(circuit: Circuit, turn: Turn) {
 view Sketch(circuit: Circuit) {
   frame = masonry.frame(journey.wing)
 
-  <svg
-    class="sketch"
-    viewBox="{frame.left} {frame.top} {frame.width} {frame.height}"
-    aria-hidden="true"
-  >
+  <svg class="sketch" viewBox={frame.view_box()} aria-hidden="true">
     <Track class="others" route={journey.wing.flights()}/>
     <Track class="lap" route={circuit.lap}/>
   </svg>

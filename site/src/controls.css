@@ -2,8 +2,7 @@
 .compass { display: grid; grid-template: repeat(2, 3.3rem) / repeat(2, 3.3rem); gap: 3px }
 .others { display: grid; gap: 3px }
 
-button { min-height: 0; height: auto; border: 0; background: var(--paper); box-shadow: var(--lift) }
-button:hover:enabled { background: white }
+button { min-height: 0; height: auto; border: 0 }
 .others button { justify-content: start; padding: 0 0.7rem; font-size: 0.85rem }
 
 .way { flex-direction: column; gap: 0; padding: 0; font-weight: 700; line-height: 1.1 }

@@ -7,6 +7,7 @@ import ./treads { Point, floor_of, pace, riser, side, toward_viewer, treads_of }
 import ./wing { Wing }
 
 const pier_depth = 760
+const side_margin = 200
 const arch_segments = 28
 
 pub data Frame { left: Int, top: Int, width: Int, height: Int }
@@ -37,14 +38,20 @@ pub fn draw(wing: Wing) -> List<Shape> {
 // The part of the drawing to show at first. The piers' feet may fade away below it.
 pub fn frame(wing: Wing) -> Frame {
   points = wing.landings().map(it => floor_of(it).middle()) + wing.towers.map(it => towers.tip(it))
+  around(points, above: 160, below: 440)
+}
+
+pub fn around(points: [Point], above: Int = 0, below: Int = 0) -> Frame {
   (xs, ys) = (points.map(it => it.x).sorted(), points.map(it => it.y).sorted())
   Frame {
-    left: xs[0] - 200,
-    top: ys[0] - 160,
-    width: xs[xs.size - 1] - xs[0] + 400,
-    height: ys[ys.size - 1] - ys[0] + 600,
+    left: xs[0] - side_margin,
+    top: ys[0] - above,
+    width: xs[xs.size - 1] - xs[0] + 2 * side_margin,
+    height: ys[ys.size - 1] - ys[0] + above + below,
   }
 }
+
+pub fn Frame.view_box(self) -> Text { "{@left} {@top} {@width} {@height}" }
 
 fn nearness(landing: Landing) -> Int { landing.east + landing.south }
 
@@ -112,6 +119,4 @@ fn arch_curve(start: Point, end: Point) -> List<Point> {
   })
 }
 
-fn scaled(length: Int, share: F64) -> Int {
-  (F64(length) * share).round().to_int() else panic("a share of a length is finite")
-}
+fn scaled(length: Int, share: F64) -> Int { shapes.rounded(F64(length) * share) }

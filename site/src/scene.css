@@ -5,3 +5,8 @@
 .thread { stroke: var(--thread); stroke-width: 5 }
 .planned { stroke: #33222e; stroke-width: 12; stroke-dasharray: 0 32; opacity: 0.55 }
 .chosen { fill: #ffd257; opacity: 0.75 }
+
+/* On a phone the drawing is fitted above the controls, and only its piers hang behind them. */
+@media (width < 52rem) and (orientation: portrait) {
+  .drawing { top: 2rem; height: calc(100% - 10rem); overflow: visible }
+}

@@ -79,7 +79,7 @@ pub view Scene() {
   <svg
     class="drawing"
     class.pointing={@hovered is not none}
-    viewBox="{@frame.left} {@frame.top} {@frame.width} {@frame.height}"
+    viewBox={@frame.view_box()}
     role="img"
     aria-label="A drawing of {journey.wing.name}"
     on.pointerdown={if event.button == 0 { @pointers.press(event) }}

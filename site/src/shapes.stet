@@ -55,3 +55,5 @@ pub fn opening(paint: Paint, facing: Facing, sill: Point, reach: Int, height: In
 }
 
 pub fn halfway(a: Point, b: Point) -> Point { Point { x: (a.x + b.x) / 2, y: (a.y + b.y) / 2 } }
+
+pub fn rounded(length: F64) -> Int { length.round().to_int() else panic("a length is finite") }
