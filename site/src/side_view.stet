@@ -13,7 +13,7 @@ const most_flights = 16
 // A thread that's shorter than a lap has nothing to give away.
 const fewest_flights = 4
 
-const resting_degrees = 100.0
+const resting_degrees = 70.0
 const turning_ms = 3000.0
 
 pub view SideView(on.close) {

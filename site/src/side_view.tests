@@ -13,7 +13,7 @@ test "the side view shows her own thread, turns by itself, and yields to the sli
   expect tab.attribute(css(".climber"), "transform") != "translate(0 0)"
   tab.type("Turn", "180")
   wait(2s)
-  expect tab.attribute(css(".climber"), "transform") == "translate(0 1920)"
+  expect tab.attribute(css(".climber"), "transform") == "translate(0 1488)"
 }
 
 test "before she has walked, it shows an example and says so" {

@@ -9,6 +9,7 @@ import ./treads { Point, pace, riser, side, tread_start }
 pub data Block { east: F64, south: F64, height: Int, length: F64, breadth: F64, top: Paint }
 
 const width = F64(side * pace)
+const sinking_degrees = 70.0
 
 table bearing(heading: Heading) -> (F64, F64) {
   :north => (0.0, -1.0)
@@ -68,10 +69,18 @@ pub fn Block.point(self, degrees: F64, share: (F64, F64) = (0.0, 0.0)) -> Point 
   (east, south) = (@east + share.0 * @length, @south + share.1 * @breadth)
   (sin, cos) = (degrees.to_radians().sin(), degrees.to_radians().cos())
   (turned_east, turned_south) = (east * cos + south * sin, south * cos - east * sin)
+  (depth, height) = foreshortening(degrees)
   Point {
     x: shapes.rounded(3.0 * (turned_east - turned_south)),
-    y: shapes.rounded(2.0 * (turned_east + turned_south)) - riser * @height,
+    y: shapes.rounded(2.0 * depth * (turned_east + turned_south) - height * F64(riser * @height)),
   }
+}
+
+// The eye sinks as it moves away from the drawing's point of view, so that the laps show as
+// storeys. This is how much depths shrink for that, and how much heights grow.
+fn foreshortening(degrees: F64) -> (F64, F64) {
+  sunk = min(min(degrees, 360.0 - degrees) / sinking_degrees, 1.0)
+  (1.0 - 0.7 * sunk, 1.0 + 0.25 * sunk)
 }
 
 // Each block rests on another, so that the steps hold together. They're seen from above, so a

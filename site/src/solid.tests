@@ -12,5 +12,5 @@ test "a lap of Fig Court really ends seven paces east, seven south and seven ste
   end = build(wings[0].courtyards[0].lap()).last() else panic("a solid has blocks")
   expect (end.east, end.south, end.height) == (84.0, 84.0, 7)
   expect end.point(0.0) == Point { x: 0, y: 0 }
-  expect end.point(90.0) == Point { x: 504, y: -336 }
+  expect end.point(90.0) == Point { x: 504, y: -420 }
 }
