@@ -5,6 +5,7 @@ import widgets/toasts
 import widgets/tooltips
 import ./altimeter { Altimeter }
 import ./controls { Controls }
+import ./help { FirstTip }
 import ./journey
 import ./letters { Doorstep, Welcome }
 import ./notebook { Notebook }
@@ -33,6 +34,7 @@ view Page() {
       </button>
       <div class="instruments"><Altimeter/><Controls/></div>
       <div class="speech" aria-live="polite">
+        if journey.walk_at_end.history.is_empty() { <FirstTip/> }
         if journey.is_at_a_door { <Doorstep place={journey.walk.place()}/> }
       </div>
     </div>

@@ -1,4 +1,5 @@
-import test_tabs { css, open_tab }
+import test_tabs { css, open_tab, role }
+import ./helpers { altimeter, open_page, walk }
 
 with test_tabs
 
@@ -7,4 +8,33 @@ test "the drawing has a tread for each step, and one more for each flight" {
 
   // Ten flights have 11 steps round the courtyards, and 4, 4 and 3 on the spurs.
   expect tab.count(css(".building .tread")) == 22 + 10
+}
+
+test "the first screen says what to do, until she does it" {
+  tab = open_page()
+  expect tab.is_visible("Click a landing to walk there.")
+  walk(tab, "N")
+  expect not tab.is_visible("Click a landing to walk there.")
+}
+
+test "she doesn't walk while the help is open" {
+  tab = open_page()
+  tab.click("How to play")
+  tab.press("up")
+  tab.click("Close")
+  expect tab.is_disabled("Stop") and altimeter(tab) == "0 = 0 up − 0 down"
+}
+
+test "the sound is off until it's asked for, and she can walk with it on" {
+  tab = open_page()
+  expect tab.attribute(role(:button, "Musical steps"), "aria-pressed") == "false"
+  tab.click("Musical steps")
+  walk(tab, "N")
+  expect tab.attribute(role(:button, "Musical steps"), "aria-pressed") == "true"
+  expect altimeter(tab) == "+3 = 3 up − 0 down"
+}
+
+test "no run of clicks and reloads breaks the page" {
+  set_time_limit(120s)
+  open_page().run_random_steps(80)
 }

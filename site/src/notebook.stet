@@ -1,6 +1,8 @@
 // The visitor's notebook, beside the drawing.
 import ./chart { Chart }
 import ./circuit_list { CircuitList }
+import ./footsteps { SoundButton }
+import ./help { HelpButton }
 import ./journey
 import ./letters { Invitation }
 import ./wing_picker { WingPicker }
@@ -10,6 +12,8 @@ pub view Notebook() {
     <h1>"Stairs That Never Arrive"</h1>
     <div class="tools">
       <WingPicker/>
+      <SoundButton/>
+      <HelpButton/>
     </div>
     <Invitation
       place={journey.visit.destination}

@@ -1,0 +1,44 @@
+// How to play.
+import icons { Icon }
+import widgets/dialog
+import widgets/shortcuts
+import ./controls
+
+// This is over the drawing until she first moves.
+pub view FirstTip() {
+  <p class="first-tip">
+    <b>"Click a landing to walk there."</b>
+    " Go right round a courtyard and you'll be back where you began, but perhaps not at the same height."
+  </p>
+}
+
+pub view HelpButton() {
+  var is_open = false
+
+  <button
+    class="icon ghost"
+    aria-label="How to play"
+    data-tip="How to play"
+    on.click={@is_open = true}
+  >
+    <Icon name={icons.circle_question_mark}/>
+  </button>
+  if @is_open {
+    <dialog.Dialog aria-label="About the building" on.close={@is_open = false}>
+      <h2>"About the building"</h2>
+      <p>
+        "The builders read some plans upside down, and now certain stairs climb all the way round to "
+        "where they started. The stones are the same after each lap, but you're on another floor, "
+        "with its own weather and its own residents."
+      </p>
+      <p>
+        "Your altitude is the steps that you've climbed minus those that you've descended. To answer "
+        "an invitation, come to the right door at the right altitude. Learn what each circuit does, "
+        "and combine them: +7 and −5 make +2. The fewest flights earn a star."
+      </p>
+      <p>"Click a landing or a tower to walk there. Drag to pan, and scroll or pinch to zoom."</p>
+      <shortcuts.Sheet commands={controls.commands}/>
+      <footer><button class="primary" on.click={@is_open = false}>"Close"</button></footer>
+    </dialog.Dialog>
+  }
+}
