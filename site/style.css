@@ -21,16 +21,30 @@ main { display: grid; grid-template: 100dvh / minmax(0, 1fr) 23rem; background: 
 .instruments { inset: auto auto 1rem 1rem; display: grid; gap: 0.5rem }
 .speech { inset: auto 1rem 1rem 17rem; display: flex; justify-content: end }
 .give-away { inset: 0.5rem auto auto 0.5rem }
-.stage .zoomable-buttons { inset: 0.5rem 0.5rem auto auto }
+.stage .zoomable-buttons { inset: 0.5rem 0.5rem auto auto; z-index: 1 }
 .stage button { background: var(--paper); box-shadow: var(--lift); pointer-events: auto }
 .stage button:hover:enabled { background: white }
 .toasts { --toasts-inset: auto 0.5rem 0.5rem auto }
 
+dialog { background: var(--paper) }
+dialog h2 { font: 600 1.4rem/1.2 var(--font-heading) }
+
 .eyebrow { font: 600 0.7rem/1.4 var(--font-sans); letter-spacing: 0.1em; text-transform: uppercase; color: var(--muted-foreground) }
 .aside { margin: 0.4rem 0 0; font-size: 0.85rem; color: var(--muted-foreground) }
 
-@media (width < 52rem) {
-  main { grid-template: max(72dvh, 22rem) auto / minmax(0, 1fr) }
+/* A tall stage has no room beside the drawing, so the instruments go in a row below it. */
+@media (width < 75rem) and (height >= 32rem) {
   .instruments { inset: auto 0.5rem 0.5rem; display: flex; justify-content: space-between }
   .speech { inset: auto 0.5rem 7.7rem }
+}
+
+@media (width < 52rem) or (height < 32rem) {
+  main { display: block }
+  .stage { height: 88dvh }
+}
+
+/* On a phone the stage stays in sight, so that a lap that's begun from the notebook can be watched. */
+@media (width < 52rem) and (orientation: portrait) {
+  .stage { position: sticky; top: -2.75rem; z-index: 2; height: 72dvh }
+  .notebook button { scroll-margin-top: 72dvh }
 }

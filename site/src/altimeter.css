@@ -7,7 +7,7 @@
 .tally { font-size: 0.85rem; color: var(--muted-foreground) }
 .forecast { grid-area: 1 / 2; font: italic 1rem/1.3 var(--font-heading) }
 
-@media (width < 52rem) {
+@media (width < 75rem) and (height >= 32rem) {
   .altimeter { flex: 0 1 9rem; grid-template-columns: auto; padding: 0.4rem 0.6rem }
   .altitude { font-size: 2.2rem }
   .tally { font-size: 0.75rem }

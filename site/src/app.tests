@@ -38,3 +38,14 @@ test "no run of clicks and reloads breaks the page" {
   set_time_limit(120s)
   open_page().run_random_steps(80)
 }
+
+test "the page fits, and the instruments are clear of the visitor, on screens of each shape" {
+  set_time_limit(120s)
+  tab = open_page()
+  for (width, height) in [(360, 700), (844, 390), (1024, 768), (1440, 860)] {
+    tab.resize(width, height)
+    expect not tab.overflows_horizontally(css("html"))
+    (her, panel) = (tab.bounding_box(css(".visitor")), tab.bounding_box(css(".instruments")))
+    expect her.x > panel.x + panel.width or her.y + her.height < panel.y
+  }
+}

@@ -1,4 +1,4 @@
-ul { margin: 0; padding: 0 }
+ul { margin: 0; padding: 0; max-height: 18rem; overflow-y: auto }
 li { display: flex; align-items: center; gap: 0.35rem; padding: 0.25rem 0; border-bottom: 1px solid var(--rule) }
 li > div { flex: 1; display: grid; line-height: 1.25 }
 strong { font-family: var(--font-heading) }

@@ -8,7 +8,11 @@ import ./controls
 pub view FirstTip() {
   <p class="first-tip">
     <b>"Click a landing to walk there."</b>
-    " Go right round a courtyard and you'll be back where you began, but perhaps not at the same height."
+    <span class="wide-only">
+      " Go all the way round a courtyard, and you'll be back where you began, but perhaps not at "
+      "the same height."
+    </span>
+    <span class="narrow-only">" Try going round a courtyard."</span>
   </p>
 }
 

@@ -3,11 +3,12 @@ import math { pi }
 import ./shapes { Shape, halfway, opening, polygon, sides, square, top, wall }
 import ./stairs { Flight, Landing }
 import ./towers
-import ./treads { Point, floor_of, pace, riser, side, toward_viewer, treads_of }
+import ./treads { Point, Slab, floor_of, pace, riser, side, toward_viewer, treads_of }
 import ./wing { Wing }
 
 const pier_depth = 760
 const side_margin = 200
+const shadow_length = 19
 const arch_segments = 28
 
 pub data Frame { left: Int, top: Int, width: Int, height: Int }
@@ -71,7 +72,6 @@ fn staircase(flight: Flight) -> List<Shape> {
   var stones =
     arch(slabs.flat_map(it => [if runs_east { it.left } else { it.right }, it.near]), runs_east)
   for i, slab in slabs {
-    // A flight that climbs toward the viewer has its risers turned away.
     if flight.rise() < 0 and i < slabs.size - 1 {
       stones.push(
         if runs_east {
@@ -83,9 +83,20 @@ fn staircase(flight: Flight) -> List<Shape> {
     }
 
     stones.push(top(:tread, slab))
+    if flight.rise() > 0 and i < slabs.size - 1 { stones.push(shadow(slab, runs_east)) }
   }
 
   stones
+}
+
+// A flight that climbs toward the viewer has its risers turned away, so each is marked by the
+// shadow at its foot.
+fn shadow(slab: Slab, runs_east: Bool) -> Shape {
+  (back, corner) = if runs_east { (slab.left, slab.right) } else { (slab.right, slab.left) }
+  length = min(shadow_length, (slab.near.y - back.y) / 2)
+  reach =
+    [corner, slab.near].map(it => if runs_east { it.east(-length) } else { it.south(-length) })
+  polygon(:shadow, reach + [slab.near, corner])
 }
 
 // The wall under a flight whose near side has this outline, and the underside of its arch.

@@ -6,7 +6,7 @@
 .planned { stroke: #33222e; stroke-width: 12; stroke-dasharray: 0 32; opacity: 0.55 }
 .chosen { fill: #ffd257; opacity: 0.75 }
 
-/* On a phone the drawing is fitted above the controls, and only its piers hang behind them. */
-@media (width < 52rem) and (orientation: portrait) {
+/* In a tall stage the drawing is fitted above the controls, and only its piers hang behind them. */
+@media (width < 75rem) and (height >= 32rem) {
   .drawing { top: 2rem; height: calc(100% - 10rem); overflow: visible }
 }

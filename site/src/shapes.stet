@@ -10,6 +10,7 @@ pub type Paint =
   | lit_pier
   | shaded_pier
   | inlay
+  | shadow
   | window
   | door
   | lit_roof

@@ -9,3 +9,7 @@ circle, rect { fill: var(--paper); stroke: var(--stone-line); stroke-width: 3 }
 .signboard rect { stroke: none; opacity: 0.85 }
 .wanted rect { fill: var(--thread); opacity: 1 }
 .wanted text { fill: white; font-weight: 700 }
+
+@media (width < 36rem) {
+  .signboard > *, .medallion > * { scale: 1.25 }
+}

@@ -93,12 +93,13 @@ pub fn draw(blocks: [Block], degrees: F64) -> List<Shape> {
 fn faces(block: Block, degrees: F64) -> List<Shape> {
   corners =
     [(-0.5, -0.5), (0.5, -0.5), (0.5, 0.5), (-0.5, 0.5)].map(it => block.point(degrees, share: it))
+  thickness = shapes.rounded(F64(riser) * foreshortening(degrees).1)
   var seen = List<Shape>()
   for i, start in corners {
     // The corners go clockwise, so the sides that face the viewer run from right to left.
     end = corners[(i + 1) % 4]
     if end.x < start.x {
-      seen.push(shapes.wall(if end.y < start.y { :lit } else { :shaded }, start, end, riser))
+      seen.push(shapes.wall(if end.y < start.y { :lit } else { :shaded }, start, end, thickness))
     }
   }
 
