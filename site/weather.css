@@ -9,11 +9,6 @@
 
 [class*="weather-"] { --stone-line: color-mix(in oklab, var(--stone-shaded) 75%, #1c1838) }
 
-.stage {
-  transition: 1s;
-  transition-property: --sky-high, --sky-low, --stone-top, --stone-lit, --stone-shaded, --roof, --window;
-}
-
 .weather-fair {
   --sky-high: #7fc4e0; --sky-low: #fbeed7; --orb: #fffbe6; --clouds: 0.6;
   --stone-top: #fff4de; --stone-lit: #f0b992; --stone-shaded: #b9756f; --roof: #3f9c9a; --window: #59394f;

@@ -1,3 +1,6 @@
+/* The fade is here and not on the stage, since all that's inside it is restyled for each frame. */
+.building { transition: 0.8s; transition-property: --stone-top, --stone-lit, --stone-shaded, --roof, --window }
+
 path { stroke-linejoin: round }
 
 .floor, .tread { fill: var(--stone-top); stroke: var(--stone-line); stroke-width: 3 }

@@ -1,5 +1,5 @@
-.sky, .drift, .lights { position: absolute; inset: 0; overflow: hidden; pointer-events: none }
-.sky { background: linear-gradient(var(--sky-high), var(--sky-low) 90%) }
+.sky, .air, .drift, .lights { position: absolute; inset: 0; overflow: hidden; pointer-events: none }
+.air { background: linear-gradient(var(--sky-high), var(--sky-low) 90%); transition: --sky-high 0.8s, --sky-low 0.8s }
 
 .orb {
   position: absolute; top: var(--orb-top, 9%); left: 54%; width: min(11vmin, 6rem); aspect-ratio: 1;

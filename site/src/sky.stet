@@ -23,6 +23,7 @@ fn scatter(count: Int, seed: Int) -> List<Mote> {
 
 pub view Sky(air: Air) {
   <div class="sky" aria-hidden="true">
+    <div class="air"></div>
     <div class="lights"></div>
     if air == :stars { <Drift air={air}/> }
     <div class="orb"></div>
