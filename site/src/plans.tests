@@ -1,5 +1,5 @@
 import ./stairs { leads }
-import ./treads { pace, span }
+import ./treads { pace, span, treads_of }
 
 test "each courtyard rises by what its wing was designed for" {
   expect wings.map(wing => wing.courtyards.map(courtyard => courtyard.rise()))
@@ -34,4 +34,24 @@ test "every flight is long enough that no tread is hidden behind the next" {
   for flight in wings.flat_map(wing => wing.flights()) {
     expect span(flight) > flight.rise().abs() * pace
   }
+}
+
+test "flights that share no landing never touch in the drawing" {
+  for wing in wings {
+    for flight in wing.flights() {
+      ends = [flight.from, flight.to]
+      others = wing.flights().filter(it => not ends.has(it.from) and not ends.has(it.to))
+      for slab in treads_of(flight) {
+        for other in others.flat_map(it => treads_of(it)) {
+          expect is_behind(slab, other) or is_behind(other, slab)
+        }
+      }
+    }
+  }
+}
+
+// Whether the one slab ends before the other starts, going east or going south.
+fn is_behind(slab: treads.Slab, other: treads.Slab) -> Bool {
+  (across, down) = (other.far.x - slab.near.x, other.far.y - slab.near.y)
+  3 * down + 2 * across > 0 or 3 * down - 2 * across > 0
 }

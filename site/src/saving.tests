@@ -48,3 +48,21 @@ test "two tabs that steer at once end up with one visitor" {
   wait(3s)
   expect altimeter(first) == "+5 = 5 up − 0 down" and altimeter(second) == altimeter(first)
 }
+
+test "a walk of 20,000 flights is read back, and goes on" {
+  set_time_limit(120s)
+  tab = open_page()
+  trail = "N" + ("NESW".repeat(50) + "ENWS".repeat(50)).repeat(50)
+  tab.store(:local, "diary", `{"wing":"","trails":{"The Twin Courts":"` + trail + `"}}`)
+  tab.reload()
+  walk(tab, "W")
+  expect altimeter(tab) == "+5 = 12505 up − 12500 down"
+}
+
+test "a diary that can't be read starts her at the gate" {
+  tab = open_page()
+  tab.store(:local, "diary", "scribbles")
+  tab.reload()
+  walk(tab, "N")
+  expect altimeter(tab) == "+3 = 3 up − 0 down"
+}

@@ -9,10 +9,8 @@ import ./shapes
 import ./signs { CourtyardSign, TowerSign }
 import ./stairs { Landing }
 import ./treads { floor_of }
-import ./viewing
+import ./viewing { closest_scale }
 import ./visitor { Track, Visitor }
-
-const closest_scale = 4.0
 
 pub view Scene() {
   var pointers = gestures.Pointers.new()

@@ -6,6 +6,8 @@ import ./towers
 import ./treads { Point, floor_of }
 import ./wing { Tower, Wing }
 
+pub const closest_scale = 4.0
+
 // How near a landing's middle, in the drawing's units, the pointer has to be to choose it.
 const landing_reach = 290.0
 const tower_reach = 110.0

@@ -35,3 +35,10 @@ test "retracing any route undoes it" (stops: List<Landing>) {
   expect walk.place() == Place { landing: top, altitude: 0 }
   expect walk.thread.is_empty()
 }
+
+// Several claims rest on `leads`, so it's tried on routes that it has to refuse.
+test "a route with a gap in it, or with the wrong ends, leads nowhere" {
+  expect leads(lap, top, top) and leads([], top, top)
+  expect not leads([lap[0], lap[3]], top, top)
+  expect not leads(lap, right, top) and not leads(lap, top, right) and not leads([], top, right)
+}

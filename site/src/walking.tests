@@ -9,6 +9,8 @@ test "a lap ends at the same spot in the drawing, seven steps higher" {
   walk(tab, "N")
   expect altimeter(tab) == "+3 = 3 up − 0 down"
   expect tab.attribute(css(".visitor"), "transform") == "translate(36 672)"
+  expect tab.attribute(css(".thread"), "d")
+    == "M36 672L-30 716L-66 788L-90 804L-126 876L-150 892L-186 964L-252 1008"
   walk(tab, "WNES")
   expect altimeter(tab) == "+10 = 10 up − 0 down"
   expect tab.attribute(css(".visitor"), "transform") == "translate(36 672)"
