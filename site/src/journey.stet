@@ -141,6 +141,7 @@ fn advance(seconds: F64) {
   if @gone < stride.length(flight) { return }
   @gone = 0.0
   _ = @ahead.remove(0)
+  if @wing.tower_at(flight.to) is some(tower) { @faces_left = tower.stands == :to_the_west }
   for discovery in @visit.cross(@wing, flight) { announce(discovery) }
   save(@walk.history)
 }

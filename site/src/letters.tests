@@ -70,3 +70,11 @@ test "the fifth host ends the tour, and points to the next wing" {
   tab.click("On to The Even Cloister")
   expect tab.texts(css(".wanted")) == ["Dovecote −12"] and tab.count(css(".welcome")) == 0
 }
+
+test "she turns to face whoever is at the door" {
+  tab = open_page()
+  walk(tab, "N")
+  expect tab.attribute(css(".visitor > g"), "transform") == "scale(1 1)"
+  walk(tab, "WN")
+  expect tab.attribute(css(".visitor > g"), "transform") == "scale(-1 1)"
+}
