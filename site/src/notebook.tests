@@ -42,3 +42,20 @@ test "the map has each room once, in its tower and at its height, and just the w
   expect tab.texts(css(".chart .label"))
     == ["Fair morning", "Blossom wind", "Falling leaves", "Long sunset"]
 }
+
+test "a lap that's asked for while she's walking starts from where she's going" {
+  tab = open_page()
+  walk(tab, "NWNES")
+  tab.press("left")
+  tab.click("−7: counterclockwise round Fig Court")
+  let_her_arrive(tab)
+  expect altimeter(tab) == "+5 = 12 up − 7 down"
+}
+
+test "a circuit's sketch has all of its flights, and the map keeps the depths that she has left" {
+  tab = open_page()
+  walk(tab, "N" + "NESW".repeat(2) + "ENWS".repeat(2))
+  sketch = tab.attribute(css(".sketch .lap"), "d") else ""
+  expect sketch.bytes.count(byte => byte == 'M') == 4
+  expect tab.texts(css(".chart .label")) == ["Soft rain", "Fair morning", "Blossom wind"]
+}

@@ -25,6 +25,8 @@ test "each wing has its own walk, even if she leaves in the middle of a flight" 
   tab.click("Wing")
   tab.click("The Twin Courts")
   expect altimeter(tab) == "+3 = 3 up − 0 down" and tab.is_focused(css(".stage"))
+  tab.press("left")
+  expect tab.attribute(css(".visitor"), "transform") == "translate(36 672)"
 }
 
 test "starting over asks first" {

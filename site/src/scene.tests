@@ -59,3 +59,11 @@ test "the camera follows her when it's zoomed in" {
   (her, stage) = (tab.bounding_box(css(".visitor")), tab.bounding_box(css(".stage")))
   expect 0.0 < her.x < stage.width - her.width and 0.0 < her.y < stage.height - her.height
 }
+
+test "pointing at a landing shows the way there from where she is" {
+  tab = open_page()
+  walk(tab, "N")
+  expect tab.attribute(css(".planned"), "d") == ""
+  tab.point_at(css(".drawing"), -252.0, 1008.0)
+  expect tab.attribute(css(".planned"), "d") == tab.attribute(css(".thread"), "d")
+}
