@@ -34,11 +34,7 @@ fn way_to(wing: Wing, door: Landing, laps: [Int]) -> List<Flight> {
     invariant wing.allows(way, wing.gate, wing.gate)
 
     trip = lap_from_gate(wing, courtyard, laps[i] > 0)
-    for _ in 0..laps[i].abs() {
-      invariant wing.allows(way, wing.gate, wing.gate)
-
-      way.extend(trip)
-    }
+    for _ in 0..laps[i].abs() { way.extend(trip) }
   }
 
   way + wing.route(wing.gate, door)

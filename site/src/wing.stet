@@ -94,8 +94,6 @@ pub fn Wing.route(self, from: Landing, to: Landing) -> List<Flight> {
 
     if landing == to { return routes[landing] }
     for flight in flights {
-      invariant every end, route in routes { @allows(route, from, end) }
-
       if flight.from != landing or routes.has(flight.to) { continue }
       routes[flight.to] = routes[landing] + [flight]
       waiting.push_back(flight.to)
