@@ -1,7 +1,12 @@
-import test_tabs { css }
+import test_tabs { BrowserTab, css }
 import ./helpers { altimeter, let_her_arrive, open_page, walk }
 
 with test_tabs
+
+// Each circuit's name, and then its clockwise rise.
+fn noted(tab: BrowserTab) -> List<Text> {
+  tab.texts(css(".circuit strong, .circuit button:first-of-type"))
+}
 
 test "a courtyard's rise is a secret until she has been round it, and is then noted once" {
   tab = open_page()
@@ -58,4 +63,62 @@ test "a circuit's sketch has all of its flights, and the map keeps the depths th
   sketch = tab.attribute(css(".sketch .lap"), "d") else ""
   expect sketch.bytes.count(byte => byte == 'M') == 4
   expect tab.texts(css(".chart .label")) == ["Soft rain", "Fair morning", "Blossom wind"]
+}
+
+test "a lap that looks in at the Belfry is noted, and its button leaves the Belfry out" {
+  tab = open_page()
+  walk(tab, "NWNENS")
+  expect tab.count(css(".circuit")) == 0
+  walk(tab, "S")
+  expect altimeter(tab) == "+10 = 14 up − 4 down"
+  expect tab.texts(css(".medallion .rise")) == ["+7", "?"]
+  expect tab.is_visible("New circuit: Fig Court, +7 clockwise and −7 the other way.")
+  spot = tab.attribute(css(".visitor"), "transform")
+  tab.click("−7: counterclockwise round Fig Court")
+  let_her_arrive(tab)
+  expect altimeter(tab) == "+3 = 14 up − 11 down"
+  expect tab.attribute(css(".visitor"), "transform") == spot
+  expect (tab.stored(:local, "diary") else "").contains(`"NWNENSSNWSE"`)
+}
+
+test "a step back in the middle of a lap doesn't spoil it" {
+  tab = open_page()
+  walk(tab, "NNES")
+  tab.click("Step back")
+  walk(tab, "SW")
+  expect altimeter(tab) == "−2 = 4 up − 6 down" and noted(tab) == ["Well Court", "−5"]
+}
+
+test "a counterclockwise lap with two side trips is noted, and still is after a reload" {
+  tab = open_page()
+  walk(tab, "NNNSWSWEE")
+  expect altimeter(tab) == "−4 = 11 up − 15 down" and noted(tab) == ["Fig Court", "+7"]
+  tab.reload()
+  expect altimeter(tab) == "−4 = 11 up − 15 down" and noted(tab) == ["Fig Court", "+7"]
+}
+
+test "a lap of both courtyards, with side trips, gives away neither one's rise" {
+  tab = open_page()
+  walk(tab, "NWWENENSESW")
+  expect altimeter(tab) == "+5 = 17 up − 12 down" and noted(tab) == ["Fig and Well Courts", "+2"]
+  expect tab.texts(css(".medallion .rise")) == ["?", "?"]
+}
+
+test "going three quarters of the way round, and coming back, notes nothing" {
+  tab = open_page()
+  walk(tab, "NWNEWSE")
+  expect altimeter(tab) == "+3 = 9 up − 6 down" and noted(tab).is_empty()
+}
+
+test "a lap of one courtyard and then of the other isn't a lap of both" {
+  tab = open_page()
+  walk(tab, "NENWSNWSE")
+  expect tab.texts(css(".altitude")) == ["+1"]
+  expect noted(tab) == ["Well Court", "−5", "Fig Court", "+7"]
+}
+
+test "a side trip still counts against the star" {
+  tab = open_page()
+  walk(tab, "NWNENSSWN")
+  expect tab.texts(css(".score")) == ["You took 9 flights. The shortest way takes 7."]
 }
