@@ -61,6 +61,15 @@ test "a walk of 20,000 flights is read back, and goes on" {
   expect altimeter(tab) == "+5 = 12505 up − 12500 down"
 }
 
+test "a saved walk gains the circuit that it went round between calls at the towers" {
+  tab = open_page()
+  trail = "N" + "WWENENSS".repeat(3)
+  tab.store(:local, "diary", `{"wing":"","trails":{"The Twin Courts":"` + trail + `"}}`)
+  tab.reload()
+  expect altimeter(tab) == "+24 = 48 up − 24 down"
+  expect tab.texts(css(".circuit strong, .wanted")) == ["Belfry +3", "Fig Court"]
+}
+
 test "a diary that can't be read starts her at the gate" {
   tab = open_page()
   tab.store(:local, "diary", "scribbles")

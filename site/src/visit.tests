@@ -1,5 +1,9 @@
+import random
+import ./diary
 import ./plans { wings }
-import ./stairs { total_rise }
+import ./stairs { leads, retraced, total_rise }
+import ./wing { Courtyard }
+import ./words
 
 // The route that the hint describes: some laps, and then straight to the door.
 fn advised(wing: Wing, from: Place, room: Place) -> List<Flight> {
@@ -30,4 +34,89 @@ test "in every wing, the hints answer one invitation after another, well past th
 
     expect visit.calls.all(call => 0 < call.fewest <= call.flights)
   }
+}
+
+// A slow model of the README's rule for circuits follows. It shares none of the page's code for it.
+fn without_side_trips(route: [Flight]) -> List<Flight> {
+  for i in 1..route.size {
+    if route[i] == route[i - 1].reversed() {
+      return without_side_trips(route[..i - 1] + route[i + 1..])
+    }
+  }
+
+  route
+}
+
+// For each choice of courtyards, the clockwise flights that no two of them share, in any order.
+fn outlines(wing: Wing) -> List<Circuit> {
+  var choices: List<List<Courtyard>> = [[]]
+  for courtyard in wing.courtyards { choices += choices.map(it => it + [courtyard]) }
+  choices[1..].map(courtyards => {
+    flights = courtyards.flat_map(it => it.lap())
+    Circuit {
+      name: words.courts(courtyards.map(it => it.name)),
+      lap: flights.filter(it => not flights.has(it.reversed())),
+    }
+  })
+}
+
+fn has_same_flights(a: [Flight], b: [Flight]) -> Bool {
+  a.size == b.size and a.all(it => b.has(it))
+}
+
+fn closed_by_the_rule(possible: [Circuit], history: [Flight]) -> Circuit? {
+  for since in reverse 0..history.size {
+    if history[since].from != history[history.size - 1].to { continue }
+    left = without_side_trips(history[since..])
+    if Set.of(left.map(it => it.to)).size < left.size { continue }
+    for circuit in possible {
+      if [left, retraced(left)].any(it => has_same_flights(circuit.lap, it)) { return circuit }
+    }
+  }
+
+  none
+}
+
+// Walks one flight, and expects the notebook to gain just what the rule says.
+fn cross_by_the_rule(edit visit: Visit, wing: Wing, possible: [Circuit], flight: Flight) {
+  before = copy visit.circuits
+  announced = visit.cross(wing, flight).filter(it => it is :circuit(_))
+  closed = closed_by_the_rule(possible, visit.walk.history)
+  due = possible.filter(it => it == closed and not before.any(known => known.name == it.name))
+  expect visit.circuits.map(it => it.name) == (before + due).map(it => it.name)
+  expect announced == visit.circuits[before.size..].map(it => Discovery.circuit(it))
+  for i, circuit in visit.circuits[before.size..] {
+    expect has_same_flights(due[i].lap, circuit.lap)
+    for turn in circuits.Turn.all {
+      expect leads(circuits.round_trip(wing, circuit, turn, wing.gate), wing.gate, wing.gate)
+    }
+  }
+}
+
+test "in every wing, a walk that keeps doubling back notes just what the rule says" (seed: u16) {
+  var rng = random.new(seed)
+  for wing in wings {
+    (flights, possible) = (wing.flights(), outlines(wing))
+    var visit = Visit(wing)
+    while visit.walk.history.size < 80 {
+      thread = copy visit.walk.thread
+      exits = flights.filter(it => it.from == visit.walk.landing)
+      route: List<Flight> = if rng.below(12) == 0 {
+        retraced(thread[rng.below(thread.size + 1)..])
+      } else {
+        [exits[rng.below(exits.size)]]
+      }
+
+      for flight in route { cross_by_the_rule(edit visit, wing, possible, flight) }
+    }
+  }
+}
+
+test "a side trip can be as long as she likes, and go round other courtyards" {
+  trail = "NWNE" + "ESWN".repeat(200) + "SENW".repeat(200) + "SW"
+  var visit = Visit(wings[0])
+  for flight in diary.read_route(wings[0], trail) { _ = visit.cross(wings[0], flight) }
+  expect visit.walk.history.size == trail.size
+  expect visit.circuits.map(it => (it.name, it.lap.size))
+    == [("Fig and Well Courts", 6), ("Well Court", 4), ("Fig Court", 4)]
 }
