@@ -24,13 +24,15 @@ It's written in Stet, whose pages are experimental. It has been tried only in Ch
 
 **A destination is only at a height that the loops can produce.** It's proved that every invitation that's made is to a tower's door, with a route from the gate, along the wing's own flights, that ends at exactly its height. That making one succeeds, and that the page uses it, are only tested.
 
+**A lap counts, even with side trips.** When she reaches a landing, take her flights since an earlier time that she stood there, and leave out every side trip, which is any stretch that she walked and then came straight back along, however long. If what's left goes round one or more courtyards and passes no landing twice, she has closed that circuit. If several earlier times would do, only the latest counts. A new circuit is announced, listed and shown on its sign at that flight, and its buttons repeat none of her side trips. Saved walks are read by the same rule. That's only tested, by examples and against a slow model on random walks in every wing.
+
 It's also proved that the route for a lap button rises by just the circuit's rise. That it returns to the same landing is only tested, and so are recognizing circuits, hints, the fewest flights, the weather, the map, the side view, the camera and saving. The musical steps have tests of their pitch, but nobody has listened to them.
 
 You may also notice these:
 
 - She finishes the flight that she's on before she turns round or stops.
 - She stops as soon as she reaches her host's room, even in the middle of a lap or of retracing.
-- Stepping back undoes height, but still counts as a flight against the star.
+- Side trips and steps back leave her height as it was, but their flights still count against the star.
 - The browser keeps only the turns that she took, and the rest is worked out from them. So changing a plan or a tour changes what a saved walk leads to. Tabs share one visitor.
 
 ## The code
@@ -39,7 +41,7 @@ It's all in site/src. Start with stairs.stet, which explains the illusion.
 
 | | |
 |-|-|
-| Rules | stairs, walk, wing, plans, circuits, invitations, solving, visit, climate, rooms, diary, words |
+| Rules | stairs, walk, wing, plans, footprints, circuits, invitations, solving, visit, climate, rooms, diary, words |
 | Geometry | treads, stride, shapes, masonry, towers, solid, viewing |
 | State | journey |
 | Views | app, and the rest |

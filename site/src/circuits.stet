@@ -1,4 +1,5 @@
 // A circuit is a way round one or more courtyards. The visitor learns its rise by walking it.
+import ./footprints { Footprints }
 import ./stairs { Flight, Landing, retraced, total_rise }
 import ./wing { Courtyard, Wing }
 import ./words
@@ -12,28 +13,15 @@ pub fn Circuit.rise(self, turn: Turn) -> Int {
   if turn == :clockwise { total_rise(@lap) } else { -total_rise(@lap) }
 }
 
-// The circuit that the last of these flights has just closed, if there is one.
-pub fn closed_by(wing: Wing, history: [Flight]) -> Circuit? {
-  loop_walked = try last_loop(history)
+// The circuit that her last flight has just closed, if there is one.
+pub fn closed_by(wing: Wing, footprints: Footprints) -> Circuit? {
+  loop_walked = try footprints.last_loop()
   inside = wing.courtyards.filter(courtyard => goes_round(loop_walked, courtyard))
   if inside.is_empty() { return none }
   Circuit {
     name: words.courts(inside.map(courtyard => courtyard.name)),
     lap: if is_clockwise(loop_walked) { loop_walked } else { retraced(loop_walked) },
   }
-}
-
-// The flights since she last stood where she is now, unless they pass some landing twice.
-fn last_loop(history: [Flight]) -> List<Flight>? {
-  here = (try history.last()).to
-  var flights = List<Flight>()
-  for flight in reverse history {
-    if flights.any(later => later.from == flight.from) { return none }
-    flights.insert(0, flight)
-    if flight.from == here { return flights }
-  }
-
-  none
 }
 
 // The shoelace formula gives the area, whose sign says which way the lap turns.

@@ -2,8 +2,14 @@ import ./diary { read_route }
 import ./plans { wings }
 import ./stairs { leads }
 
+fn left_by(start: Landing, route: [Flight]) -> Footprints {
+  var footprints = Footprints(start)
+  for flight in route { footprints.step_to(flight.to) }
+  footprints
+}
+
 fn found(headings: Str) -> (Text, Int)? {
-  circuit = try closed_by(wings[0], read_route(wings[0], headings))
+  circuit = try closed_by(wings[0], left_by(wings[0].gate, read_route(wings[0], headings)))
   (circuit.name, circuit.rise(:clockwise))
 }
 
@@ -24,7 +30,8 @@ test "an open route, or one that only goes there and back, closes nothing" {
 test "every courtyard is recognized, and can be lapped from every landing" {
   for wing in wings {
     for courtyard in wing.courtyards {
-      circuit = closed_by(wing, courtyard.lap()) else panic("{courtyard.name} wasn't recognized")
+      footprints = left_by(courtyard.ring[0], courtyard.lap())
+      circuit = closed_by(wing, footprints) else panic("{courtyard.name} wasn't recognized")
       expect circuit.name == "{courtyard.name} Court"
       for from in wing.landings() {
         for turn in Turn.all {

@@ -1,5 +1,6 @@
 // All that the visitor has done and found in one wing.
 import ./circuits { Circuit }
+import ./footprints { Footprints }
 import ./invitations
 import ./solving
 import ./stairs { Flight, Place }
@@ -11,6 +12,7 @@ pub data Call { room: Place, flights: Int, fewest: Int }
 
 pub type Visit {
   pub readonly walk: Walk,
+  footprints: Footprints,
   pub readonly destination: Place,
   pub readonly circuits: List<Circuit> = [],
   // Each room whose door she has come to, in the order that she found them.
@@ -23,17 +25,22 @@ pub type Discovery = circuit(Circuit) | host(Call)
 pub fn Call.is_shortest(self) -> Bool { @flights == @fewest }
 
 pub fn Visit.new(wing: Wing) -> Visit {
-  Visit { walk: Walk(wing.gate), destination: invitations.nth(wing, 0).room }
+  Visit {
+    walk: Walk(wing.gate),
+    footprints: Footprints(wing.gate),
+    destination: invitations.nth(wing, 0).room,
+  }
 }
 
 // Walks one flight, and returns what she finds at the end of it.
 pub fn Visit.cross(edit self, wing: Wing, flight: Flight) -> List<Discovery> {
   if not @walk.cross(flight) { panic("a flight has to start where she stands") }
+  @footprints.step_to(flight.to)
   here = @walk.place()
   if wing.tower_at(here.landing) is not none and not @rooms.has(here) { @rooms.push(here) }
 
   var found = List<Discovery>()
-  if circuits.closed_by(wing, @walk.history) is some(circuit) and not @knows(circuit.name) {
+  if circuits.closed_by(wing, @footprints) is some(circuit) and not @knows(circuit.name) {
     @circuits.push(circuit)
     found.push(:circuit(circuit))
   }
