@@ -1,4 +1,4 @@
-import test_tabs { BrowserTab, becomes_true, css, open_tab }
+import test_tabs { BoundingBox, BrowserTab, becomes_true, css, open_tab }
 
 pub fn open_page() -> BrowserTab {
   tab = open_tab("/")
@@ -23,3 +23,14 @@ pub fn walk(tab: BrowserTab, headings: Str) {
 }
 
 pub fn altimeter(tab: BrowserTab) -> Text { tab.texts(css(".altitude, .tally")).join(" = ") }
+
+// Opens the page again, with this as her saved walk.
+pub fn resume(tab: BrowserTab, wing: Str, trail: Str) {
+  tab.store(:local, "diary", "\{\"wing\":\"{wing}\",\"trails\":\{\"{wing}\":\"{trail}\"}}")
+  tab.reload()
+}
+
+pub fn is_within(inner: BoundingBox, outer: BoundingBox) -> Bool {
+  outer.x <= inner.x <= outer.x + outer.width - inner.width
+    and outer.y <= inner.y <= outer.y + outer.height - inner.height
+}
