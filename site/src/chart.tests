@@ -1,5 +1,7 @@
-import test_tabs { BrowserTab, css }
-import ./helpers { is_within, let_her_arrive, open_page, resume, walk }
+import random
+import test_tabs { BrowserTab, css, wait }
+import ./helpers { is_within, let_her_arrive, open_page, resume, walk, wander }
+import ./plans { wings }
 
 with test_tabs
 
@@ -35,4 +37,66 @@ test "her line stays in sight through four invitations in The Three Bells, and f
   }
 
   expect tab.texts(css(".altitude")) == ["−80"]
+}
+
+test "in every wing and tall window, her line is in sight whatever is pressed" {
+  set_time_limit(240s)
+  number = each(0..wings.size)
+  var rng = random.new(number)
+  tab = open_page()
+  tab.resize(1400, 900)
+  resume(tab, wings[number].name, wander(wings[number], 1500, number))
+  for _ in 0..14 {
+    expect_all_in_sight(tab)
+    match rng.below(4) {
+      0 => tab.click("Ask the way")
+      1 => tab.resize(832 + rng.below(1000), [900, 900, 1300][rng.below(3)])
+      else => {
+        // However far the map has been scrolled, it finds her again when she moves.
+        tab.scroll_by(css(".chart"), 0.0, F64(rng.below(2000) - 1000))
+        buttons = tab.count(css(".circuit:has(button)"))
+        row = ".circuit:nth-child({1 + rng.below(buttons)} of :has(button))"
+        tab.click(css("{row} button:nth-of-type({1 + rng.below(2)})"))
+        let_her_arrive(tab)
+        if tab.count(css(".welcome")) > 0 { tab.press("escape") }
+      }
+    }
+  }
+}
+
+test "both ends of the map and of the circuits can be scrolled to, and the rest stays put" {
+  set_time_limit(120s)
+  tab = open_page()
+  tab.resize(1400, 900)
+  resume(tab, wings[3].name, wander(wings[3], 3000, 0))
+  tab.click("Ask the way")
+  fixed = css(".invitation, .chart .tower")
+  before = tab.bounding_boxes(fixed)
+  for (frame, part) in [(".chart", ".layer .scale"), ("ul:has(.circuit)", ".circuit strong")] {
+    for way in [-1.0, 1.0] {
+      tab.scroll_by(css(frame), 0.0, way * 100_000.0)
+      wait(1s)
+      furthest = tab.bounding_boxes(css(part)).max_by(it => way * it.y) else panic("it has parts")
+      expect is_within(furthest, tab.bounding_box(css(frame)))
+      expect is_within(furthest, tab.bounding_box(css("main")))
+      expect tab.bounding_boxes(fixed) == before
+    }
+  }
+}
+
+test "the news of a circuit doesn't cover the map" {
+  tab = open_page()
+  tab.resize(1400, 900)
+  walk(tab, "NWNES")
+  expect not tab.bounding_box(css(".toast")).overlaps(tab.bounding_box(css(".notebook")))
+}
+
+test "in a small window, walking doesn't scroll the page to the map" {
+  tab = open_page()
+  (across, down) = each((390, 800), (1400, 600))
+  tab.resize(across, down)
+  resume(tab, wings[0].name, "N" + "NESW".repeat(20))
+  before = tab.bounding_box(css("h1"))
+  walk(tab, "N")
+  expect before.y > 0.0 and tab.bounding_box(css("h1")) == before
 }

@@ -1,4 +1,8 @@
+import random
 import test_tabs { BoundingBox, BrowserTab, becomes_true, css, open_tab }
+import ./diary
+import ./stairs { Flight }
+import ./wing { Wing }
 
 pub fn open_page() -> BrowserTab {
   tab = open_tab("/")
@@ -33,4 +37,15 @@ pub fn resume(tab: BrowserTab, wing: Str, trail: Str) {
 pub fn is_within(inner: BoundingBox, outer: BoundingBox) -> Bool {
   outer.x <= inner.x <= outer.x + outer.width - inner.width
     and outer.y <= inner.y <= outer.y + outer.height - inner.height
+}
+
+// The letters of a random walk from the gate.
+pub fn wander(wing: Wing, flights: Int, seed: Size) -> Text {
+  var rng = random.new(seed), route = List<Flight>()
+  for _ in 0..flights {
+    exits = wing.flights().filter(it => it.from == (route.last()?.to else wing.gate))
+    route.push(exits[rng.below(exits.size)])
+  }
+
+  diary.spell(route)
 }
