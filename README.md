@@ -33,6 +33,7 @@ You may also notice these:
 - She finishes the flight that she's on before she turns round or stops.
 - She stops as soon as she reaches her host's room, even in the middle of a lap or of retracing.
 - Side trips and steps back leave her height as it was, but their flights still count against the star.
+- Where the notebook is beside the drawing and the window is at least 900 pixels tall, the invitation, the circuits, the towers' names on the map and her line stay in sight together. The circuits and the map each scroll by themselves, and the map comes back to her when she moves. In other windows the notebook scrolls as one.
 - The browser keeps only the turns that she took, and the rest is worked out from them. So changing a plan or a tour changes what a saved walk leads to. Tabs share one visitor.
 
 ## The code
@@ -43,7 +44,7 @@ It's all in site/src. Start with stairs.stet, which explains the illusion.
 |-|-|
 | Rules | stairs, walk, wing, plans, footprints, circuits, invitations, solving, visit, climate, rooms, diary, words |
 | Geometry | treads, stride, shapes, masonry, towers, solid, viewing |
-| State | journey |
+| State | journey, screen |
 | Views | app, and the rest |
 
 From Stet it uses the look, icons, gestures, the zoom buttons, dialog, menus, shortcuts, toasts and tooltips. It leaves out extra/zoomable's frame, which holds a picture to its edges and takes the arrow keys, since here the drawing floats in an open sky and the arrows walk. It leaves out tabs so that the circuits and the map show together, and extra/data_table because the circuits are a short list of buttons with no columns to sort.

@@ -48,3 +48,8 @@ dialog h2 { font: 600 1.4rem/1.2 var(--font-heading) }
   .stage { position: sticky; top: -2.75rem; z-index: 2; height: 72dvh }
   .notebook button { scroll-margin-top: 72dvh }
 }
+
+/* In a tall window the map is in the corner, so the toasts go over the sky. */
+@media (width >= 52rem) {
+  .tall .toasts { --toasts-inset: 3rem 23.5rem auto auto }
+}

@@ -10,6 +10,7 @@ import ./journey
 import ./letters { Doorstep, Welcome }
 import ./notebook { Notebook }
 import ./scene { Scene }
+import ./screen
 import ./side_view { SideView }
 import ./sky { Drift, Sky }
 
@@ -24,7 +25,7 @@ fn press(event: KeyEvent) {
 }
 
 view Page() {
-  <main class="light" on.keydown={press(event)}>
+  <main class="light" class.tall={screen.is_tall} on.keydown={press(event)}>
     <div id="stage" tabindex="-1" class="stage weather-{journey.weather.name}">
       <Sky air={journey.weather.air}/>
       <Scene key={journey.wing.name}/>

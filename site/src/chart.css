@@ -1,4 +1,6 @@
-.chart { display: block; width: 100%; height: auto; font-size: 10px; fill: #33222e }
+.chart { overflow-y: auto; font-size: 10px; fill: #33222e }
+svg { display: block; width: 100%; height: auto }
+.heading { position: sticky; top: 0; background: var(--paper) }
 .layer rect { fill: #f3ecdd }
 .layer.seen rect { fill: color-mix(in oklab, var(--sky-high) 42%, white) }
 .scale { text-anchor: end }

@@ -1,7 +1,10 @@
 // The notebook's map: each tower as the endless column that it really is.
+import page
 import ./climate { layer, layer_height }
 import ./journey
 import ./rooms { room_at }
+import ./screen
+import ./shapes
 import ./stairs { Landing, Place }
 import ./words { signed }
 
@@ -24,6 +27,14 @@ fn ceiling(number: Int) -> Int {
   level(number * layer_height) - layer_height * step_height / 2
 }
 
+// This scrolls only the map's own box, and so does nothing where the map is laid out in full.
+fn center_her_line() {
+  box = page.rect("#chart") else return
+  heights = page.rect("#chart .heights") else return
+  line = page.rect("#chart .you") else return
+  Window.scroll("chart", 0, shapes.rounded(line.y - heights.y - box.height / 2.0) + heading_height)
+}
+
 pub view Chart() {
   live reached = journey.walk.range()
   live wanted = journey.visit.destination
@@ -32,29 +43,39 @@ pub view Chart() {
   live top = ceiling(@highest)
   live bottom = ceiling(@lowest - 1)
 
-  <svg
-    class="chart"
-    viewBox="0 {@top - heading_height} {width} {@bottom - @top + heading_height}"
-    role="group"
-    aria-label="Map of the rooms"
-  >
-    for number in @lowest..=@highest {
-      <Layer number={number} is_seen={layer(@reached.0) <= number <= layer(@reached.1)}/>
-    }
-    for tower in journey.wing.towers {
-      <text class="tower" x={column(tower.landing)} y={@top - 6}>{tower.name}</text>
-      <path class="shaft" d="M{column(tower.landing)} {@top}V{@bottom}"/>
-    }
-    <path
-      class="you"
-      d="M0 -4l6 4l-6 4zM{towers_left} 0H{width}"
-      transform="translate(0 {level(journey.altitude)})"
-    />
-    for place in journey.visit.rooms key (column(place.landing), place.altitude) {
-      if place != @wanted { <Mark place={place}/> }
-    }
-    <Mark place={@wanted}/>
-  </svg>
+  // While she stands still, the map can be scrolled away from her.
+  task follow_visitor {
+    run while screen.is_tall
+    restart on journey.altitude, journey.is_walking, journey.wing.name, @top
+
+    await next_draw()
+    await page.watch_rect("#chart", _ => center_her_line())
+  }
+
+  <div id="chart" class="chart" role="group" aria-label="Map of the rooms">
+    <svg class="heading" viewBox="0 0 {width} {heading_height}">
+      for tower in journey.wing.towers {
+        <text class="tower" x={column(tower.landing)} y={heading_height - 6}>{tower.name}</text>
+      }
+    </svg>
+    <svg class="heights" viewBox="0 {@top} {width} {@bottom - @top}">
+      for number in @lowest..=@highest {
+        <Layer number={number} is_seen={layer(@reached.0) <= number <= layer(@reached.1)}/>
+      }
+      for tower in journey.wing.towers {
+        <path class="shaft" d="M{column(tower.landing)} {@top}V{@bottom}"/>
+      }
+      <path
+        class="you"
+        d="M0 -4l6 4l-6 4zM{towers_left} 0H{width}"
+        transform="translate(0 {level(journey.altitude)})"
+      />
+      for place in journey.visit.rooms key (column(place.landing), place.altitude) {
+        if place != @wanted { <Mark place={place}/> }
+      }
+      <Mark place={@wanted}/>
+    </svg>
+  </div>
   <p class="aside key">
     <span>"● room found"</span>
     <span class="gold">"● host met"</span>

@@ -3,3 +3,10 @@
 h1 { margin: 0; font: italic 600 1.6rem/1.1 var(--font-heading) }
 .tools { display: flex; gap: 0.15rem }
 h2 { margin: 0 0 0.3rem; padding-bottom: 0.2rem; border-bottom: 1px solid var(--rule) }
+
+/* In a tall window it's all in sight at once, and the circuits and the map each scroll by themselves. */
+@media (width >= 52rem) {
+  :global(.tall) section { display: flex; flex-direction: column; min-height: 0 }
+  :global(.tall) .notebook > .circuits { flex: 0 1 auto }
+  :global(.tall) .notebook > .map { flex: 1 0 15rem }
+}

@@ -19,7 +19,7 @@ pub view Notebook() {
       place={journey.visit.destination}
       key="{journey.wing.name} {journey.visit.calls.size}"
     />
-    <section><h2 class="eyebrow">"Circuits"</h2><CircuitList/></section>
-    <section><h2 class="eyebrow">"Map"</h2><Chart/></section>
+    <section class="circuits"><h2 class="eyebrow">"Circuits"</h2><CircuitList/></section>
+    <section class="map"><h2 class="eyebrow">"Map"</h2><Chart/></section>
   </aside>
 }
