@@ -1,5 +1,10 @@
-import test_tabs { css }
+import test_tabs { BoundingBox, BrowserTab, css, open_blank_tab }
+import ./circuits { Circuit }
+import ./diary
 import ./helpers { is_within, open_page, resume }
+import ./invitations
+import ./plans { wings }
+import ./stairs { retraced }
 
 with test_tabs
 
@@ -13,5 +18,66 @@ test "on a phone, the red sign in the largest wing can be read, and all nine are
   for i, sign in signs {
     expect is_within(sign, tab.bounding_box(css(".stage")))
     expect not signs[..i].any(other => other.overlaps(sign))
+  }
+}
+
+// Whether the oval that fills the one box touches the edge of the diamond that fills the other.
+fn touches(oval: BoundingBox, diamond: BoundingBox) -> Bool {
+  for step in -20..=20 {
+    across = F64(step) / 20.0
+    for down in [1.0 - across.abs(), across.abs() - 1.0] {
+      x = (diamond.x + diamond.width * (1.0 + across) / 2.0 - oval.x) / oval.width
+      y = (diamond.y + diamond.height * (1.0 + down) / 2.0 - oval.y) / oval.height
+      if (x - 0.5).hypot(y - 0.5) <= 0.5 { return true }
+    }
+  }
+
+  false
+}
+
+fn expect_readable(tab: BrowserTab) {
+  // A line of text has a box that's about a pixel taller than its type.
+  for (part, pixels) in [(".wanted text, .rise", 11.0), (".signboard text, .name", 9.0)] {
+    for text in tab.bounding_boxes(css(part)) { expect text.height.round() >= pixels + 1.0 }
+  }
+
+  stage = tab.bounding_box(css(".stage"))
+  boards = tab.bounding_boxes(css(".signboard"))
+  medallions = tab.bounding_boxes(css(".medallion"))
+  signs = boards + medallions
+  for i, sign in signs {
+    expect is_within(sign, stage) and not signs[..i].any(other => other.overlaps(sign))
+  }
+
+  for landing in tab.bounding_boxes(css(".floor:has(+ .inlay)")) {
+    expect not boards.any(it => it.overlaps(landing))
+    expect not medallions.any(it => touches(it, landing))
+  }
+}
+
+test "on phones, every wing's signs can be read and cover nothing, whichever tower invites her" {
+  set_time_limit(120s)
+  wing = wings[each(0..wings.size)]
+  tab = open_blank_tab()
+  tab.add_touch_screen()
+  tab.visit("/")
+  var route = wing.courtyards.flat_map(
+    it => circuits.round_trip(wing, Circuit { name: "", lap: it.lap() }, :clockwise, wing.gate)
+  )
+  route += retraced(route)
+  for number, tower in wing.towers {
+    resume(tab, wing.name, diary.spell(route))
+    expect tab.has_text(css(".wanted"), tower.name) and not tab.has_text(css(".rise"), "?")
+    for (width, height) in [(320, 640), (360, 700), (430, 930), (844, 390), (390, 800)] {
+      tab.resize(width, height)
+      expect_readable(tab)
+    }
+
+    for control in tab.bounding_boxes(css(".stage button, .altimeter")) {
+      expect not tab.bounding_boxes(css(".signboard, .medallion")).any(it => it.overlaps(control))
+    }
+
+    way = invitations.nth(wing, number).way
+    route += way + retraced(way)
   }
 }
