@@ -26,7 +26,7 @@ It's written in Stet, whose pages are experimental. It has been tried only in Ch
 
 **A lap counts, even with side trips.** When she reaches a landing, take her flights since an earlier time that she stood there, and leave out every side trip, which is any stretch that she walked and then came straight back along, however long. If what's left goes round one or more courtyards and passes no landing twice, she has closed that circuit. If several earlier times would do, only the latest counts. A new circuit is announced, listed and shown on its sign at that flight, and its buttons repeat none of her side trips. Saved walks are read by the same rule. That's only tested, by examples and against a slow model on random walks in every wing.
 
-It's also proved that the route for a lap button rises by just the circuit's rise. That it returns to the same landing is only tested, and so are recognizing circuits, hints, the fewest flights, the weather, the map, the side view, the camera and saving. The musical steps have tests of their pitch, but nobody has listened to them.
+It's also proved that the route for a lap button rises by just the circuit's rise. That it returns to the same landing is only tested, and so are recognizing circuits, hints, the fewest flights, the weather, the map, the signs, the side view, the camera and saving. The musical steps have tests of their pitch, but nobody has listened to them.
 
 You may also notice these:
 
@@ -34,6 +34,7 @@ You may also notice these:
 - She stops as soon as she reaches her host's room, even in the middle of a lap or of retracing.
 - Side trips and steps back leave her height as it was, but their flights still count against the star.
 - Where the notebook is beside the drawing and the window is at least 900 pixels tall, the invitation, the circuits, the towers' names on the map and her line stay in sight together. The circuits and the map each scroll by themselves, and the map comes back to her when she moves. In other windows the notebook scrolls as one.
+- On a phone, or wherever the notebook is below the drawing, the invited tower's sign and the courtyards' rises have lettering of at least 11 pixels, and the other names at least 9. No sign is cut off, or covers another sign or a landing. To keep that so, the lettering shrinks after all if the drawing is under 260 pixels wide.
 - The browser keeps only the turns that she took, and the rest is worked out from them. So changing a plan or a tour changes what a saved walk leads to. Tabs share one visitor.
 
 ## The code

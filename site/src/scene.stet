@@ -1,22 +1,30 @@
 // The drawing, which can be panned, zoomed and pointed at.
+import page
 import extra/gestures { Motion, Placement }
 import extra/zoomable/buttons
 import ./building { Building }
 import ./journey
 import ./masonry
 import ./residents { Resident }
+import ./screen
 import ./shapes
 import ./signs { CourtyardSign, TowerSign }
 import ./stairs { Landing }
 import ./treads { floor_of }
-import ./viewing { closest_scale }
+import ./viewing { Sight, closest_scale }
 import ./visitor { Track, Visitor }
 
 pub view Scene() {
   var pointers = gestures.Pointers.new()
   var camera = Placement {}
   var hovered: Landing? = none
+  var box: page.Rect? = none
   live frame = masonry.frame(journey.wing)
+  live sight = match @box {
+    some(box) if screen.is_small and box.width * box.height > 0.0 =>
+      viewing.sight(@frame, box.width, box.height)
+    else => Sight { frame: @frame }
+  }
 
   fn move_camera(motion: Motion) {
     @camera.follow(motion, min_scale: 1.0, max_scale: closest_scale)
@@ -74,6 +82,12 @@ pub view Scene() {
     }
   }
 
+  task measure_drawing {
+    run while screen.is_small
+
+    await page.watch_rect(".drawing", rect => @box = rect)
+  }
+
   <svg
     class="drawing"
     class.pointing={@hovered is not none}
@@ -91,7 +105,7 @@ pub view Scene() {
       class="camera"
       transform="translate({@camera.x.to_fixed(0)} {@camera.y.to_fixed(0)}) scale({@camera.scale.to_fixed(3)})"
     >
-      <Contents hovered={@hovered}/>
+      <Contents hovered={@hovered} sight={@sight}/>
     </g>
   </svg>
   <buttons.Buttons
@@ -101,16 +115,16 @@ pub view Scene() {
   />
 }
 
-view Contents(hovered: Landing?) {
+view Contents(hovered: Landing?, sight: Sight) {
   <Building wing={journey.wing}/>
   if hovered is some(landing) {
     <path class="chosen" d={shapes.top(:floor, floor_of(landing)).path}/>
   }
   <Track class="thread" route={journey.walk.thread}/>
   <Track class="planned" route={hovered.map(it => journey.route_to(it)) else journey.ahead}/>
-  for courtyard in journey.wing.courtyards { <CourtyardSign courtyard={courtyard}/> }
+  for courtyard in journey.wing.courtyards { <CourtyardSign courtyard={courtyard} sight={sight}/> }
   for tower in journey.wing.towers {
-    <TowerSign tower={tower}/>
+    <TowerSign tower={tower} sight={sight}/>
     <Resident tower={tower} folk={journey.weather.folk}/>
   }
   <Visitor/>

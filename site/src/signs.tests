@@ -40,7 +40,9 @@ fn expect_readable(tab: BrowserTab) {
   for (part, pixels) in [(".wanted text, .rise", 11.0), (".signboard text, .name", 9.0)] {
     for text in tab.bounding_boxes(css(part)) { expect text.height.round() >= pixels + 1.0 }
   }
+}
 
+fn expect_whole_and_clear(tab: BrowserTab) {
   stage = tab.bounding_box(css(".stage"))
   boards = tab.bounding_boxes(css(".signboard"))
   medallions = tab.bounding_boxes(css(".medallion"))
@@ -71,10 +73,17 @@ test "on phones, every wing's signs can be read and cover nothing, whichever tow
     for (width, height) in [(320, 640), (360, 700), (430, 930), (844, 390), (390, 800)] {
       tab.resize(width, height)
       expect_readable(tab)
+      expect_whole_and_clear(tab)
     }
 
     for control in tab.bounding_boxes(css(".stage button, .altimeter")) {
       expect not tab.bounding_boxes(css(".signboard, .medallion")).any(it => it.overlaps(control))
+    }
+
+    // These have too little room for lettering of the full size.
+    for (width, height) in [(375, 520), (568, 260)] {
+      tab.resize(width, height)
+      expect_whole_and_clear(tab)
     }
 
     way = invitations.nth(wing, number).way

@@ -1,6 +1,7 @@
 // Sums for the camera and the pointer.
 import extra/gestures { Motion, Placement }
 import ./masonry { Frame }
+import ./shapes { rounded }
 import ./stairs { Landing }
 import ./towers
 import ./treads { Point, floor_of }
@@ -16,10 +17,36 @@ const tower_reach = 110.0
 const clearance = 190.0
 const waist_height = 90.0
 
+// A drawing that's fewer pixels wide than this has no room for its signs to stay the same size.
+const narrowest_drawing = 260.0
+
+// What the signs are fitted to: all that shows without zooming, and how many of the drawing's units
+// they take a pixel to be. If that's 0, they just shrink with the drawing.
+pub data Sight { frame: Frame, pixel: F64 = 0.0 }
+
+// For a frame that's fitted in an element of this size.
+pub fn sight(frame: Frame, width: F64, height: F64) -> Sight {
+  unit = units_per_pixel(frame, width, height)
+  corner = in_frame(Motion { x: 0.0, y: 0.0 }, frame, width, height)
+  Sight {
+    frame: Frame {
+      left: rounded(corner.x),
+      top: rounded(corner.y),
+      width: rounded(width * unit),
+      height: rounded(height * unit),
+    },
+    pixel: min(unit, F64(frame.width) / narrowest_drawing),
+  }
+}
+
+fn units_per_pixel(frame: Frame, width: F64, height: F64) -> F64 {
+  max(F64(frame.width) / width, F64(frame.height) / height)
+}
+
 // Turns a motion in the pixels of an element into one in the units of the frame that's fitted in
 // it.
 pub fn in_frame(motion: Motion, frame: Frame, width: F64, height: F64) -> Motion {
-  unit = max(F64(frame.width) / width, F64(frame.height) / height)
+  unit = units_per_pixel(frame, width, height)
   (x, y) = middle(frame)
   Motion {
     ..motion,
@@ -56,7 +83,7 @@ pub fn showing(placement: Placement, frame: Frame, feet: (F64, F64)) -> Placemen
   }
 }
 
-fn inside(at: F64, start: Int, length: Int, margin: F64) -> F64 {
+pub fn inside(at: F64, start: Int, length: Int, margin: F64) -> F64 {
   at.clamp(F64(start) + margin, F64(start + length) - margin)
 }
 
