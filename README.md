@@ -26,7 +26,7 @@ It's written in Stet, whose pages are experimental. It has been tried only in Ch
 
 **A lap counts, even with side trips.** When she reaches a landing, take her flights since an earlier time that she stood there, and leave out every side trip, which is any stretch that she walked and then came straight back along, however long. If what's left goes round one or more courtyards and passes no landing twice, she has closed that circuit. If several earlier times would do, only the latest counts. A new circuit is announced, listed and shown on its sign at that flight, and its buttons repeat none of her side trips. Saved walks are read by the same rule. That's only tested, by examples and against a slow model on random walks in every wing.
 
-It's also proved that the route for a lap button rises by just the circuit's rise. That it returns to the same landing is only tested, and so are recognizing circuits, hints, the fewest flights, the weather, the map, the signs, the side view, the camera and saving. The musical steps have tests of their pitch, but nobody has listened to them.
+It's also proved that every circuit that's recognized is an unbroken ring of flights, and that the route for its lap button comes back to the same landing, and rises by just the circuit's rise. That the button walks that route is only tested, and so are hints, the fewest flights, the weather, the map, the signs, the side view, the camera and saving. The musical steps have tests of their pitch, but nobody has listened to them.
 
 You may also notice these:
 

@@ -1,6 +1,6 @@
 // A circuit is a way round one or more courtyards. The visitor learns its rise by walking it.
 import ./footprints { Footprints }
-import ./stairs { Flight, Landing, retraced, total_rise }
+import ./stairs { Flight, Landing, leads, retraced, total_rise }
 import ./wing { Courtyard, Wing }
 import ./words
 
@@ -13,8 +13,12 @@ pub fn Circuit.rise(self, turn: Turn) -> Int {
   if turn == :clockwise { total_rise(@lap) } else { -total_rise(@lap) }
 }
 
+spec fn is_closed(lap: [Flight]) -> Bool { lap.size > 0 and leads(lap, lap[0].from, lap[0].from) }
+
 // The circuit that her last flight has just closed, if there is one.
 pub fn closed_by(wing: Wing, footprints: Footprints) -> Circuit? {
+  claim if result is some(circuit) { is_closed(circuit.lap) }
+
   loop_walked = try footprints.last_loop()
   inside = wing.courtyards.filter(courtyard => goes_round(loop_walked, courtyard))
   if inside.is_empty() { return none }
@@ -43,6 +47,7 @@ fn goes_round(lap: [Flight], courtyard: Courtyard) -> Bool {
 // back cancel, so it can be taken from anywhere.
 pub fn round_trip(wing: Wing, circuit: Circuit, turn: Turn, from: Landing) -> List<Flight> {
   claim total_rise(result) == circuit.rise(turn)
+  claim if is_closed(circuit.lap) { leads(result, from, from) }
 
   (entry, there) = nearest_entry(wing, circuit.lap, from)
   lap = circuit.lap[entry..] + circuit.lap[..entry]

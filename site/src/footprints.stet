@@ -7,7 +7,8 @@ import ./stairs { Flight, Landing, through }
 data Spot { landing: Landing, neighbors: List<Size>, last_stood: Int = 0 }
 
 // A way that ends on the landing where it began, and passes no other twice.
-data Loop { began: Int, landings: List<Landing> }
+type Loop { began: Int, landings: List<Landing> }
+  claim @landings.size > 1 and @landings[0] == @landings[@landings.size - 1]
 
 pub type Footprints { spots: List<Spot>, here: Size = 0 }
 
