@@ -31,7 +31,12 @@ test "her line stays in sight through four invitations in The Three Bells, and f
 
   expect tab.texts(css(".altitude, .chart .tower")) == ["−30", "Foundry", "Rope Loft", "Carillon"]
   for _ in 0..5 {
+    list = tab.bounding_box(css("ul:has(.circuit)"))
+    expect tab.bounding_boxes(css(".circuit button")).all(it => is_within(it, list))
     tab.click("−10: counterclockwise round Tenor Court")
+    wait(1s)
+    expect tab.is_enabled("Stop")
+    expect_all_in_sight(tab)
     let_her_arrive(tab)
     expect_all_in_sight(tab)
   }
