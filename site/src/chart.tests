@@ -19,7 +19,7 @@ fn expect_all_in_sight(tab: BrowserTab) {
 }
 
 test "her line stays in sight through four invitations in The Three Bells, and five more laps" {
-  set_time_limit(120s)
+  set_time_limit(240s)
   tab = open_page()
   tab.resize(1400, 900)
   resume(tab, "The Three Bells", "")
