@@ -34,6 +34,6 @@ pub fn read_route(wing: Wing, trail: Str) -> List<Flight> {
 
 pub fn Diary.visit_to(self, wing: Wing) -> Visit {
   var visit = Visit(wing)
-  for flight in read_route(wing, @trails.get(wing.name) else "") { _ = visit.cross(wing, flight) }
+  for flight in read_route(wing, @trails.get(wing.name) else "") { _ = visit.cross(flight) }
   visit
 }

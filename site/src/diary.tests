@@ -4,7 +4,7 @@ test "a visit is read back just as it was" (headings: List<Heading>) {
   for wing in wings {
     var visit = Visit(wing), diary = Diary {}
     for heading in headings {
-      if wing.exit(visit.walk.landing, heading) is some(flight) { _ = visit.cross(wing, flight) }
+      if wing.exit(visit.walk.landing, heading) is some(flight) { _ = visit.cross(flight) }
     }
 
     diary.trails[wing.name] = spell(visit.walk.history)

@@ -14,6 +14,7 @@ pub fn nth(wing: Wing, number: Size) -> Invitation {
   claim wing.allows(result.way, wing.gate, result.room.landing)
   claim total_rise(result.way) == result.room.altitude
   claim wing.towers.any(tower => tower.landing == result.room.landing)
+  claim wing.has_room(result.room)
 
   door = wing.towers[number % wing.towers.size].landing
   way = way_to(wing, door, laps_for(wing, number))

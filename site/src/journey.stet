@@ -20,8 +20,8 @@ const top_speed = 640.0
 
 live saved = storage.slot("diary", Diary {}, on.outside_change: resume())
 
-pub var wing = saved_wing()
 pub var visit = @saved.value.visit_to(saved_wing())
+pub live wing = @visit.wing
 pub live walk = @visit.walk
 
 // The flights that she has yet to finish, and how far she has gone along the first.
@@ -65,8 +65,7 @@ fn saved_wing() -> Wing {
 
 // Puts her wherever the diary leaves off.
 fn resume() {
-  @wing = saved_wing()
-  @visit = @saved.value.visit_to(@wing)
+  @visit = @saved.value.visit_to(saved_wing())
   @ahead.clear()
   @gone = 0.0
   @call = none
@@ -142,7 +141,7 @@ fn advance(seconds: F64) {
   @gone = 0.0
   _ = @ahead.remove(0)
   if @wing.tower_at(flight.to) is some(tower) { @faces_left = tower.stands == :to_the_west }
-  for discovery in @visit.cross(@wing, flight) { announce(discovery) }
+  for discovery in @visit.cross(flight) { announce(discovery) }
   save(@walk.history)
 }
 

@@ -11,6 +11,7 @@ import ./wing { Wing }
 pub data Call { room: Place, flights: Int, fewest: Int }
 
 pub type Visit {
+  pub readonly wing: Wing,
   pub readonly walk: Walk,
   footprints: Footprints,
   pub readonly destination: Place,
@@ -19,6 +20,9 @@ pub type Visit {
   pub readonly rooms: List<Place> = [],
   pub readonly calls: List<Call> = [],
 }
+  claim @walk.start == @wing.gate
+  // However many calls she has paid, she's invited to a room that can be reached.
+  claim @wing.has_room(@destination)
 
 pub type Discovery = circuit(Circuit) | host(Call)
 
@@ -26,6 +30,7 @@ pub fn Call.is_shortest(self) -> Bool { @flights == @fewest }
 
 pub fn Visit.new(wing: Wing) -> Visit {
   Visit {
+    wing,
     walk: Walk(wing.gate),
     footprints: Footprints(wing.gate),
     destination: invitations.nth(wing, 0).room,
@@ -33,33 +38,33 @@ pub fn Visit.new(wing: Wing) -> Visit {
 }
 
 // Walks one flight, and returns what she finds at the end of it.
-pub fn Visit.cross(edit self, wing: Wing, flight: Flight) -> List<Discovery> {
+pub fn Visit.cross(edit self, flight: Flight) -> List<Discovery> {
   if not @walk.cross(flight) { panic("a flight has to start where she stands") }
   @footprints.step_to(flight.to)
   here = @walk.place()
-  if wing.tower_at(here.landing) is not none and not @rooms.has(here) { @rooms.push(here) }
+  if @wing.tower_at(here.landing) is not none and not @rooms.has(here) { @rooms.push(here) }
 
   var found = List<Discovery>()
-  if circuits.closed_by(wing, @footprints) is some(circuit) and not @knows(circuit.name) {
+  if circuits.closed_by(@wing, @footprints) is some(circuit) and not @knows(circuit.name) {
     @circuits.push(circuit)
     found.push(:circuit(circuit))
   }
 
-  if here == @destination { found.push(:host(@pay_call(wing))) }
+  if here == @destination { found.push(:host(@pay_call())) }
   found
 }
 
 pub fn Visit.knows(self, circuit: Str) -> Bool { @circuits.any(it => it.name == circuit) }
 
-fn Visit.pay_call(edit self, wing: Wing) -> Call {
-  start = @calls.last()?.room else Place { landing: wing.gate, altitude: 0 }
+fn Visit.pay_call(edit self) -> Call {
+  start = @calls.last()?.room else @wing.entrance()
   call = Call {
     room: @destination,
     flights: @walk.history.size - @calls.sum(it => it.flights),
-    fewest: solving.fewest_flights(wing, start, @destination),
+    fewest: solving.fewest_flights(@wing, start, @destination),
   }
 
   @calls.push(call)
-  @destination = invitations.nth(wing, @calls.size).room
+  @destination = invitations.nth(@wing, @calls.size).room
   call
 }

@@ -26,13 +26,26 @@ test "in every wing, the hints answer one invitation after another, well past th
     for answered in 1..=12 {
       room = copy visit.destination
       for flight in advised(wing, visit.walk.place(), room) {
-        if visit.calls.size < answered { _ = visit.cross(wing, flight) }
+        if visit.calls.size < answered { _ = visit.cross(flight) }
       }
 
       expect visit.walk.place() == room and visit.calls.size == answered
     }
 
     expect visit.calls.all(call => 0 < call.fewest <= call.flights)
+  }
+}
+
+test "The Even Cloister never invites her to a floor that its even loops can't reach" {
+  wing = wings[1]
+  var visit = Visit(wing)
+  for answered in 1..=30 {
+    room = copy visit.destination
+    expect (room.altitude - total_rise(wing.route(wing.gate, room.landing))) % 2 == 0
+    expect room == invitations.nth(wing, answered - 1).room
+    for flight in advised(wing, visit.walk.place(), room) {
+      if visit.calls.size < answered { _ = visit.cross(flight) }
+    }
   }
 }
 
@@ -78,9 +91,10 @@ fn closed_by_the_rule(possible: [Circuit], history: [Flight]) -> Circuit? {
 }
 
 // Walks one flight, and expects the notebook to gain just what the rule says.
-fn cross_by_the_rule(edit visit: Visit, wing: Wing, possible: [Circuit], flight: Flight) {
+fn cross_by_the_rule(edit visit: Visit, possible: [Circuit], flight: Flight) {
   before = copy visit.circuits
-  announced = visit.cross(wing, flight).filter(it => it is :circuit(_))
+  announced = visit.cross(flight).filter(it => it is :circuit(_))
+  wing = visit.wing
   closed = closed_by_the_rule(possible, visit.walk.history)
   due = possible.filter(it => it == closed and not before.any(known => known.name == it.name))
   expect visit.circuits.map(it => it.name) == (before + due).map(it => it.name)
@@ -107,7 +121,7 @@ test "in every wing, a walk that keeps doubling back notes just what the rule sa
         [exits[rng.below(exits.size)]]
       }
 
-      for flight in route { cross_by_the_rule(edit visit, wing, possible, flight) }
+      for flight in route { cross_by_the_rule(edit visit, possible, flight) }
     }
   }
 }
@@ -115,7 +129,7 @@ test "in every wing, a walk that keeps doubling back notes just what the rule sa
 test "a side trip can be as long as she likes, and go round other courtyards" {
   trail = "NWNE" + "ESWN".repeat(200) + "SENW".repeat(200) + "SW"
   var visit = Visit(wings[0])
-  for flight in diary.read_route(wings[0], trail) { _ = visit.cross(wings[0], flight) }
+  for flight in diary.read_route(wings[0], trail) { _ = visit.cross(flight) }
   expect visit.walk.history.size == trail.size
   expect visit.circuits.map(it => (it.name, it.lap.size))
     == [("Fig and Well Courts", 6), ("Well Court", 4), ("Fig Court", 4)]

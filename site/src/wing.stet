@@ -1,5 +1,5 @@
 // A wing of the building is one drawing, which repeats at every height.
-import ./stairs { Flight, Heading, Landing, leads, through, total_rise }
+import ./stairs { Flight, Heading, Landing, Place, leads, through, total_rise }
 
 // Its landings are listed clockwise.
 pub data Courtyard { key name: Text, ring: List<Landing> } where ring.size >= 4
@@ -51,6 +51,19 @@ spec fn Wing.has(self, flight: Flight) -> Bool {
 pub spec fn Wing.allows(self, route: [Flight], from: Landing, to: Landing) -> Bool {
   leads(route, from, to) and every flight in route { @has(flight) }
 }
+
+// Whether walking this route from the one place ends at the other, at exactly its height.
+pub spec fn Wing.carries(self, route: [Flight], from: Place, to: Place) -> Bool {
+  @allows(route, from.landing, to.landing) and from.altitude + total_rise(route) == to.altitude
+}
+
+// Whether there's a tower's door here, at a height that some route from the gate ends at.
+pub spec fn Wing.has_room(self, room: Place) -> Bool {
+  @towers.any(tower => tower.landing == room.landing)
+    and any way: List<Flight> { @carries(way, @entrance(), room) }
+}
+
+pub fn Wing.entrance(self) -> Place { Place { landing: @gate, altitude: 0 } }
 
 // Every flight, in both of its directions.
 pub fn Wing.flights(self) -> List<Flight> {
