@@ -20,6 +20,8 @@ pub fn spell(route: [Flight]) -> Text { route.map(flight => letter(flight.headin
 
 // The route from the gate that these letters spell, as far as it can be walked.
 pub fn read_route(wing: Wing, trail: Str) -> List<Flight> {
+  claim wing.allows(result, wing.gate, result.last()?.to else wing.gate)
+
   flights = wing.flights()
   var route = List<Flight>()
   for byte in trail.bytes {

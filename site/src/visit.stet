@@ -12,6 +12,8 @@ pub data Call { room: Place, flights: Int, fewest: Int }
 
 pub type Visit {
   pub readonly wing: Wing,
+  // The wing's flights are listed just once, since each one that she takes is looked up.
+  flights: List<Flight>,
   pub readonly walk: Walk,
   footprints: Footprints,
   pub readonly destination: Place,
@@ -20,7 +22,11 @@ pub type Visit {
   pub readonly rooms: List<Place> = [],
   pub readonly calls: List<Call> = [],
 }
+  claim every flight: Flight { @flights.has(flight) == @wing.has(flight) }
+  // She got where she is from the gate, by the wing's own flights, and her thread lies along them.
   claim @walk.start == @wing.gate
+  claim @wing.carries(@walk.history, @wing.entrance(), @walk.place())
+  claim @wing.carries(@walk.thread, @wing.entrance(), @walk.place())
   // However many calls she has paid, she's invited to a room that can be reached.
   claim @wing.has_room(@destination)
 
@@ -31,6 +37,7 @@ pub fn Call.is_shortest(self) -> Bool { @flights == @fewest }
 pub fn Visit.new(wing: Wing) -> Visit {
   Visit {
     wing,
+    flights: wing.flights(),
     walk: Walk(wing.gate),
     footprints: Footprints(wing.gate),
     destination: invitations.nth(wing, 0).room,
@@ -39,6 +46,9 @@ pub fn Visit.new(wing: Wing) -> Visit {
 
 // Walks one flight, and returns what she finds at the end of it.
 pub fn Visit.cross(edit self, flight: Flight) -> List<Discovery> {
+  claim @walk.history == old @walk.history + [flight] and @wing == old @wing
+
+  if not @flights.has(flight) { panic("a flight has to be one of the wing's") }
   if not @walk.cross(flight) { panic("a flight has to start where she stands") }
   @footprints.step_to(flight.to)
   here = @walk.place()

@@ -1,4 +1,6 @@
 import random
+import sim
+import tasks
 import ./diary
 import ./plans { wings }
 import ./stairs { leads, retraced, total_rise }
@@ -47,6 +49,24 @@ test "The Even Cloister never invites her to a floor that its even loops can't r
       if visit.calls.size < answered { _ = visit.cross(flight) }
     }
   }
+}
+
+fn can_begin_with(flight: Flight) -> Bool {
+  tasks.isolated(() => {
+    var visit = Visit(wings[0])
+    _ = visit.cross(flight)
+    true
+  }) catch tasks.StopReport(_) {
+    false
+  }
+}
+
+test "she can't take a flight that the wing doesn't have, or one that starts somewhere else" {
+  sim.allow_panics(2)
+  route = diary.read_route(wings[0], "NW")
+  expect can_begin_with(route[0])
+  expect not can_begin_with(route[1])
+  expect not can_begin_with(Flight { from: route[0].from, to: route[1].to })
 }
 
 // A slow model of the README's rule for circuits follows. It shares none of the page's code for it.

@@ -15,6 +15,7 @@ pub type Walk {
   claim @altitude == @climbed - @descended
   claim @climbed == @history.sum(flight => max(flight.rise(), 0))
   claim @descended == @history.sum(flight => max(-flight.rise(), 0))
+  claim @altitude == total_rise(@history)
   // She never gets anywhere but by walking.
   claim leads(@history, @start, @landing)
   // She's never lost: winding in all of the thread leaves her at the start, at altitude 0.
@@ -43,6 +44,17 @@ pub fn Walk.cross(edit self, flight: Flight) -> Bool {
   claim if result { @history == old @history + [flight] and @start == old @start }
   claim if result {
     @landing == flight.to and @altitude == old @altitude + flight.rise()
+  }
+
+  // Only going back along the thread's last flight winds it in.
+  spec paid_out = old @thread
+  claim if result {
+    @thread
+      == if paid_out.last() == flight.reversed() {
+        paid_out[..paid_out.size - 1]
+      } else {
+        paid_out + [flight]
+      }
   }
 
   if flight.from != @landing { return false }

@@ -28,6 +28,9 @@ pub data Wing {
 pub fn Courtyard.lap(self) -> List<Flight> {
   claim leads(result, @ring[0], @ring[0])
   claim every flight in result { @has(flight.from, flight.to) }
+  claim every flight: Flight {
+    if @has(flight.from, flight.to) { result.has(flight) }
+  }
 
   List.filled_by(@ring.size, i => Flight { from: @ring[i], to: @after(i) })
 }
@@ -37,11 +40,13 @@ pub fn Courtyard.rise(self) -> Int { total_rise(@lap()) }
 fn Courtyard.after(self, corner: Size) -> Landing { @ring.get(corner + 1) else @ring[0] }
 
 spec fn Courtyard.has(self, from: Landing, to: Landing) -> Bool {
-  any i in 0..@ring.size { @ring[i] == from and @after(i) == to }
+  any i in 0..@ring.size {
+    @ring[i] == from and @ring[if i + 1 < @ring.size { i + 1 } else { 0 }] == to
+  }
 }
 
 // Whether the plan has this flight, in one direction or the other.
-spec fn Wing.has(self, flight: Flight) -> Bool {
+pub spec fn Wing.has(self, flight: Flight) -> Bool {
   @spurs.has(flight) or @spurs.has(flight.reversed()) or any yard in @courtyards {
     yard.has(flight.from, flight.to) or yard.has(flight.to, flight.from)
   }
@@ -68,9 +73,26 @@ pub fn Wing.entrance(self) -> Place { Place { landing: @gate, altitude: 0 } }
 // Every flight, in both of its directions.
 pub fn Wing.flights(self) -> List<Flight> {
   claim every flight in result { @has(flight) }
+  claim every flight: Flight {
+    if @has(flight) { result.has(flight) }
+  }
+
+  planned = @courtyards.flat_map(courtyard => courtyard.lap()) + @spurs
+  prove every yard in @courtyards {
+    every flight: Flight {
+      if yard.has(flight.from, flight.to) { planned.has(flight) }
+    }
+  }
+
+  prove every flight: Flight {
+    if @has(flight) { planned.has(flight) or planned.has(flight.reversed()) }
+  }
 
   var flights = List<Flight>()
-  for flight in @courtyards.flat_map(courtyard => courtyard.lap()) + @spurs {
+  for at, flight in planned {
+    invariant every it in planned[..at] { flights.has(it) }
+    invariant every it in flights { flights.has(it.reversed()) }
+
     if not flights.has(flight) { flights.extend([flight, flight.reversed()]) }
   }
 
@@ -87,6 +109,13 @@ pub fn Wing.landings(self) -> List<Landing> {
 }
 
 pub fn Wing.exit(self, from: Landing, heading: Heading) -> Flight? {
+  claim match result {
+    some(flight) => @has(flight) and flight.from == from and flight.heading() == heading
+    none => not any flight: Flight {
+      @has(flight) and flight.from == from and flight.heading() == heading
+    }
+  }
+
   @flights().first_where(flight => flight.from == from and flight.heading() == heading)
 }
 
