@@ -1,6 +1,6 @@
 // A circuit is a way round one or more courtyards. The visitor learns its rise by walking it.
 import ./footprints { Footprints }
-import ./stairs { Flight, Landing, leads, retraced, total_rise }
+import ./stairs { Flight, Landing, is_ring, leads, retraced, total_rise }
 import ./wing { Courtyard, Wing }
 import ./words
 
@@ -17,7 +17,12 @@ spec fn is_closed(lap: [Flight]) -> Bool { lap.size > 0 and leads(lap, lap[0].fr
 
 // The circuit that her last flight has just closed, if there is one.
 pub fn closed_by(wing: Wing, footprints: Footprints) -> Circuit? {
-  claim if result is some(circuit) { is_closed(circuit.lap) }
+  claim if result is some(circuit) { is_closed(circuit.lap) and is_ring(circuit.lap) }
+
+  // She has walked every flight of it.
+  claim if result is some(circuit) {
+    every flight in circuit.lap { footprints.has(flight) }
+  }
 
   loop_walked = try footprints.last_loop()
   inside = wing.courtyards.filter(courtyard => goes_round(loop_walked, courtyard))
@@ -48,6 +53,9 @@ fn goes_round(lap: [Flight], courtyard: Courtyard) -> Bool {
 pub fn round_trip(wing: Wing, circuit: Circuit, turn: Turn, from: Landing) -> List<Flight> {
   claim total_rise(result) == circuit.rise(turn)
   claim if is_closed(circuit.lap) { leads(result, from, from) }
+  claim if every flight in circuit.lap { wing.has(flight) } {
+    every flight in result { wing.has(flight) }
+  }
 
   (entry, there) = nearest_entry(wing, circuit.lap, from)
   lap = circuit.lap[entry..] + circuit.lap[..entry]

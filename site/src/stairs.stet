@@ -49,6 +49,20 @@ pub fn leads(route: [Flight], from: Landing, to: Landing) -> Bool {
   route[0].from == from and route[route.size - 1].to == to
 }
 
+// Whether the route takes this flight, in one direction or the other.
+pub spec fn takes(route: [Flight], flight: Flight) -> Bool {
+  route.has(flight) or route.has(flight.reversed())
+}
+
+// Whether the route ends where it began, and passes no landing twice on the way.
+pub spec fn is_ring(route: [Flight]) -> Bool {
+  route.size > 0 and leads(route, route[0].from, route[0].from) and every later in 0..route.size {
+    every earlier in 0..later {
+      route[earlier].from != route[later].from and route[earlier].to != route[later].to
+    }
+  }
+}
+
 // The same route, walked backward.
 pub fn retraced(route: [Flight]) -> List<Flight> {
   claim total_rise(result) == -total_rise(route)
@@ -66,6 +80,9 @@ pub proof fn retracing_leads_back(route: [Flight], from: Landing, to: Landing) {
 
 // The flights that join each of these landings to the next.
 pub fn through(landings: [Landing]) -> List<Flight> {
+  claim result.size == max(landings.size - 1, 0)
+  claim every i, flight in result { flight.from == landings[i] and flight.to == landings[i + 1] }
+
   var route = List<Flight>()
   for i in 1..landings.size {
     route.push(Flight { from: landings[i - 1], to: landings[i] })

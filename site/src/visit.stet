@@ -1,9 +1,9 @@
 // All that the visitor has done and found in one wing.
-import ./circuits { Circuit }
+import ./circuits { Circuit, Turn }
 import ./footprints { Footprints }
 import ./invitations
 import ./solving
-import ./stairs { Flight, Place }
+import ./stairs { Flight, Landing, Place, is_ring, takes, total_rise }
 import ./walk { Walk }
 import ./wing { Wing }
 
@@ -27,6 +27,15 @@ pub type Visit {
   claim @walk.start == @wing.gate
   claim @wing.carries(@walk.history, @wing.entrance(), @walk.place())
   claim @wing.carries(@walk.thread, @wing.entrance(), @walk.place())
+  claim @footprints.landing() == @walk.landing
+  claim every flight: Flight {
+    if @footprints.has(flight) { takes(@walk.history, flight) }
+  }
+  // Each circuit in the notebook is a ring of the wing's flights, all of which she has walked.
+  claim every circuit in @circuits {
+    is_ring(circuit.lap)
+      and every flight in circuit.lap { @wing.has(flight) and takes(@walk.history, flight) }
+  }
   // However many calls she has paid, she's invited to a room that can be reached.
   claim @wing.has_room(@destination)
 
@@ -62,6 +71,20 @@ pub fn Visit.cross(edit self, flight: Flight) -> List<Discovery> {
 
   if here == @destination { found.push(:host(@pay_call())) }
   found
+}
+
+// Any lap button's route can be walked, and comes back just as much higher as the button says.
+pub proof fn noted_circuits_can_be_lapped(
+  visit: Visit,
+  circuit: Circuit,
+  turn: Turn,
+  from: Landing,
+) {
+  require visit.circuits.has(circuit)
+
+  claim if circuits.round_trip(visit.wing, circuit, turn, from) returns trip {
+    visit.wing.allows(trip, from, from) and total_rise(trip) == circuit.rise(turn)
+  }
 }
 
 pub fn Visit.knows(self, circuit: Str) -> Bool { @circuits.any(it => it.name == circuit) }

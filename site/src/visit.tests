@@ -146,6 +146,38 @@ test "in every wing, a walk that keeps doubling back notes just what the rule sa
   }
 }
 
+// Every way to go on from this route back to its start, without passing a landing twice.
+fn rings_from(flights: [Flight], route: List<Flight>) -> List<List<Flight>> {
+  last = route[route.size - 1]
+  if last.to == route[0].from { return [route] }
+  onward = flights.filter(it => it.from == last.to and it != last.reversed())
+  onward
+    .filter(it => route.all(taken => taken.to != it.to))
+    .flat_map(it => rings_from(flights, route + [it]))
+}
+
+// A random walk seldom closes the largest ones.
+test "every ring in every wing is noted by the rule, from each of its landings and either way round" {
+  counts = wings.map(wing => {
+    (flights, possible, fresh) = (wing.flights(), outlines(wing), Visit(wing))
+    var names = Set<Text>()
+    for ring in flights.flat_map(it => rings_from(flights, [it])) {
+      var visit = copy fresh
+      for flight in wing.route(wing.gate, ring[0].from) + ring {
+        cross_by_the_rule(edit visit, possible, flight)
+      }
+
+      for circuit in visit.circuits { names.add(circuit.name) }
+    }
+
+    names.size
+  })
+
+  // Each wing's courtyards share flights in one chain, and a ring goes round a stretch of that
+  // chain.
+  expect counts == [2 + 1, 3 + 2 + 1, 3 + 2 + 1, 5 + 4 + 3 + 2 + 1]
+}
+
 test "a side trip can be as long as she likes, and go round other courtyards" {
   trail = "NWNE" + "ESWN".repeat(200) + "SENW".repeat(200) + "SW"
   var visit = Visit(wings[0])
