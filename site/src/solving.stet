@@ -1,17 +1,59 @@
 // Two searches through the building's true heights. Each would go on forever if what it's asked for
 // couldn't be reached, so they're only asked about invitations.
-import ./stairs { Place }
+import ./stairs { Flight, Place }
 import ./wing { Wing }
 
+part solving_proof
+
+pub spec fn has_route(wing: Wing, from: Place, to: Place, flights: Int) -> Bool {
+  any route: List<Flight> { wing.carries(route, from, to) and route.size == flights }
+}
+
+// There's a route of just this many flights, and none with fewer.
+pub spec fn is_fewest(wing: Wing, from: Place, to: Place, flights: Int) -> Bool {
+  has_route(wing, from, to, flights) and every route: List<Flight> {
+    if wing.carries(route, from, to) { route.size >= flights }
+  }
+}
+
 pub fn fewest_flights(wing: Wing, from: Place, to: Place) -> Int {
+  claim is_fewest(wing, from, to, result)
+
   flights = wing.flights()
   var seen = Set.of([from]), waiting = Deque<(Place, Int)>()
   waiting.push_back((from, 0))
+  spec var distances = SpecMap<Place, Int>().with_entry(from, 0)
+  spec var reached = 0
+  proof is_a_route(wing, [], from, from)
   while waiting.pop_front() is some((place, count)) {
-    if place == to { return count }
-    for flight in flights.filter(it => it.from == place.landing) {
+    invariant are_walkable(distances, seen, wing, from)
+    invariant is_in_order(waiting.items(), distances, reached)
+    invariant every it: Place { distance(distances, it) <= reached + 1 }
+    invariant none_is_lost(waiting.items(), distances, wing, none)
+
+    spec reached = count
+    if place == to {
+      prove every route: List<Flight> {
+        if wing.carries(route, from, to) { route.size >= count }
+      } by {
+        has_no_shortcut(distances, wing, route, from, to)
+      }
+
+      return count
+    }
+
+    exits = flights.filter(it => it.from == place.landing)
+    for at, flight in exits {
+      invariant are_walkable(distances, seen, wing, from) and distances.get(place) == count
+      invariant is_in_order(waiting.items(), distances, count)
+      invariant every it: Place { distance(distances, it) <= count + 1 }
+      invariant none_is_lost(waiting.items(), distances, wing, place)
+      invariant every exit in exits[..at] { is_tried(distances, place, exit) }
+
       next = Place { landing: flight.to, altitude: place.altitude + flight.rise() }
       if seen.has(next) { continue }
+      proof goes_one_further(wing, from, place, count, flight, next)
+      spec distances = distances.with_entry(next, count + 1)
       seen.add(next)
       waiting.push_back((next, count + 1))
     }

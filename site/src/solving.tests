@@ -15,3 +15,21 @@ test "the shortest way to gain two steps is round the outside, and not round eac
   expect fewest_flights(wings[0], gate, gate) == 0
   expect fewest_flights(wings[0], gate, Place { ..gate, altitude: 2 }) == 1 + 6 + 1
 }
+
+test "the search finds every place within eight flights of the gate, at its distance" {
+  for wing in wings {
+    var ends = Set.of([wing.entrance()]), nearer = Set<Place>()
+    for count in 0..=8 {
+      var next = Set<Place>()
+      for place in ends {
+        if not nearer.has(place) { expect fewest_flights(wing, wing.entrance(), place) == count }
+        nearer.add(place)
+        for exit in wing.flights().filter(it => it.from == place.landing) {
+          next.add(Place { landing: exit.to, altitude: place.altitude + exit.rise() })
+        }
+      }
+
+      ends = next
+    }
+  }
+}
