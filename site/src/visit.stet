@@ -38,10 +38,40 @@ pub type Visit {
   }
   // However many calls she has paid, she's invited to a room that can be reached.
   claim @wing.has_room(@destination)
+  // The flights that no call has counted yet are those that she has taken since the last one.
+  claim 0 <= flights_in(@calls) <= @walk.history.size
+  claim @wing.carries(
+    @walk.history[flights_in(@calls)..],
+    setting_out(@wing, @calls, @calls.size),
+    @walk.place(),
+  )
+  // Each call is judged against the shortest way there from the one before.
+  claim every i, call in @calls {
+    solving.has_route(@wing, setting_out(@wing, @calls, i), call.room, call.flights)
+      and solving.is_fewest(@wing, setting_out(@wing, @calls, i), call.room, call.fewest)
+  }
+
+spec fn flights_in(calls: [Call]) -> Int { calls.sum(it => it.flights) }
+
+// Where she was when she got the invitation with this number.
+spec fn setting_out(wing: Wing, calls: [Call], number: Int) -> Place {
+  if 0 < number <= calls.size { calls[number - 1].room } else { wing.entrance() }
+}
 
 pub type Discovery = circuit(Circuit) | host(Call)
 
 pub fn Call.is_shortest(self) -> Bool { @flights == @fewest }
+
+// A call earns its star just when no route would have taken fewer flights than she did.
+pub proof fn stars_are_fair(visit: Visit, number: Size) {
+  require number < visit.calls.size
+
+  spec call = visit.calls[number]
+  spec start = setting_out(visit.wing, visit.calls, number)
+  claim call.is_shortest() == every route: List<Flight> {
+    if visit.wing.carries(route, start, call.room) { route.size >= call.flights }
+  }
+}
 
 pub fn Visit.new(wing: Wing) -> Visit {
   Visit {
@@ -57,8 +87,28 @@ pub fn Visit.new(wing: Wing) -> Visit {
 pub fn Visit.cross(edit self, flight: Flight) -> List<Discovery> {
   claim @walk.history == old @walk.history + [flight] and @wing == old @wing
 
+  // She meets her host just when she's at the right door and the right height.
+  spec has_arrived = flight.to == old @destination.landing
+    and old @walk.altitude + flight.rise() == old @destination.altitude
+  claim result.any(it => it is :host(_)) == has_arrived
+  claim if not has_arrived { @calls == old @calls and @destination == old @destination }
+  claim if has_arrived {
+    @calls.last() is some(call)
+      and result.has(:host(call))
+      and @calls == old @calls + [call]
+      and call.room == old @destination
+      and flights_in(@calls) == @walk.history.size
+  }
+
   if not @flights.has(flight) { panic("a flight has to be one of the wing's") }
   if not @walk.cross(flight) { panic("a flight has to start where she stands") }
+  spec since_last_call = (old @walk.history)[flights_in(@calls)..]
+  prove @walk.history[flights_in(@calls)..] == since_last_call + [flight]
+  prove @wing.carries(
+    @walk.history[flights_in(@calls)..],
+    setting_out(@wing, @calls, @calls.size),
+    @walk.place(),
+  )
   @footprints.step_to(flight.to)
   here = @walk.place()
   if @wing.tower_at(here.landing) is not none and not @rooms.has(here) { @rooms.push(here) }
@@ -90,6 +140,11 @@ pub proof fn noted_circuits_can_be_lapped(
 pub fn Visit.knows(self, circuit: Str) -> Bool { @circuits.any(it => it.name == circuit) }
 
 fn Visit.pay_call(edit self) -> Call {
+  proved require @walk.place() == @destination
+  claim identical(self, Visit { ..old self, calls: @calls, destination: @destination })
+  claim @calls == old @calls + [result] and result.room == old @destination
+  claim flights_in(@calls) == @walk.history.size
+
   start = @calls.last()?.room else @wing.entrance()
   call = Call {
     room: @destination,
