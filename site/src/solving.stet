@@ -62,13 +62,24 @@ pub fn fewest_flights(wing: Wing, from: Place, to: Place) -> Int {
   panic("an invitation's room can be reached")
 }
 
+spec fn rise_of(laps: [Int], rises: [Int]) -> Int {
+  range_list(0, min(laps.size, rises.size)).sum(i => laps[i] * rises[i])
+}
+
 // The fewest laps that rise by this much, as a count of clockwise laps for each courtyard.
 pub fn laps_to_rise(wing: Wing, wanted: Int) -> List<Int> {
+  claim result.size == wing.courtyards.size
+  claim rise_of(result, wing.courtyards.map(it => it.rise())) == wanted
+
   rises = wing.courtyards.map(it => it.rise())
   var found = Map<Int, List<Int>>(), waiting = Deque<Int>()
   found[0] = List.filled(rises.size, 0)
   waiting.push_back(0)
   while waiting.pop_front() is some(height) {
+    invariant every total, counts in found {
+      counts.size == rises.size and rise_of(counts, rises) == total
+    }
+
     if height == wanted { return found[height] }
     for i, rise in rises {
       for way in [1, -1] {
@@ -76,6 +87,7 @@ pub fn laps_to_rise(wing: Wing, wanted: Int) -> List<Int> {
         if found.has(next) { continue }
         var laps = copy found[height]
         laps[i] += way
+        proof adds_a_lap(found[height], laps, rises, i)
         found[next] = laps
         waiting.push_back(next)
       }
@@ -83,4 +95,11 @@ pub fn laps_to_rise(wing: Wing, wanted: Int) -> List<Int> {
   }
 
   panic("an invitation's room can be reached")
+}
+
+proof fn adds_a_lap(before: [Int], after: [Int], rises: [Int], courtyard: Int) {
+  require before.size == after.size == rises.size and 0 <= courtyard < rises.size
+  require every i in 0..rises.size { i == courtyard or after[i] == before[i] }
+  claim rise_of(after, rises)
+    == rise_of(before, rises) + (after[courtyard] - before[courtyard]) * rises[courtyard]
 }

@@ -33,3 +33,23 @@ test "the search finds every place within eight flights of the gate, at its dist
     }
   }
 }
+
+test "in every wing, a height that takes up to six laps is given no more than it needs" {
+  for wing in wings {
+    rises = wing.courtyards.flat_map(it => [it.rise(), -it.rise()])
+    var heights = Set.of([0]), nearer = Set<Int>()
+    for count in 0..=6 {
+      var next = Set<Int>()
+      for height in heights {
+        if not nearer.has(height) {
+          expect laps_to_rise(wing, height).sum(it => it.abs()) == count
+        }
+
+        nearer.add(height)
+        for rise in rises { next.add(height + rise) }
+      }
+
+      heights = next
+    }
+  }
+}
