@@ -7,6 +7,7 @@ import ./diary { Diary }
 import ./plans { wings }
 import ./stairs { Flight, Heading, Landing, retraced }
 import ./stride { Stride }
+import ./tally { Tally }
 import ./treads { floor_of }
 import ./visit { Call, Discovery, Visit }
 import ./walk { Walk }
@@ -40,11 +41,8 @@ pub live is_at_a_door = not @is_walking and @wing.tower_at(@walk.landing) is not
 pub live walk_at_end = continued(@walk, @ahead)
 pub live bound_for = @walk_at_end.landing
 
-// These count each step as she takes it, and not just at the end of its flight.
-live rise_so_far = @under_way.map(it => it.rise()) else 0
-pub live climbed = @walk.climbed + max(@rise_so_far, 0)
-pub live descended = @walk.descended + max(-@rise_so_far, 0)
-pub live altitude = @climbed - @descended
+pub live tally = Tally(@walk, @under_way)
+pub live altitude = @tally.altitude
 pub live weather = climate.weather_at(@altitude)
 
 pub live feet = @under_way.map(it => it.feet()) else standing_on(@walk.landing)

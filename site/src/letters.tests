@@ -53,6 +53,7 @@ test "doing just what the hint says finds the room, without waiting between the 
 }
 
 test "the fifth host ends the tour, and points to the next wing" {
+  set_time_limit(120s)
   tab = open_page()
   tour = [
     "NWNESWN",

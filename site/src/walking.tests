@@ -32,6 +32,28 @@ test "the altimeter counts each step as it's taken" {
   expect seen == ["0", "+1", "+2", "+3"]
 }
 
+test "the altimeter counts each step down too, as she comes to its riser" {
+  tab = open_page()
+  walk(tab, "N")
+  tab.set_frame_rate(60)
+  tab.click("Walk south")
+  var seen = List<Text>()
+  for _ in 0..40 {
+    reading = altimeter(tab)
+    if seen.last() != reading { seen.push(reading) }
+
+    // Her path crosses the three risers at these distances across the drawing.
+    place = tab.attribute(css(".visitor"), "transform") else panic("she's drawn somewhere")
+    across = place.replace("translate(", "").cut(' ').0.to_int() else panic("it's a whole number")
+    expect [-48, -108, -168].count(it => across < it) <= seen.size - 1
+    expect [-48, -108, -168].count(it => across <= it) >= seen.size - 1
+    wait(20ms)
+  }
+
+  expect seen
+    == ["+3 = 3 up − 0 down", "+2 = 3 up − 1 down", "+1 = 3 up − 2 down", "0 = 3 up − 3 down"]
+}
+
 test "the compass offers just the flights that there are, with the rise of each" {
   tab = open_page()
   expect tab.is_disabled("Walk east")
