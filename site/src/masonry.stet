@@ -18,8 +18,27 @@ data Piece { nearness: Int, shapes: List<Shape> }
 // The shapes in the order to paint them. The building has no true back or front, but whatever is
 // lower on the page has to look nearer.
 pub fn draw(wing: Wing) -> List<Shape> {
+  // No landing or flight is left out. What's painted over what is only tested.
+  claim every flight: Flight {
+    if wing.has(flight) {
+      every stone in pier(flight.from) { result.has(stone) }
+    }
+  }
+
+  claim every flight: Flight {
+    if wing.has(flight) and flight.heading() is :east | :south {
+      every stone in staircase(flight) { result.has(stone) }
+    }
+  }
+
   var pieces = wing.landings().map(it => Piece { nearness: 2 * nearness(it), shapes: pier(it) })
-  for flight in wing.flights().filter(it => it == toward_viewer(it)) {
+  spec piers = pieces
+  flights = wing.flights().filter(it => it == toward_viewer(it))
+  for at, flight in flights {
+    invariant every done in flights[..at] {
+      any piece in pieces { piece.shapes == staircase(done) }
+    }
+
     pieces.push(Piece {
       nearness: nearness(flight.from) + nearness(flight.to),
       shapes: staircase(flight),
@@ -31,6 +50,27 @@ pub fn draw(wing: Wing) -> List<Shape> {
       nearness: 2 * nearness(tower.landing) - 1,
       shapes: towers.draw(tower, pier_depth),
     })
+  }
+
+  prove pieces[..piers.size] == piers
+  prove every landing in wing.landings() {
+    any piece in pieces { piece.shapes == pier(landing) }
+  }
+
+  prove every flight in flights {
+    any piece in pieces { piece.shapes == staircase(flight) }
+  }
+
+  prove every flight: Flight {
+    if wing.has(flight) and flight.heading() is :east | :south { flights.has(flight) }
+  }
+
+  far_to_near(pieces)
+}
+
+fn far_to_near(pieces: [Piece]) -> List<Shape> {
+  claim every piece in pieces {
+    every shape in piece.shapes { result.has(shape) }
   }
 
   pieces.sorted_by(piece => piece.nearness).flat_map(piece => piece.shapes)
@@ -57,6 +97,8 @@ pub fn Frame.view_box(self) -> Text { "{@left} {@top} {@width} {@height}" }
 fn nearness(landing: Landing) -> Int { landing.east + landing.south }
 
 fn pier(landing: Landing) -> List<Shape> {
+  claim result.has(top(:floor, floor_of(landing)))
+
   floor = floor_of(landing)
   sides(floor, pier_depth, lit: :lit_pier, shaded: :shaded_pier) + [
     opening(:window, :south, halfway(floor.left, floor.near).down(190), 5, 56),
@@ -66,12 +108,43 @@ fn pier(landing: Landing) -> List<Shape> {
   ]
 }
 
+// The face that joins the end of one tread to the start of the next. Only the claims below use it.
+fn riser_between(upper: Slab, lower: Slab, runs_east: Bool) -> Shape {
+  if runs_east {
+    polygon(:shaded, [upper.near, upper.right, lower.far, lower.left])
+  } else {
+    polygon(:lit, [upper.left, upper.near, lower.right, lower.far])
+  }
+}
+
 fn staircase(flight: Flight) -> List<Shape> {
+  proved require flight.heading() is :east | :south
+  spec steps = treads_of(flight)
+
+  // It has just the flight's own treads.
+  claim every step in steps { result.has(top(:tread, step)) }
+  claim result.count(it => it.paint == :tread) == flight.rise().abs() + 1
+
+  // Where the risers face the viewer, each fills the gap between its two treads.
+  claim if flight.rise() < 0 {
+    every i in 1..steps.size {
+      result.has(riser_between(steps[i - 1], steps[i], flight.heading() == :east))
+    }
+  }
+
   slabs = treads_of(flight)
   runs_east = flight.heading() == :east
   var stones =
     arch(slabs.flat_map(it => [if runs_east { it.left } else { it.right }, it.near]), runs_east)
   for i, slab in slabs {
+    invariant every step in slabs[..i] { stones.has(top(:tread, step)) }
+    invariant stones.count(it => it.paint == :tread) == i
+    invariant if flight.rise() < 0 {
+      every j in 1..min(i + 1, slabs.size) {
+        stones.has(riser_between(slabs[j - 1], slabs[j], runs_east))
+      }
+    }
+
     if flight.rise() < 0 and i < slabs.size - 1 {
       stones.push(
         if runs_east {
@@ -101,6 +174,8 @@ fn shadow(slab: Slab, runs_east: Bool) -> Shape {
 
 // The wall under a flight whose near side has this outline, and the underside of its arch.
 fn arch(outline: [Point], runs_east: Bool) -> List<Shape> {
+  claim result.count(it => it.paint == :tread) == 0
+
   curve = arch_curve(outline[0], outline[outline.size - 1])
 
   // The underside shows only as far as the curve is steeper than the line of sight.

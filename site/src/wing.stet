@@ -100,6 +100,10 @@ pub fn Wing.flights(self) -> List<Flight> {
 }
 
 pub fn Wing.landings(self) -> List<Landing> {
+  claim every flight: Flight {
+    if @has(flight) { result.has(flight.from) }
+  }
+
   var landings = List<Landing>()
   for flight in @flights() {
     if not landings.has(flight.from) { landings.push(flight.from) }
