@@ -31,6 +31,12 @@ pub fn weather_at(altitude: Int) -> Weather {
   Weather.all[layer(altitude).floor_mod(Weather.all.size)]
 }
 
+// At any height, a rise or a drop of 5 to 55 steps brings other weather and other folk.
+pub proof fn a_lap_changes_the_weather(start: Int, end: Int) {
+  require 5 <= (end - start).abs() <= 55
+  claim weather_at(end) != weather_at(start) and weather_at(end).folk != weather_at(start).folk
+}
+
 const names: List<Text> = [
   "Odile", "Bram", "Isolde", "Tobit", "Wren", "Casimir", "Pia", "Lionel", "Marit", "Anselm", "Yuki",
   "Ferris", "Noor", "Oscar", "Delphine", "Ravi", "Greta", "Maurits", "Inez", "Barnaby", "Sunniva",

@@ -11,6 +11,12 @@ test "the tours lead to the heights that they were designed for" {
   ]
 }
 
+// If these changed, so would the calls and the stars in every long saved walk.
+test "the invitations after the tour are made up the same way each time" {
+  heights = wings.map(wing => [5, 6, 7, 100].map(n => nth(wing, n).room.altitude))
+  expect heights == [[-3, -1, 23, 0], [-16, -16, 35, 21], [29, 62, -5, -36], [-39, 23, 11, -18]]
+}
+
 test "steering along an invitation's way ends in its room, and the next is somewhere else" {
   for wing in wings {
     for number in 0..30 {

@@ -36,6 +36,14 @@ test "she stops at her host's door, even if she was going further" {
   expect altimeter(tab) == "+14 = 14 up − 0 down" and tab.count(css(".welcome")) == 1
 }
 
+test "she stops at her host's door in the middle of a lap" {
+  tab = open_page()
+  walk(tab, "NWNES")
+  tab.click("+7: clockwise round Fig Court")
+  let_her_arrive(tab)
+  expect altimeter(tab) == "+14 = 14 up − 0 down" and tab.count(css(".welcome")) == 1
+}
+
 test "doing just what the hint says finds the room, without waiting between the presses" {
   tab = open_page()
   walk(tab, "NWNES" + "NESW" + "NESW")

@@ -55,3 +55,24 @@ fn is_behind(slab: treads.Slab, other: treads.Slab) -> Bool {
   (across, down) = (other.far.x - slab.near.x, other.far.y - slab.near.y)
   3 * down + 2 * across > 0 or 3 * down - 2 * across > 0
 }
+
+test "the way to a landing is the shortest, so no way by a neighbor beats it" {
+  for wing in wings {
+    for from in wing.landings() {
+      expect wing.route(from, from).is_empty()
+      for flight in wing.flights() {
+        expect wing.route(from, flight.to).size <= wing.route(from, flight.from).size + 1
+      }
+    }
+  }
+}
+
+// Walks are saved by the wing's name, circuits are known by their courtyards' names, and rooms by
+// their doors.
+test "no two wings or courtyards share a name, and no two towers a door" {
+  expect Set.of(wings.map(it => it.name)).size == wings.size
+  for wing in wings {
+    expect Set.of(wing.courtyards.map(it => it.name)).size == wing.courtyards.size
+    expect Set.of(wing.towers.map(it => it.landing)).size == wing.towers.size
+  }
+}

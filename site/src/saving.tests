@@ -77,3 +77,41 @@ test "a diary that can't be read starts her at the gate" {
   walk(tab, "N")
   expect altimeter(tab) == "+3 = 3 up − 0 down"
 }
+
+test "starting one wing over keeps the others" {
+  tab = open_page()
+  walk(tab, "N")
+  tab.click("Wing")
+  tab.click("The Even Cloister")
+  walk(tab, "W")
+  tab.click("Start this wing over")
+  tab.click("Start over")
+  expect altimeter(tab) == "0 = 0 up − 0 down"
+  tab.click("Wing")
+  tab.click("The Twin Courts")
+  expect altimeter(tab) == "+3 = 3 up − 0 down"
+}
+
+test "a yes to starting over erases nothing if another tab has taken her to another wing" {
+  (first, second) = (open_page(), open_page())
+  first.click("Start this wing over")
+  second.click("Wing")
+  second.click("The Even Cloister")
+  walk(second, "W")
+  first.click("Start over")
+  expect altimeter(first) == "+2 = 2 up − 0 down" and altimeter(second) == altimeter(first)
+}
+
+test "she can walk and change wings while the storage is full, and it's saved once there's room" {
+  tab = open_page()
+  tab.set_storage_full(true)
+  walk(tab, "NW")
+  tab.click("Wing")
+  tab.click("The Even Cloister")
+  expect tab.texts(css(".wanted")) == ["Dovecote −12"]
+  tab.set_storage_full(false)
+  tab.click("Wing")
+  tab.click("The Twin Courts")
+  tab.reload()
+  expect altimeter(tab) == "+5 = 5 up − 0 down"
+}
