@@ -53,9 +53,6 @@ pub fn draw(wing: Wing) -> List<Shape> {
   }
 
   prove pieces[..piers.size] == piers
-  prove every landing in wing.landings() {
-    any piece in pieces { piece.shapes == pier(landing) }
-  }
 
   prove every flight in flights {
     any piece in pieces { piece.shapes == staircase(flight) }

@@ -59,6 +59,7 @@ spec fn is_tried(distances: SpecMap<Place, Int>, place: Place, exit: Flight) -> 
     and count <= distance(distances, place) + 1
 }
 
+// The limit only shows that the longer route fits in a list. A Set can't hold that many places.
 proof fn goes_one_further(
   wing: Wing,
   from: Place,
@@ -104,6 +105,7 @@ proof fn has_no_shortcut(
   claim distance(distances, from) + route.size >= distance(distances, to)
 
   if route.first() is some(first) and distance(distances, from) < distance(distances, to) {
+    // The first flight gains at most one, and the rest follows by induction.
     prove is_tried(distances, from, first)
     next = Place { landing: first.to, altitude: from.altitude + first.rise() }
     has_no_shortcut(distances, wing, route[1..], next, to)

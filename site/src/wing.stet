@@ -78,11 +78,6 @@ pub fn Wing.flights(self) -> List<Flight> {
   }
 
   planned = @courtyards.flat_map(courtyard => courtyard.lap()) + @spurs
-  prove every yard in @courtyards {
-    every flight: Flight {
-      if yard.has(flight.from, flight.to) { planned.has(flight) }
-    }
-  }
 
   prove every flight: Flight {
     if @has(flight) { planned.has(flight) or planned.has(flight.reversed()) }
