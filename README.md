@@ -18,15 +18,36 @@ It's written in Stet, whose pages are experimental. It has been tried only in Ch
 
 ## The rules
 
-**Altitude is the steps climbed minus the steps descended, and retracing a route undoes it.** That's proved for every walk, at each landing. It's also proved that a route walked backward leads to its start with the opposite rise, and that the thread always leads back to the gate at altitude 0. Counting steps partway along a flight, and the buttons that steer her, are only tested.
+**Altitude is the steps climbed minus the steps descended, and retracing a route undoes it.**
 
-**Flights meet cleanly.** For any two landings, it's proved that the flight's treads share a whole edge with each, that each tread starts exactly one riser above or below the end of the last, and that there are as many risers as steps counted. That no tread is hidden by the next, by another flight or by a tower is only tested, on the four plans. The walls, the arches and the order of painting were checked by eye.
+- Proved: that's her altitude at each landing of every walk. A route walked backward leads to its start with the opposite rise, and the thread always leads back to the gate at altitude 0. Partway along a flight the altimeter's numbers still add up, and only the count for that flight's direction grows, by no more steps than the flight has.
+- Checked at every flight, as the page runs: it's one of the wing's, and starts where she stands. It's proved that no flight gets into her walk without that.
+- Only tested: that each step is counted as she comes to its riser, and that the altimeter shows those numbers. The keys and reloads are tested against a plain model in every wing, and clicks and buttons by examples.
 
-**A destination is only at a height that the loops can produce.** It's proved that every invitation that's made is to a tower's door, with a route from the gate, along the wing's own flights, that ends at exactly its height. That making one succeeds, and that the page uses it, are only tested.
+**Flights meet cleanly.**
 
-**A lap counts, even with side trips.** When she reaches a landing, take her flights since an earlier time that she stood there, and leave out every side trip, which is any stretch that she walked and then came straight back along, however long. If what's left goes round one or more courtyards and passes no landing twice, she has closed that circuit. If several earlier times would do, only the latest counts. A new circuit is announced, listed and shown on its sign at that flight, and its buttons repeat none of her side trips. Saved walks are read by the same rule. That's only tested, by examples and against a slow model on random walks in every wing.
+- Proved: for any two landings, the flight's treads share a whole edge with each, each tread starts exactly one riser above or below the end of the last, and there are as many risers as steps counted. The shapes to be painted include every landing and tread of the wing, and every riser that faces you, which joins its two treads corner to corner.
+- Only tested, on the four plans: the order of painting, the text of the paths, and the walls and piers. The tests read the paths back, and see at a grid of points that nothing covers a landing, a tread or a riser, except the next step up. They also see that the page has just those shapes, in that order.
+- Checked by eye: the curves of the arches, the towers' looks, the shadows and the colors.
 
-It's also proved that every circuit that's recognized is an unbroken ring of flights, and that the route for its lap button comes back to the same landing, and rises by just the circuit's rise. That the button walks that route is only tested, and so are hints, the fewest flights, the weather, the map, the signs, the side view, the camera and saving. The musical steps have tests of their pitch, but nobody has listened to them.
+**A destination is only at a height that the loops can produce.**
+
+- Proved: however many calls she has paid, her destination is a tower's door, with a route from the gate, along the wing's own flights, that ends at exactly its height. She meets her host just when a flight brings her to that door at that height.
+- Only tested: that making an invitation succeeds, which one comes next, and that the letter, the sign and the map show it.
+
+**The fewest flights earn a star, and a hint leads to her host.**
+
+- Proved: a call counts every flight since the one before, or since the gate. Its "shortest way" is the length of a real route from there, and no route is shorter. It earns a star just when she took that many. The laps that are found for a hint add up to just the rise that's asked for.
+- Only tested: that these two searches end, that a hint asks for the right rise and has no more laps than it needs, and the words and stars that the page shows.
+
+**A lap counts, even with side trips.** When she reaches a landing, take her flights since an earlier time that she stood there, and leave out every side trip, which is any stretch that she walked and then came straight back along, however long. If what's left goes round one or more courtyards and passes no landing twice, she has closed that circuit. If several earlier times would do, only the latest counts. A new circuit is announced, listed and shown on its sign at that flight, and its buttons repeat none of her side trips. Saved walks are read by the same rule.
+
+- Proved: each circuit in the notebook is an unbroken ring that passes no landing twice, and she has walked all of its flights. The route for its lap button keeps to the wing's flights, comes back to the same landing, and rises by just the circuit's rise.
+- Only tested: when a circuit is noted, that it goes round the courtyards that it's named for, which way is clockwise, and that the button walks its route. All but the last are compared with a slow model, on random walks and on every ring of every wing.
+
+**The weather and the residents belong to the altitude.** It's proved that heights from 5 to 55 steps apart have different weather and different kinds of resident. That each courtyard is level or rises or drops by that much, and what's drawn, are only tested.
+
+The map, the signs, the side view, the camera and saving are only tested too. The musical steps have tests of their pitch, but nobody has listened to them.
 
 You may also notice these:
 
@@ -39,11 +60,11 @@ You may also notice these:
 
 ## The code
 
-It's all in site/src. Start with stairs.stet, which explains the illusion.
+It's all in site/src. Start with stairs.stet, which explains the illusion. Claims stand beside their code, and the one long proof is in solving_proof.stet.
 
 | | |
 |-|-|
-| Rules | stairs, walk, wing, plans, footprints, circuits, invitations, solving, visit, climate, rooms, diary, words |
+| Rules | stairs, walk, wing, plans, footprints, circuits, invitations, solving, visit, tally, climate, rooms, diary, words |
 | Geometry | treads, stride, shapes, masonry, towers, solid, viewing |
 | State | journey, screen |
 | Views | app, and the rest |
