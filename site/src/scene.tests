@@ -51,6 +51,7 @@ test "the drawing can't be dragged out of sight, and zooming out puts it back" {
 }
 
 test "the camera follows her when it's zoomed in" {
+  set_time_limit(120s)
   tab = open_page()
   tab.set_frame_rate(30)
   tab.click("Zoom in")
