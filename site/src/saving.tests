@@ -51,6 +51,16 @@ test "two tabs that steer at once end up with one visitor" {
   expect altimeter(first) == "+5 = 5 up − 0 down" and altimeter(second) == altimeter(first)
 }
 
+test "a tab that missed the other's moves doesn't erase them, or the star that they earned" {
+  tab = open_page()
+  walk(tab, "N")
+  newer = `{"wing":"","trails":{"The Twin Courts":"NWNESWNE"}}`
+  tab.store(:local, "diary", newer, is_heard: false)
+  walk(tab, "E")
+  tab.reload()
+  expect altimeter(tab) == "+16 = 16 up − 0 down" and tab.count(css(".star")) == 1
+}
+
 test "a walk of 20,000 flights is read back, and goes on" {
   set_time_limit(120s)
   tab = open_page()
