@@ -1,5 +1,9 @@
-import test_tabs { css, wait }
-import ./helpers { altimeter, open_page, walk }
+import json
+import random
+import test_tabs { BrowserTab, css, wait }
+import ./diary { Diary }
+import ./helpers { altimeter, open_page, resume, walk, wander }
+import ./plans { wings }
 
 with test_tabs
 
@@ -59,6 +63,36 @@ test "a tab that missed the other's moves doesn't erase them, or the star that t
   walk(tab, "E")
   tab.reload()
   expect altimeter(tab) == "+16 = 16 up − 0 down" and tab.count(css(".star")) == 1
+}
+
+fn saved_diary(tab: BrowserTab) -> Diary {
+  json.decode<Diary>(tab.stored(:local, "diary") else panic("a diary has been saved"))
+}
+
+test "whatever a tab has missed, walking only adds to the saved walks, and it shows what's saved" {
+  set_time_limit(120s)
+  var rng = random.new(each(0..3))
+  tab = open_page()
+  resume(tab, wings[0].name, "")
+  for _ in 0..20 {
+    // Another tab may walk in a wing or start it over, and may leave her in either wing.
+    var before = saved_diary(tab)
+    walked = wings[rng.below(2)]
+    if rng.below(3) > 0 {
+      before.trails[walked.name] = wander(walked, rng.below(6), rng.below(9))
+    }
+
+    if rng.below(3) == 0 { before.wing = wings[rng.below(2)].name }
+    tab.store(:local, "diary", json.encode(before), is_heard: rng.below(3) == 0)
+
+    walk(tab, "NESW")
+    after = saved_diary(tab)
+    for name, trail in before.trails { expect after.trails[name].starts_with(trail) }
+
+    shown = tab.texts(css(".tally, .wanted, .mark"))
+    tab.reload()
+    expect tab.texts(css(".tally, .wanted, .mark")) == shown
+  }
 }
 
 test "a walk of 20,000 flights is read back, and goes on" {
