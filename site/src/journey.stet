@@ -69,9 +69,14 @@ fn resume() {
   @call = none
 }
 
-fn save(history: [Flight]) {
-  (name, trail) = (@wing.name, diary.spell(history))
-  @saved.change(it => it.trails[name] = trail)
+// Returns false, and saves nothing, if another tab has saved something that this one hadn't heard.
+fn save_walk() -> Bool {
+  (known, name, trail) = (@saved.value, @wing.name, diary.spell(@walk.history))
+  @saved.change(newest => {
+    if newest != known { return false }
+    newest.trails[name] = trail
+    true
+  })
 }
 
 pub fn enter(name: Str) {
@@ -80,7 +85,8 @@ pub fn enter(name: Str) {
 }
 
 pub fn start_over() {
-  save([])
+  name = @wing.name
+  @saved.change(it => it.trails[name] = "")
   resume()
 }
 
@@ -139,8 +145,12 @@ fn advance(seconds: F64) {
   @gone = 0.0
   _ = @ahead.remove(0)
   if @wing.tower_at(flight.to) is some(tower) { @faces_left = tower.stands == :to_the_west }
-  for discovery in @visit.cross(flight) { announce(discovery) }
-  save(@walk.history)
+  discoveries = @visit.cross(flight)
+  if save_walk() {
+    for discovery in discoveries { announce(discovery) }
+  } else {
+    resume()
+  }
 }
 
 fn announce(discovery: Discovery) {
