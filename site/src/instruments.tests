@@ -1,6 +1,8 @@
 // What floats over the drawing mustn't hide what she needs to see in it.
 import test_tabs { BrowserTab, css, open_blank_tab, wait }
-import ./helpers { resume, walk }
+import ./diary
+import ./helpers { is_within, resume, walk }
+import ./plans { wings }
 
 with test_tabs
 
@@ -33,4 +35,46 @@ test "when the camera is zoomed in and follows her back to the gate, she can be 
   walk(tab, "SSS")
   wait(2s)
   expect not covers(tab, ".instruments", ".visitor")
+}
+
+const windows = [
+  (320, 568), (375, 600), (568, 320), (667, 331), (844, 340), (932, 430), (768, 1024), (840, 560),
+  (1024, 500), (1024, 700), (1200, 520), (1200, 680), (1200, 860), (1280, 600), (1920, 950),
+]
+
+test "in every wing and window, the buttons and the altimeter leave the whole plan in sight" {
+  set_time_limit(240s)
+  tab = open_touch_screen()
+  resume(tab, wings[each(0..wings.size)].name, "")
+  var hidden = List<Text>()
+  for (width, height) in windows {
+    tab.resize(width, height)
+    for (panels, parts) in [
+      (".stage button, .altimeter", ".visitor, .inlay, .signboard, .medallion"),
+      (".first-tip, .give-away", ".visitor, .altimeter"),
+    ] {
+      if covers(tab, panels, parts) { hidden.push("{panels} at {width} by {height}") }
+    }
+  }
+
+  expect hidden == []
+}
+
+test "zoomed in, the camera leaves her in plain sight at every door and at the gate" {
+  set_time_limit(240s)
+  (number, width, height, zooms) =
+    each((0, 1280, 600, 2), (1, 667, 331, 1), (2, 390, 700, 2), (3, 1280, 720, 1))
+  wing = wings[number]
+  tab = open_touch_screen()
+  tab.resize(width, height)
+  resume(tab, wing.name, "")
+  for _ in 0..zooms { tab.click("Zoom in") }
+  var here = wing.gate
+  for next in wing.towers.map(it => it.landing) + [wing.gate] {
+    walk(tab, diary.spell(wing.route(here, next)))
+    here = next
+    wait(2s)
+    expect is_within(tab.bounding_box(css(".visitor")), tab.bounding_box(css(".stage")))
+    expect not covers(tab, ".stage button, .altimeter, .doorstep", ".visitor")
+  }
 }
