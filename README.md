@@ -56,6 +56,7 @@ You may also notice these:
 - Side trips and steps back leave her height as it was, but their flights still count against the star.
 - Where the notebook is beside the drawing and the window is at least 900 pixels tall, the invitation, the circuits, the towers' names on the map and her line stay in sight together. The circuits and the map each scroll by themselves, and the map comes back to her when she moves. In other windows the notebook scrolls as one.
 - On a phone, or wherever the notebook is below the drawing, the invited tower's sign and the courtyards' rises have lettering of at least 11 pixels, and the other names at least 9. No sign is cut off, or covers another sign or a landing. To keep that so, the lettering shrinks after all if the drawing is under 260 pixels wide.
+- Until you pan or zoom, the altimeter and the buttons cover no landing and no sign. After that, the camera keeps her out from behind them as she walks. In a low window, what a resident says can cover the nearest landings.
 - The browser keeps only the turns that she took, and the rest is worked out from them. So changing a plan or a tour changes what a saved walk leads to. Tabs share one visitor. If two move her at once, the first to reach a landing is kept, and the other tab follows it.
 
 ## The code

@@ -32,10 +32,20 @@ dialog h2 { font: 600 1.4rem/1.2 var(--font-heading) }
 .eyebrow { font: 600 0.7rem/1.4 var(--font-sans); letter-spacing: 0.1em; text-transform: uppercase; color: var(--muted-foreground) }
 .aside { margin: 0.4rem 0 0; font-size: 0.85rem; color: var(--muted-foreground) }
 
-/* A tall stage has no room beside the drawing, so the instruments go in a row below it. */
-@media (width < 75rem) and (height >= 32rem) {
+/* A narrow stage has no room beside the drawing, so the instruments go in a row below it. */
+@media (width < 33rem) or ((width < 75rem) and (height >= 32rem)) {
   .instruments { inset: auto 0.5rem 0.5rem; display: flex; justify-content: space-between }
   .speech { inset: auto 0.5rem 7.7rem }
+}
+
+/* Where a column of instruments has little height, it's made smaller to keep clear of the stairs. */
+@media ((width >= 33rem) and (height < 32rem)) or ((width >= 75rem) and (height < 49rem)) {
+  .instruments { inset: auto auto 0.5rem 0.5rem; gap: 0.3rem; width: 13.25rem }
+}
+
+@media (width >= 33rem) and (height < 32rem) {
+  .speech { inset: auto 0.5rem 0.5rem 14.25rem }
+  .stage .zoomable-buttons { flex-direction: column }
 }
 
 @media (width < 52rem) or (height < 32rem) {

@@ -14,3 +14,15 @@ button { min-height: 0; height: auto; border: 0 }
 .east :global(svg) { rotate: 90deg }
 .south :global(svg) { rotate: 180deg }
 .west :global(svg) { rotate: 270deg }
+
+@media ((width >= 33rem) and (height < 32rem)) or ((width >= 75rem) and (height < 49rem)) {
+  .compass { grid-template: repeat(2, 2.75rem) / repeat(2, 2.75rem) }
+  .others { flex: 1 }
+}
+
+/* On the narrowest phones this leaves the altimeter the width that it needs. */
+@media (width < 23rem) {
+  .compass { grid-template-columns: repeat(2, 2.75rem) }
+  .others button { padding: 0 0.4rem }
+  .others :global(svg) { display: none }
+}

@@ -38,8 +38,9 @@ test "when the camera is zoomed in and follows her back to the gate, she can be 
 }
 
 const windows = [
-  (320, 568), (375, 600), (568, 320), (667, 331), (844, 340), (932, 430), (768, 1024), (840, 560),
-  (1024, 500), (1024, 700), (1200, 520), (1200, 680), (1200, 860), (1280, 600), (1920, 950),
+  (320, 454), (320, 568), (375, 600), (568, 320), (667, 331), (844, 340), (932, 430), (768, 1024),
+  (840, 560), (1024, 500), (1024, 700), (1200, 520), (1200, 680), (1200, 860), (1280, 600),
+  (1536, 760), (1920, 950),
 ]
 
 test "in every wing and window, the buttons and the altimeter leave the whole plan in sight" {

@@ -23,7 +23,7 @@ p, h2 { margin: 0 }
   .invitation, .doorstep { animation: arrive 0.4s }
 }
 
-@media (width < 52rem) {
+@media (width < 52rem) or (height < 32rem) {
   .doorstep { --portrait: 2.4rem; padding: 0.4rem 0.6rem }
   .doorstep .remark { font-size: 0.9rem; line-height: 1.2 }
   .doorstep .gap { font-size: 0.75rem }

@@ -67,6 +67,17 @@ pub view Scene() {
     if @pointers.lift(event) and landing_under(event) is some(landing) { journey.go_to(landing) }
   }
 
+  fn showing_visitor() -> Placement {
+    var placement = viewing.showing(@camera, @frame, journey.feet)
+    drawing = page.rect(".drawing") else panic("the scene has a drawing")
+    for selector in [".instruments", ".doorstep"] {
+      panel = page.rect(selector) else continue
+      placement = viewing.clear_of(placement, @frame, journey.feet, panel, drawing)
+    }
+
+    placement
+  }
+
   // The camera trails her, so it goes on until it has caught up.
   task follow_visitor {
     restart on journey.is_walking
@@ -74,7 +85,7 @@ pub view Scene() {
     loop {
       _ = await Window.next_frame()
       is_held = @pointers.count() > 0 or @camera == Placement {}
-      wanted = if is_held { @camera } else { viewing.showing(@camera, @frame, journey.feet) }
+      wanted = if is_held { @camera } else { showing_visitor() }
       (across, down) = (wanted.x - @camera.x, wanted.y - @camera.y)
       if across.hypot(down) < 5.0 and not journey.is_walking { return }
       @camera.x += across / 3.0

@@ -1,4 +1,5 @@
 // Sums for the camera and the pointer.
+import page { Rect }
 import extra/gestures { Motion, Placement }
 import ./masonry { Frame }
 import ./shapes { rounded }
@@ -16,6 +17,9 @@ const tower_reach = 110.0
 // The camera keeps this much room round the visitor's waist, in the drawing's units.
 const clearance = 190.0
 const waist_height = 90.0
+
+// And it keeps this much between her feet and a panel.
+const elbow_room = 70.0
 
 // A drawing that's fewer pixels wide than this has no room for its signs to stay the same size.
 const narrowest_drawing = 260.0
@@ -81,6 +85,27 @@ pub fn showing(placement: Placement, frame: Frame, feet: (F64, F64)) -> Placemen
     x: inside(placement.x + x, frame.left, frame.width, margin) - x,
     y: inside(placement.y + y, frame.top, frame.height, margin) - y,
   }
+}
+
+// Lifts the drawing, if that's needed to bring the visitor out from behind a panel at the foot of
+// the stage. The panel and the element that the frame is fitted in are both in the window's pixels.
+pub fn clear_of(
+  placement: Placement,
+  frame: Frame,
+  feet: (F64, F64),
+  panel: Rect,
+  drawing: Rect,
+) -> Placement {
+  top_edge = in_frame(
+    Motion { x: panel.x - drawing.x, y: panel.y - drawing.y, dx: panel.width },
+    frame,
+    drawing.width,
+    drawing.height,
+  )
+  x = placement.x + feet.0 * placement.scale
+  margin = elbow_room * placement.scale
+  if x + margin < top_edge.x or x - margin > top_edge.x + top_edge.dx { return placement }
+  Placement { ..placement, y: min(placement.y, top_edge.y - margin - feet.1 * placement.scale) }
 }
 
 pub fn inside(at: F64, start: Int, length: Int, margin: F64) -> F64 {
