@@ -1,6 +1,6 @@
 import random
 import test_tabs { BrowserTab, css, wait }
-import ./helpers { is_within, let_her_arrive, open_page, resume, walk, wander }
+import ./helpers { is_within, let_her_arrive, open_page, resume, shortest_ways, walk, wander }
 import ./plans { wings }
 
 with test_tabs
@@ -104,4 +104,11 @@ test "in a small window, walking doesn't scroll the page to the map" {
   before = tab.bounding_box(css("h1"))
   walk(tab, "N")
   expect before.y > 0.0 and tab.bounding_box(css("h1")) == before
+}
+
+test "a room where she has earned a star has the red ring when it invites her again" {
+  tab = open_page()
+  resume(tab, wings[1].name, shortest_ways(wings[1], 12).join(""))
+  expect tab.texts(css(".wanted")) == ["Dovecote −24"]
+  expect tab.count(css(".mark.invited circle")) == 1
 }

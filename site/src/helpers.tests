@@ -1,7 +1,8 @@
 import random
 import test_tabs { BoundingBox, BrowserTab, becomes_true, css, open_tab }
 import ./diary
-import ./stairs { Flight }
+import ./invitations
+import ./stairs { Flight, Place }
 import ./wing { Wing }
 
 pub fn open_page() -> BrowserTab {
@@ -48,4 +49,28 @@ pub fn wander(wing: Wing, flights: Int, seed: Size) -> Text {
   }
 
   diary.spell(route)
+}
+
+// The letters of a shortest way to each of a wing's first invitations, from the one before.
+pub fn shortest_ways(wing: Wing, count: Size) -> List<Text> {
+  rooms = [wing.entrance()] + List.filled_by(count, number => invitations.nth(wing, number).room)
+  List.filled_by(count, number => shortest_way(wing, rooms[number], rooms[number + 1]))
+}
+
+fn shortest_way(wing: Wing, from: Place, to: Place) -> Text {
+  flights = wing.flights()
+  var ways = Map<Place, Text>(), waiting = Deque<Place>()
+  ways[from] = ""
+  waiting.push_back(from)
+  while not ways.has(to) {
+    place = waiting.pop_front() else panic("the building has no end")
+    for flight in flights.filter(it => it.from == place.landing) {
+      next = Place { landing: flight.to, altitude: place.altitude + flight.rise() }
+      if ways.has(next) { continue }
+      ways[next] = ways[place] + diary.spell([flight])
+      waiting.push_back(next)
+    }
+  }
+
+  ways[to]
 }
