@@ -1,7 +1,12 @@
 import random
 import test_tabs { BrowserTab, css, wait }
+import ./diary
 import ./helpers { is_within, let_her_arrive, open_page, resume, shortest_ways, walk, wander }
+import ./invitations
 import ./plans { wings }
+import ./rooms { room_at }
+import ./stairs { Place }
+import ./words { signed }
 
 with test_tabs
 
@@ -111,4 +116,36 @@ test "a room where she has earned a star has the red ring when it invites her ag
   resume(tab, wings[1].name, shortest_ways(wings[1], 12).join(""))
   expect tab.texts(css(".wanted")) == ["Dovecote −24"]
   expect tab.count(css(".mark.invited circle")) == 1
+}
+
+test "through 24 invitations, each host's room has the mark that the map's key gives it" {
+  set_time_limit(120s)
+  wing = wings[each(0, 1)]
+  rooms = List.filled_by(25, number => invitations.nth(wing, number).room)
+  var trail = "", starred = List<Place>()
+  tab = open_page()
+  for number, way in shortest_ways(wing, 24) {
+    // Every fifth call begins with a step there and back, and so earns no star.
+    if number % 5 == 0 {
+      first = diary.read_route(wing, trail + way)[trail.size]
+      trail += diary.spell([first, first.reversed()])
+    } else {
+      starred.push(rooms[number])
+    }
+
+    trail += way
+    resume(tab, wing.name, trail)
+    for room in rooms[..number + 2] {
+      shape = if room == rooms[number + 1] {
+        ".invited circle"
+      } else if starred.has(room) {
+        ".met:not(.invited) .star"
+      } else {
+        ".met:not(.invited) circle"
+      }
+
+      label = "{room_at(wing, room).tower} {signed(room.altitude)}"
+      expect tab.count(css("[aria-label='{label}']{shape}")) == 1
+    }
+  }
 }
