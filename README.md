@@ -54,6 +54,7 @@ You may also notice these:
 - She finishes the flight that she's on before she turns round or stops.
 - She stops as soon as she reaches her host's room, even in the middle of a lap or of retracing.
 - Side trips and steps back leave her height as it was, but their flights still count against the star.
+- After the tour, a room may invite her again. The map then rings it in red, and any star that it had comes back once she has called.
 - Where the notebook is beside the drawing and the window is at least 900 pixels tall, the invitation, the circuits, the towers' names on the map and her line stay in sight together. The circuits and the map each scroll by themselves, and the map comes back to her when she moves. In other windows the notebook scrolls as one.
 - On a phone, or wherever the notebook is below the drawing, the invited tower's sign and the courtyards' rises have lettering of at least 11 pixels, and the other names at least 9. No sign is cut off, or covers another sign or a landing. To keep that so, the lettering shrinks after all if the drawing is under 260 pixels wide.
 - Until you pan or zoom, the altimeter and the buttons cover no landing and no sign. After that, the camera keeps her out from behind them as she walks. In a low window, what a resident says can cover the nearest landings.

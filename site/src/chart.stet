@@ -100,6 +100,7 @@ view Layer(number: Int, is_seen: Bool) {
 view Mark(place: Place) {
   room = room_at(journey.wing, place)
   calls = journey.visit.calls.filter(it => it.room == place)
+  is_invited = place == journey.visit.destination
 
   // Rooms that are one step apart have their heights on opposite sides, so both can be read.
   is_odd = place.altitude % 2 != 0
@@ -107,13 +108,13 @@ view Mark(place: Place) {
   <g
     class="mark"
     class.met={not calls.is_empty()}
-    class.invited={place == journey.visit.destination}
+    class.invited={is_invited}
     transform="translate({column(place.landing)} {level(place.altitude)})"
     role="img"
     aria-label="{room.tower} {signed(place.altitude)}"
     data-tip={room.resident}
   >
-    if calls.any(it => it.is_shortest()) {
+    if not is_invited and calls.any(it => it.is_shortest()) {
       <path
         class="star"
         d="M0 -8l2.3 5l5.4 .6l-4 3.7l1.1 5.4l-4.8 -2.8l-4.8 2.8l1.1 -5.4l-4 -3.7l5.4 -.6z"
