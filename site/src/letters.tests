@@ -1,5 +1,6 @@
 import test_tabs { css }
-import ./helpers { altimeter, let_her_arrive, open_page, walk }
+import ./helpers { altimeter, let_her_arrive, open_page, resume, shortest_ways, walk }
+import ./plans { wings }
 
 with test_tabs
 
@@ -86,4 +87,11 @@ test "she turns to face whoever is at the door" {
   expect tab.attribute(css(".visitor > g"), "transform") == "scale(1 1)"
   walk(tab, "WN")
   expect tab.attribute(css(".visitor > g"), "transform") == "scale(-1 1)"
+}
+
+test "a call next door takes one flight" {
+  tab = open_page()
+  resume(tab, wings[1].name, shortest_ways(wings[1], 9).join(""))
+  walk(tab, "E")
+  expect tab.texts(css(".score")) == ["★ You took 1 flight, and there's no shorter way."]
 }
