@@ -72,6 +72,7 @@ pub view Doorstep(place: Place) {
 
 pub view Welcome(call: Call) {
   room = room_at(journey.wing, call.room)
+  flights = call.flights.with_noun("flight", "flights")
 
   <dialog.Dialog aria-label="You have arrived" on.close={journey.take_leave()}>
     <div class="welcome">
@@ -81,9 +82,9 @@ pub view Welcome(call: Call) {
       <p class="remark">"“{room.remark}”"</p>
       <p class="score">
         if call.is_shortest() {
-          "★ You took {call.flights} flights, and there's no shorter way."
+          "★ You took {flights}, and there's no shorter way."
         } else {
-          "You took {call.flights} flights. The shortest way takes {call.fewest}."
+          "You took {flights}. The shortest way takes {call.fewest}."
         }
       </p>
       <Farewell/>
