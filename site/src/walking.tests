@@ -1,4 +1,4 @@
-import test_tabs { css, wait }
+import test_tabs { css, role, wait }
 import ./helpers { altimeter, let_her_arrive, open_page, walk }
 
 with test_tabs
@@ -109,4 +109,15 @@ test "a held key doesn't pile up flights" {
   tab.key_up("up")
   let_her_arrive(tab)
   expect altimeter(tab) == "+3 = 3 up − 0 down"
+}
+
+test "choosing the wing that she's in doesn't snatch her back from the middle of a flight" {
+  tab = open_page()
+  tab.press("up")
+  tab.press("left")
+  wait(300ms)
+  tab.click("Wing")
+  tab.click(role(:option, "The Twin Courts"))
+  let_her_arrive(tab)
+  expect altimeter(tab) == "+5 = 5 up − 0 down"
 }
