@@ -121,3 +121,23 @@ test "choosing the wing that she's in doesn't snatch her back from the middle of
   let_her_arrive(tab)
   expect altimeter(tab) == "+5 = 5 up − 0 down"
 }
+
+test "nothing that only looks round, or that's thought better of, changes where she's going" {
+  set_time_limit(120s)
+  tab = open_page()
+  for key in ["up", "left", "up", "right", "down"] { tab.press(key) }
+  wait(300ms)
+  presses = each(
+    ["Zoom in", "Zoom out"],
+    ["See it from the side", "Close"],
+    ["How to play", "Close"],
+    ["Ask the way", "Ask the way"],
+    ["Start this wing over", "Cancel"],
+    ["Wing", "Wing"],
+    ["Wing", "The Twin Courts"],
+  )
+  expect tab.is_enabled("Stop")
+  for control in presses { tab.click(control) }
+  let_her_arrive(tab)
+  expect altimeter(tab) == "+10 = 10 up − 0 down"
+}
