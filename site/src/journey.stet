@@ -80,6 +80,7 @@ fn save_walk() -> Bool {
 }
 
 pub fn enter(name: Str) {
+  if name == @wing.name { return }
   @saved.change(it => it.wing = name)
   resume()
 }
