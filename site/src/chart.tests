@@ -1,5 +1,5 @@
 import random
-import test_tabs { BrowserTab, css, wait }
+import test_tabs { BrowserTab, css, role, wait }
 import ./diary
 import ./helpers { is_within, let_her_arrive, open_page, resume, shortest_ways, walk, wander }
 import ./invitations
@@ -148,4 +148,12 @@ test "through 24 invitations, each host's room has the mark that the map's key g
       expect tab.count(css("[aria-label='{label}']{shape}")) == 1
     }
   }
+}
+
+test "the keyboard can find out who lives in a room on the map" {
+  tab = open_page()
+  resume(tab, wings[0].name, "NWNES")
+  tab.press_in("−7: counterclockwise round Fig Court", "tab")
+  wait(1s)
+  expect tab.texts(role(:tooltip)) == ["Lionel the hare"]
 }

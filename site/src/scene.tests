@@ -68,3 +68,10 @@ test "pointing at a landing shows the way there from where she is" {
   tab.point_at(css(".drawing"), -252.0, 1008.0)
   expect tab.attribute(css(".planned"), "d") == tab.attribute(css(".thread"), "d")
 }
+
+test "the keyboard can look round without walking" {
+  tab = open_page()
+  tab.press("shift+left")
+  expect tab.attribute(css(".camera"), "transform") == "translate(213 0) scale(1.000)"
+  expect tab.is_disabled("Stop") and altimeter(tab) == "0 = 0 up − 0 down"
+}
