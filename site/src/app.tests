@@ -53,3 +53,10 @@ test "the page fits, and the instruments are clear of the visitor, on screens of
     expect her.x > panel.x + panel.width or her.y + her.height < panel.y
   }
 }
+
+test "whatever has a tooltip can be reached by Tab" {
+  tab = open_page()
+  walk(tab, "NWNES")
+  expect tab.count(css("[data-tip]")) > 0
+  expect tab.count(css("[data-tip]:not(button):not([tabindex='0'])")) == 0
+}

@@ -1,5 +1,5 @@
 import test_tabs { BrowserTab, css }
-import ./helpers { altimeter, let_her_arrive, open_page, walk }
+import ./helpers { altimeter, let_her_arrive, open_page, resume, walk }
 
 with test_tabs
 
@@ -73,5 +73,32 @@ test "the keyboard can look round without walking" {
   tab = open_page()
   tab.press("shift+left")
   expect tab.attribute(css(".camera"), "transform") == "translate(213 0) scale(1.000)"
+  expect tab.is_disabled("Stop") and altimeter(tab) == "0 = 0 up − 0 down"
+}
+
+test "at the closest zoom, the keyboard can bring every landing into the middle of the drawing" {
+  set_time_limit(240s)
+  tab = open_page()
+  resume(tab, each("The Twin Courts", "The Architect's Apology"), "")
+  for _ in 0..2 { tab.press_in("Zoom in", "enter") }
+  drawing = tab.bounding_box(css(".drawing"))
+  reach = drawing.height / 4.0
+  for number in 0..tab.count(css(".inlay")) {
+    for presses in 0..=80 {
+      expect presses < 80
+      landing = tab.bounding_boxes(css(".inlay"))[number]
+      across = landing.x - drawing.x - drawing.width / 2.0
+      down = landing.y - drawing.y - drawing.height / 2.0
+      if max(across.abs(), down.abs()) < reach { break }
+      if across.abs() >= reach {
+        tab.press(if across > 0.0 { "shift+right" } else { "shift+left" })
+      }
+
+      if down.abs() >= reach {
+        tab.press(if down > 0.0 { "shift+down" } else { "shift+up" })
+      }
+    }
+  }
+
   expect tab.is_disabled("Stop") and altimeter(tab) == "0 = 0 up − 0 down"
 }
