@@ -3,7 +3,7 @@
 A puzzle in an impossible building, drawn in HTML and SVG. Walk round a courtyard, and you're back on the same stones, seven steps higher, in other weather and among other residents. They invite you to rooms at particular heights, which you reach by learning what each circuit does and combining them. There are four wings. Each has a tour of five invitations, and then makes up more without end.
 
 - **Walk** by clicking a landing or a tower, or with the arrow keys or the compass. Z steps back, R retraces your whole thread, and Escape stops.
-- **Look round** by dragging, scrolling or pinching. "See it from the side" turns your latest flights in real space, where the laps come apart.
+- **Look round** by dragging, scrolling or pinching, or with Shift and the arrow keys. "See it from the side" turns your latest flights in real space, where the laps come apart.
 - **The notebook** lists the circuits that you've closed, with buttons that lap them, and maps the rooms that you've found. "Ask the way" gives a hint, and the fewest flights earn a star.
 
 It's written in Stet, whose pages are experimental. It has been tried only in Chromium, and needs Node 22.15 or later to run or test.

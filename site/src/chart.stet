@@ -111,6 +111,7 @@ view Mark(place: Place) {
     class.invited={is_invited}
     transform="translate({column(place.landing)} {level(place.altitude)})"
     role="img"
+    tabindex="0"
     aria-label="{room.tower} {signed(place.altitude)}"
     data-tip={room.resident}
   >

@@ -1,11 +1,12 @@
-// The buttons and keys that move the visitor.
+// The buttons and keys that move the visitor, and the keys that look round.
 import icons { Icon }
 import widgets/shortcuts { Command }
 import ./journey
+import ./scene
 import ./stairs { Heading }
 import ./words { signed }
 
-pub type Order = head(Heading) | step_back | retrace_all | stop
+pub type Order = head(Heading) | step_back | retrace_all | stop | look(right: Int, down: Int)
 
 pub const commands: List<Command<Order>> = [
   Command { id: :head(:north), label: "Walk north ↗", keys: "up" },
@@ -15,6 +16,10 @@ pub const commands: List<Command<Order>> = [
   Command { id: :step_back, label: "Step back", keys: "z" },
   Command { id: :retrace_all, label: "Retrace all", keys: "r" },
   Command { id: :stop, label: "Stop", keys: "escape" },
+  Command { id: :look(0, -1), label: "Look up", keys: "shift+up" },
+  Command { id: :look(1, 0), label: "Look right", keys: "shift+right" },
+  Command { id: :look(0, 1), label: "Look down", keys: "shift+down" },
+  Command { id: :look(-1, 0), label: "Look left", keys: "shift+left" },
 ]
 
 pub fn obey(order: Order) {
@@ -23,6 +28,7 @@ pub fn obey(order: Order) {
     :step_back => journey.step_back()
     :retrace_all => journey.retrace_all()
     :stop => journey.stop()
+    :look(right, down) => scene.look(right, down)
   }
 }
 

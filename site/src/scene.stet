@@ -14,21 +14,34 @@ import ./treads { floor_of }
 import ./viewing { Sight, closest_scale }
 import ./visitor { Track, Visitor }
 
+var camera = Placement {}
+live frame = masonry.frame(journey.wing)
+
+task show_each_wing_whole {
+  restart on journey.wing.name
+
+  @camera = Placement {}
+}
+
+fn move_camera(motion: Motion) {
+  @camera.follow(motion, min_scale: 1.0, max_scale: closest_scale)
+  @camera = viewing.kept_in_sight(@camera, @frame)
+}
+
+// Pans by this many tenths of the frame.
+pub fn look(right: Int, down: Int) {
+  (dx, dy) = (F64(-right * @frame.width) / 10.0, F64(-down * @frame.height) / 10.0)
+  move_camera(Motion { x: 0.0, y: 0.0, dx, dy })
+}
+
 pub view Scene() {
   var pointers = gestures.Pointers.new()
-  var camera = Placement {}
   var hovered: Landing? = none
   var box: page.Rect? = none
-  live frame = masonry.frame(journey.wing)
   live sight = match @box {
     some(box) if screen.is_small and box.width * box.height > 0.0 =>
       viewing.sight(@frame, box.width, box.height)
     else => Sight { frame: @frame }
-  }
-
-  fn move_camera(motion: Motion) {
-    @camera.follow(motion, min_scale: 1.0, max_scale: closest_scale)
-    @camera = viewing.kept_in_sight(@camera, @frame)
   }
 
   fn drag(motion: Motion, event: PointerEvent) {

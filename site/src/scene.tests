@@ -83,7 +83,10 @@ test "at the closest zoom, the keyboard can bring every landing into the middle 
   for _ in 0..2 { tab.press_in("Zoom in", "enter") }
   drawing = tab.bounding_box(css(".drawing"))
   reach = drawing.height / 4.0
-  for number in 0..tab.count(css(".inlay")) {
+
+  // Going from left to right takes far fewer presses.
+  landings = tab.bounding_boxes(css(".inlay"))
+  for number in List.filled_by(landings.size, i => i).sorted_by(i => landings[i].x) {
     for presses in 0..=80 {
       expect presses < 80
       landing = tab.bounding_boxes(css(".inlay"))[number]
@@ -101,4 +104,12 @@ test "at the closest zoom, the keyboard can bring every landing into the middle 
   }
 
   expect tab.is_disabled("Stop") and altimeter(tab) == "0 = 0 up − 0 down"
+}
+
+test "another wing is shown whole, however the last was zoomed" {
+  tab = open_page()
+  tab.click("Zoom in")
+  tab.click("Wing")
+  tab.click("The Even Cloister")
+  expect tab.attribute(css(".camera"), "transform") == "translate(0 0) scale(1.000)"
 }
