@@ -1,5 +1,5 @@
 import test_tabs { css, open_tab, role }
-import ./helpers { altimeter, open_page, walk }
+import ./helpers { altimeter, is_within, open_page, walk }
 
 with test_tabs
 
@@ -59,4 +59,11 @@ test "whatever has a tooltip can be reached by Tab" {
   walk(tab, "NWNES")
   expect tab.count(css("[data-tip]")) > 0
   expect tab.count(css("[data-tip]:not(button):not([tabindex='0'])")) == 0
+}
+
+test "on a phone, the help opens at its beginning" {
+  tab = open_page()
+  tab.resize(375, 600)
+  tab.click("How to play")
+  expect is_within(tab.bounding_box(css("dialog h2")), tab.bounding_box(css("dialog")))
 }
