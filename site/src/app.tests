@@ -1,5 +1,6 @@
-import test_tabs { css, open_tab, role }
-import ./helpers { altimeter, is_within, open_page, walk }
+import test_tabs { BrowserTab, css, open_tab, role }
+import ./helpers { altimeter, is_within, open_page, resume, shortest_ways, walk }
+import ./plans { wings }
 
 with test_tabs
 
@@ -61,9 +62,30 @@ test "whatever has a tooltip can be reached by Tab" {
   expect tab.count(css("[data-tip]:not(button):not([tabindex='0'])")) == 0
 }
 
+fn shows_title(tab: BrowserTab) -> Bool {
+  is_within(tab.bounding_box(css("dialog h2")), tab.bounding_box(css("dialog")))
+}
+
 test "on a phone, the help opens at its beginning" {
   tab = open_page()
   tab.resize(375, 600)
   tab.click("How to play")
-  expect is_within(tab.bounding_box(css("dialog h2")), tab.bounding_box(css("dialog")))
+  expect shows_title(tab)
+}
+
+test "in a small window, every dialog opens with its title in sight" {
+  set_time_limit(120s)
+  (width, height) = each((320, 568), (667, 331))
+  tour = shortest_ways(wings[0], 5).join("")
+  tab = open_page()
+  tab.resize(width, height)
+  resume(tab, wings[0].name, tour[..tour.size - 1])
+  for control in ["See it from the side", "Start this wing over", "How to play"] {
+    tab.click(control)
+    expect shows_title(tab)
+    tab.press("escape")
+  }
+
+  walk(tab, tour[tour.size - 1..])
+  expect shows_title(tab)
 }
