@@ -27,7 +27,7 @@ main { display: grid; grid-template: 100dvh / minmax(0, 1fr) 23rem; background: 
 .toasts { --toasts-inset: auto 0.5rem 0.5rem auto }
 
 dialog { background: var(--paper) }
-dialog h2 { font: 600 1.4rem/1.2 var(--font-heading) }
+dialog h2 { font: 600 1.4rem/1.2 var(--font-heading); outline: none }
 
 .eyebrow { font: 600 0.7rem/1.4 var(--font-sans); letter-spacing: 0.1em; text-transform: uppercase; color: var(--muted-foreground) }
 .aside { margin: 0.4rem 0 0; font-size: 0.85rem; color: var(--muted-foreground) }

@@ -29,7 +29,8 @@ pub view HelpButton() {
   </button>
   if @is_open {
     <dialog.Dialog aria-label="About the building" on.close={@is_open = false}>
-      <h2>"About the building"</h2>
+      // If the focus began at Close, a small window would open the help scrolled to its end.
+      <h2 tabindex="-1" autofocus>"About the building"</h2>
       <p>
         "The builders read some plans upside down, and now certain stairs climb all the way round to "
         "where they started. The stones are the same after each lap, but you're on another floor, "

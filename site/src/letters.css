@@ -29,4 +29,12 @@ p, h2 { margin: 0 }
   .doorstep .gap { font-size: 0.75rem }
 }
 
+/* The greeting has to fit above its button, which has the focus. */
+@media (height < 32rem) {
+  .welcome { --portrait: 2.4rem; gap: 0.3rem; font-size: 0.9rem }
+  .welcome h2 { font-size: 1.2rem }
+  .welcome .remark { font-size: 0.9rem }
+  .hosts { display: none }
+}
+
 @keyframes arrive { from { opacity: 0; translate: 0 0.6rem } }

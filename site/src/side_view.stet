@@ -39,7 +39,8 @@ pub view SideView(on.close) {
   }
 
   <dialog.Dialog aria-label="From the side" class="side-view" on.close={on.close()}>
-    <h2>"From the side"</h2>
+    // The focus begins here so that a low window shows the caption.
+    <h2 tabindex="-1" autofocus>"From the side"</h2>
     <p class="caption">
       if @is_example {
         "You haven't gone far yet, so here are three laps of {journey.wing.courtyards[0].name} Court."
