@@ -47,7 +47,12 @@ It's written in Stet, whose pages are experimental. It has been tried only in Ch
 
 **The weather and the residents belong to the altitude.** It's proved that heights from 5 to 55 steps apart have different weather and different kinds of resident. That each courtyard is level or rises or drops by that much, and what's drawn, are only tested.
 
-The map, the signs, the side view, the camera and saving are only tested too. The musical steps have tests of their pitch, but nobody has listened to them.
+**She keeps what she has found.**
+
+- Proved: no flight removes a circuit or a room from her notebook, and a room is added just when she comes to its door. A saved walk is read back turn for turn, to its end or to the first turn that the wing doesn't have.
+- Only tested: that the map draws those rooms, that each flight is saved, and that walking in one tab erases nothing that another has saved.
+
+The signs, the side view, the camera and the layout are only tested too. The musical steps have tests of their pitch, but nobody has listened to them.
 
 You may also notice these:
 

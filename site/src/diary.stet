@@ -21,6 +21,17 @@ pub fn spell(route: [Flight]) -> Text { route.map(flight => letter(flight.headin
 // The route from the gate that these letters spell, as far as it can be walked.
 pub fn read_route(wing: Wing, trail: Str) -> List<Flight> {
   claim wing.allows(result, wing.gate, result.last()?.to else wing.gate)
+  claim result.size <= trail.size
+  claim every i, flight in result { letter(flight.heading())[0] == trail[i] }
+
+  // None of her walk is dropped, unless a letter names a flight that isn't there.
+  claim if result.size < trail.size {
+    not any flight: Flight {
+      wing.has(flight)
+        and flight.from == (result.last()?.to else wing.gate)
+        and letter(flight.heading())[0] == trail[result.size]
+    }
+  }
 
   flights = wing.flights()
   var route = List<Flight>()

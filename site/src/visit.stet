@@ -100,6 +100,14 @@ pub fn Visit.cross(edit self, flight: Flight) -> List<Discovery> {
       and flights_in(@calls) == @walk.history.size
   }
 
+  // The notebook never loses anything, and the map gains just the room whose door she comes to.
+  claim every circuit in old @circuits { @circuits.has(circuit) }
+  claim every room: Place {
+    @rooms.has(room)
+      == ((old @rooms).has(room)
+        or (room == @walk.place() and @wing.towers.any(it => it.landing == flight.to)))
+  }
+
   if not @flights.has(flight) { panic("a flight has to be one of the wing's") }
   if not @walk.cross(flight) { panic("a flight has to start where she stands") }
   spec since_last_call = (old @walk.history)[flights_in(@calls)..]
