@@ -1,4 +1,5 @@
 import ./plans { wings }
+import ./stairs { total_rise }
 
 test "loops of +7 and -5 combine to make any height" {
   expect [0, 2, -7, 1, -4].map(it => laps_to_rise(wings[0], it))
@@ -50,6 +51,20 @@ test "in every wing, a height that takes up to six laps is given no more than it
       }
 
       heights = next
+    }
+  }
+}
+
+// So the gap between any two routes to a door is a multiple of the unit, however long they are, and
+// the search for a hint's laps always has an answer to end on.
+test "any flight changes the height that she'd reach the gate at by something that laps can make up" {
+  for number, wing in wings {
+    unit = [1, 2, 1, 1][number]
+    expect laps_to_rise(wing, unit).any(laps => laps != 0)
+    for flight in wing.flights() {
+      before = total_rise(wing.route(flight.from, wing.gate))
+      after = flight.rise() + total_rise(wing.route(flight.to, wing.gate))
+      expect (after - before) % unit == 0
     }
   }
 }
