@@ -133,11 +133,14 @@ test "nothing that only looks round, or that's thought better of, changes where 
     ["How to play", "Close"],
     ["Ask the way", "Ask the way"],
     ["Start this wing over", "Cancel"],
-    ["Wing", "Wing"],
+    ["Wing", "escape"],
     ["Wing", "The Twin Courts"],
   )
   expect tab.is_enabled("Stop")
-  for control in presses { tab.click(control) }
+  for control in presses {
+    if control == "escape" { tab.press(control) } else { tab.click(control) }
+  }
+
   let_her_arrive(tab)
   expect altimeter(tab) == "+10 = 10 up − 0 down"
 }
