@@ -53,7 +53,10 @@ fn standing_on(landing: Landing) -> (F64, F64) {
 }
 
 fn continued(take so_far: Walk, route: [Flight]) -> Walk {
-  for flight in route { _ = so_far.cross(flight) }
+  for flight in route {
+    if not so_far.cross(flight) { panic("the flights ahead lead on from where she stands") }
+  }
+
   so_far
 }
 
