@@ -27,7 +27,7 @@ It's written in Stet, whose pages are experimental. It has been tried only in Ch
 **Flights meet cleanly.**
 
 - Proved: for any two landings, the flight's treads share a whole edge with each, each tread starts exactly one riser above or below the end of the last, and there are as many risers as steps counted. The shapes to be painted include every landing and tread of the wing, and every riser that faces you, which joins its two treads corner to corner.
-- Only tested, on the four plans: the order of painting, the text of the paths, and the walls and piers. The tests read the paths back, and see at a grid of points that nothing covers a landing, a tread or a riser, except the next step up. They also see that the page has just those shapes, in that order.
+- Only tested, on the four plans: that each flight is long enough for its steps, the order of painting, the text of the paths, and the walls and piers. The tests read the paths back, and see at a grid of points that nothing covers a landing, a tread or a riser, except the next step up. They also see that the page has just those shapes, in that order.
 - Checked by eye: the curves of the arches, the towers' looks, the shadows and the colors.
 
 **A destination is only at a height that the loops can produce.**
