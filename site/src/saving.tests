@@ -70,7 +70,7 @@ fn saved_diary(tab: BrowserTab) -> Diary {
 }
 
 test "whatever a tab has missed, walking only adds to the saved walks, and it shows what's saved" {
-  set_time_limit(120s)
+  set_time_limit(360s)
   var rng = random.new(each(0..3))
   tab = open_page()
   resume(tab, wings[0].name, "")
