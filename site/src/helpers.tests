@@ -1,5 +1,5 @@
 import random
-import test_tabs { BoundingBox, BrowserTab, becomes_true, css, open_tab }
+import test_tabs { BoundingBox, BrowserTab, becomes_true, css, open_blank_tab, open_tab }
 import ./diary
 import ./invitations
 import ./stairs { Flight, Place }
@@ -7,6 +7,14 @@ import ./wing { Wing }
 
 pub fn open_page() -> BrowserTab {
   tab = open_tab("/")
+  tab.set_frame_rate(10)
+  tab
+}
+
+pub fn open_touch_screen() -> BrowserTab {
+  tab = open_blank_tab()
+  tab.add_touch_screen()
+  tab.visit("/")
   tab.set_frame_rate(10)
   tab
 }

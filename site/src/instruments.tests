@@ -1,18 +1,10 @@
 // What floats over the drawing mustn't hide what she needs to see in it.
-import test_tabs { BrowserTab, css, open_blank_tab, wait }
+import test_tabs { BrowserTab, css, wait }
 import ./diary
-import ./helpers { is_within, resume, walk }
+import ./helpers { is_within, open_touch_screen, resume, walk }
 import ./plans { wings }
 
 with test_tabs
-
-fn open_touch_screen() -> BrowserTab {
-  tab = open_blank_tab()
-  tab.add_touch_screen()
-  tab.visit("/")
-  tab.set_frame_rate(10)
-  tab
-}
 
 fn covers(tab: BrowserTab, panels: Str, parts: Str) -> Bool {
   boxes = tab.bounding_boxes(css(panels))
