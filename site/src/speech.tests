@@ -1,6 +1,6 @@
 // Closing what a resident says and the first tip, and pressing on whatever lies over the drawing.
 import test_tabs { BoundingBox, BrowserTab, css, wait }
-import ./helpers { altimeter, let_her_arrive, open_page, open_touch_screen, walk }
+import ./helpers { altimeter, let_her_arrive, open_page, open_touch_screen, resume, walk }
 
 with test_tabs
 
@@ -14,6 +14,12 @@ fn middle(box: BoundingBox) -> (F64, F64) { (box.x + box.width / 2.0, box.y + bo
 fn tap_at(tab: BrowserTab, point: (F64, F64)) {
   tab.finger_down(css(".stage"), point.0, point.1)
   tab.finger_up()
+}
+
+fn click_at(tab: BrowserTab, point: (F64, F64)) {
+  tab.point_at(css(".stage"), point.0, point.1)
+  tab.pointer_down()
+  tab.pointer_up()
 }
 
 test "a tap on Lionel's speech closes it, and doesn't cost her the star" {
@@ -85,4 +91,45 @@ test "a tap closes the first tip, and a tap on the altimeter doesn't reach the l
   expect not landing.overlaps(tab.bounding_box(css(".visitor")))
   tap_at(tab, middle(landing))
   expect tab.is_disabled("Stop") and altimeter(tab) == "0 = 0 up − 0 down"
+}
+
+// Drags the farthest landing, which no panel hides, to this point of the window.
+fn put_a_landing_at(tab: BrowserTab, point: (F64, F64)) {
+  (x, y) = middle(tab.bounding_boxes(css(".inlay"))[0])
+  tab.point_at(css(".stage"), x, y)
+  tab.pointer_down()
+  tab.point_at(css(".stage"), point.0, point.1)
+  tab.pointer_up()
+}
+
+test "no tap or click on a panel moves her, at its middle or its edges, whatever is behind it" {
+  set_time_limit(240s)
+  (width, height, is_touch) = each((667, 331, true), (375, 553, true), (1400, 900, false))
+  tab = if is_touch { open_touch_screen() } else { open_page() }
+  tab.resize(width, height)
+  panels = css(".instruments > :not(.controls), .speech > *")
+  var slips = List<Text>()
+  for trail in ["", "NWN"] {
+    resume(tab, "The Twin Courts", trail)
+    wait(1s)
+    (reading, saved) = (altimeter(tab), tab.stored(:local, "diary"))
+    boxes = tab.bounding_boxes(panels)
+    expect boxes.size == 2
+    for box in boxes {
+      (x, y) = middle(box)
+      (dx, dy) = (box.width / 2.0 - 2.0, box.height / 2.0 - 2.0)
+      for point in [(x, y), (x - dx, y), (x + dx, y), (x, y - dy), (x - dx / 2.0, y + dy)] {
+        resume(tab, "The Twin Courts", trail)
+        wait(1s)
+        put_a_landing_at(tab, point)
+        if is_touch { tap_at(tab, point) } else { click_at(tab, point) }
+        let_her_arrive(tab)
+        if altimeter(tab) != reading or tab.stored(:local, "diary") != saved {
+          slips.push("{point.0.round()}, {point.1.round()} after \"{trail}\"")
+        }
+      }
+    }
+  }
+
+  expect slips == []
 }

@@ -11,7 +11,13 @@ import ./words { signed }
 
 with test_tabs
 
-data Model { wing: Wing, walked: List<Flight> = [], ahead: List<Flight> = [], calls: Size = 0 }
+data Model {
+  wing: Wing,
+  walked: List<Flight> = [],
+  ahead: List<Flight> = [],
+  calls: Size = 0,
+  has_closed_speech: Bool = false,
+}
 
 fn Model.bound_for(self) -> Landing { (@walked + @ahead).last()?.to else @wing.gate }
 
@@ -41,7 +47,7 @@ fn Model.press(edit self, key: Str) {
       @ahead.truncate(1)
       while @last_to_undo() is some(flight) { @ahead.push(flight.reversed()) }
     }
-    else => @ahead.truncate(1)
+    else => if @ahead.is_empty() { @has_closed_speech = true } else { @ahead.truncate(1) }
   }
 }
 
@@ -50,6 +56,7 @@ fn Model.arrive(edit self) -> Bool {
   room = invitations.nth(@wing, @calls).room
   for flight in replace(edit @ahead, []) {
     @walked.push(flight)
+    @has_closed_speech = false
     if flight.to == room.landing and @walked.sum(it => it.rise()) == room.altitude {
       @calls += 1
       return true
@@ -70,6 +77,11 @@ fn expect_alike(tab: BrowserTab, model: Model) {
   height = signed(room.altitude)
   expect tab.texts(css(".wanted, .request b, .mark.invited"))
     == ["{tower.name} {height}", tower.name, height, height]
+
+  is_at_a_door = model.wing.towers.any(it => it.landing == model.bound_for())
+  expect tab.is_visible(css(".doorstep")) == (is_at_a_door and not model.has_closed_speech)
+  expect tab.is_visible(css(".first-tip"))
+    == (model.walked.is_empty() and not model.has_closed_speech)
 }
 
 fn let_both_arrive(tab: BrowserTab, edit model: Model) {
@@ -91,6 +103,7 @@ test "in every wing, any run of keys and reloads leaves her where the model says
       0 => {
         tab.reload()
         model.ahead.clear()
+        model.has_closed_speech = false
         expect_alike(tab, model)
       }
       1..=4 => let_both_arrive(tab, edit model)
@@ -108,6 +121,25 @@ test "in every wing, any run of keys and reloads leaves her where the model says
   }
 
   let_both_arrive(tab, edit model)
+}
+
+test "in every wing, Escape closes the tip and each door's speech, and changes nothing else" {
+  set_time_limit(120s)
+  wing = wings[each(0..wings.size)]
+  var model = Model { wing }
+  tab = open_page()
+  resume(tab, wing.name, "")
+  for door in [wing.gate] + wing.towers.map(it => it.landing) {
+    for flight in wing.route(model.bound_for(), door) {
+      tab.click("Walk {flight.heading().name}")
+      model.head(flight.heading())
+    }
+
+    let_both_arrive(tab, edit model)
+    tab.press("escape")
+    model.press("escape")
+    let_both_arrive(tab, edit model)
+  }
 }
 
 test "long after the tour, the letter, the sign and the map all show the invitation that was made" {
