@@ -3,6 +3,7 @@
 A puzzle in an impossible building, drawn in HTML and SVG. Walk round a courtyard, and you're back on the same stones, seven steps higher, in other weather and among other residents. They invite you to rooms at particular heights, which you reach by learning what each circuit does and combining them. There are four wings. Each has a tour of five invitations, and then makes up more without end.
 
 - **Walk** by clicking a landing or a tower, or with the arrow keys or the compass. Z steps back, R retraces your whole thread, and Escape stops.
+- **Close what a resident says,** or the first tip, by tapping or clicking it, with its button, or with Escape while she stands still.
 - **Look round** by dragging, scrolling or pinching, or with Shift and the arrow keys. "See it from the side" turns your latest flights in real space, where the laps come apart.
 - **The notebook** lists the circuits that you've closed, with buttons that lap them, and maps the rooms that you've found. "Ask the way" gives a hint, and the fewest flights earn a star.
 
@@ -52,7 +53,7 @@ It's written in Stet, whose pages are experimental. It has been tried only in Ch
 - Proved: no flight removes a circuit or a room from her notebook, and a room is added just when she comes to its door. A saved walk is read back turn for turn, to its end or to the first turn that the wing doesn't have.
 - Only tested: that the map draws those rooms, that each flight is saved, and that walking in one tab erases nothing that another has saved.
 
-The signs, the side view, the camera and the layout are only tested too. The musical steps have tests of their pitch, but nobody has listened to them.
+The signs, the side view, the camera, the layout and closing a speech are only tested too. The musical steps have tests of their pitch, but nobody has listened to them.
 
 You may also notice these:
 
@@ -62,7 +63,10 @@ You may also notice these:
 - After the tour, a room may invite her again. The map then rings it in red, and any star that it had comes back once she has called.
 - Where the notebook is beside the drawing and the window is at least 900 pixels tall, the invitation, the circuits, the towers' names on the map and her line stay in sight together. The circuits and the map each scroll by themselves, and the map comes back to her when she moves. In other windows the notebook scrolls as one.
 - On a phone, or wherever the notebook is below the drawing, the invited tower's sign and the courtyards' rises have lettering of at least 11 pixels, and the other names at least 9. No sign is cut off, or covers another sign or a landing. To keep that so, the lettering shrinks after all if the drawing is under 260 pixels wide.
-- Until you pan or zoom, the altimeter and the buttons cover no landing and no sign. After that, the camera keeps her out from behind them as she walks. In a low window, what a resident says can cover the nearest landings.
+- Until you pan or zoom, the altimeter and the buttons cover no landing and no sign. After that, the camera keeps her out from behind them as she walks. What a resident says can cover the nearest landings, until you close it.
+- A tap or click on a speech, the first tip or the altimeter never walks her, and you can't pan or zoom from them. A closed panel is gone at once, so the second half of a double click goes to the drawing.
+- A closed speech stays closed until she next stops at a door, even the same one, or the page is opened again. Entering a wing where she's at a door counts as stopping there. A closed tip stays closed in every wing, until the page is opened again. Closing either puts the focus on the drawing, and changes nothing in her walk or in another tab.
+- Escape does one thing at a time. It closes an open dialog, list or tooltip, or else stops her, or else closes the speech or the tip.
 - The browser keeps only the turns that she took, and the rest is worked out from them. So changing a plan or a tour changes what a saved walk leads to. Tabs share one visitor. If two move her at once, the first to reach a landing is kept, and the other tab follows it.
 
 ## The code
@@ -73,7 +77,7 @@ It's all in site/src. Start with stairs.stet, which explains the illusion. Claim
 |-|-|
 | Rules | stairs, walk, wing, plans, footprints, circuits, invitations, solving, visit, tally, climate, rooms, diary, words |
 | Geometry | treads, stride, shapes, masonry, towers, solid, viewing |
-| State | journey, screen |
+| State | journey, screen, speech |
 | Views | app, and the rest |
 
 From Stet it uses the look, icons, gestures, the zoom buttons, dialog, menus, shortcuts, toasts and tooltips. It leaves out extra/zoomable's frame, which holds a picture to its edges and takes the arrow keys, since here the drawing floats in an open sky and the arrows walk. It leaves out tabs so that the circuits and the map show together, and extra/data_table because the circuits are a short list of buttons with no columns to sort.

@@ -15,9 +15,10 @@
 main { display: grid; grid-template: 100dvh / minmax(0, 1fr) 23rem; background: var(--paper) }
 .stage { position: relative; outline: none; overflow: hidden }
 
-/* What floats over the drawing. Only the buttons keep the pointer from it. */
+/* What floats over the drawing. The panels and buttons keep the pointer from it, and the space round them doesn't. */
 .instruments, .speech, .give-away { position: absolute }
 .instruments, .speech { pointer-events: none }
+.altimeter, .speech > * { pointer-events: auto }
 .instruments { inset: auto auto 1rem 1rem; display: grid; gap: 0.5rem }
 .speech { inset: auto 1rem 1rem 17rem; display: flex; justify-content: end }
 .give-away { inset: 0.5rem auto auto 0.5rem }

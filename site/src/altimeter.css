@@ -2,6 +2,10 @@
   display: grid; grid-template-columns: auto auto; justify-content: space-between; align-items: baseline;
   padding: 0.55rem 0.9rem; border-radius: var(--radius); background: var(--paper); box-shadow: var(--lift);
 }
+
+/* A touch screen hands a tap to the nearest thing that responds to one, which mustn't be the compass. */
+.altimeter:active { cursor: default }
+
 .altitude, .tally { grid-column: 1 / -1; font-variant-numeric: lining-nums tabular-nums }
 .altitude { font-family: var(--font-heading); font-size: 3.2rem; line-height: 1; color: var(--thread) }
 .tally { font-size: 0.85rem; color: var(--muted-foreground) }

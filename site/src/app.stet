@@ -5,14 +5,14 @@ import widgets/toasts
 import widgets/tooltips
 import ./altimeter { Altimeter }
 import ./controls { Controls }
-import ./help { FirstTip }
 import ./journey
-import ./letters { Doorstep, Welcome }
+import ./letters { Welcome }
 import ./notebook { Notebook }
 import ./scene { Scene }
 import ./screen
 import ./side_view { SideView }
 import ./sky { Drift, Sky }
+import ./speech { Speech }
 
 var listener = shortcuts.Listener()
 var shows_side_view = false
@@ -20,8 +20,9 @@ var shows_side_view = false
 fn press(event: KeyEvent) {
   order = @listener.press(event, controls.commands) else return
 
-  // A key that's held repeats faster than she walks, and mustn't pile up flights.
-  if not (event.repeat and journey.is_walking) { controls.obey(order) }
+  // A key that's held repeats faster than she walks, and mustn't pile up flights. Nor may the
+  // Escape that stopped her go on to close what's said when she arrives.
+  if not (event.repeat and (journey.is_walking or order == :stop)) { controls.obey(order) }
 }
 
 view Page() {
@@ -34,10 +35,7 @@ view Page() {
         <Icon name={icons.rotate_3d}/>"See it from the side"
       </button>
       <div class="instruments"><Altimeter/><Controls/></div>
-      <div class="speech" aria-live="polite">
-        if journey.walk_at_end.history.is_empty() { <FirstTip/> }
-        if journey.is_at_a_door { <Doorstep place={journey.walk.place()}/> }
-      </div>
+      <Speech/>
     </div>
     <Notebook/>
     if @shows_side_view { <SideView on.close={@shows_side_view = false}/> }

@@ -3,6 +3,7 @@ import icons { Icon }
 import widgets/shortcuts { Command }
 import ./journey
 import ./scene
+import ./speech
 import ./stairs { Heading }
 import ./words { signed }
 
@@ -15,7 +16,7 @@ pub const commands: List<Command<Order>> = [
   Command { id: :head(:west), label: "Walk west ↖", keys: "left" },
   Command { id: :step_back, label: "Step back", keys: "z" },
   Command { id: :retrace_all, label: "Retrace all", keys: "r" },
-  Command { id: :stop, label: "Stop", keys: "escape" },
+  Command { id: :stop, label: "Stop, or close what's said", keys: "escape" },
   Command { id: :look(0, -1), label: "Look up", keys: "shift+up" },
   Command { id: :look(1, 0), label: "Look right", keys: "shift+right" },
   Command { id: :look(0, 1), label: "Look down", keys: "shift+down" },
@@ -27,7 +28,7 @@ pub fn obey(order: Order) {
     :head(heading) => journey.head(heading)
     :step_back => journey.step_back()
     :retrace_all => journey.retrace_all()
-    :stop => journey.stop()
+    :stop => if journey.is_walking { journey.stop() } else { speech.close() }
     :look(right, down) => scene.look(right, down)
   }
 }

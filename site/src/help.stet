@@ -4,8 +4,8 @@ import widgets/dialog
 import widgets/shortcuts
 import ./controls
 
-// This is over the drawing until she first moves.
-pub view FirstTip() {
+// This is over the drawing until she first moves, or it's closed.
+pub view FirstTip(children: view()) {
   <p class="first-tip">
     <b>"Click a landing to walk there."</b>
     <span class="wide-only">
@@ -13,6 +13,7 @@ pub view FirstTip() {
       "the same height."
     </span>
     <span class="narrow-only">" Try going round a courtyard."</span>
+    children()
   </p>
 }
 

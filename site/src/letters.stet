@@ -52,7 +52,7 @@ pub view Invitation(place: Place) {
 }
 
 // The resident of the room whose door she has stopped at.
-pub view Doorstep(place: Place) {
+pub view Doorstep(place: Place, children: view()) {
   room = room_at(journey.wing, place)
   wanted = journey.visit.destination
 
@@ -67,6 +67,7 @@ pub view Doorstep(place: Place) {
         </p>
       }
     </div>
+    children()
   </div>
 }
 

@@ -22,6 +22,35 @@ fn click_at(tab: BrowserTab, point: (F64, F64)) {
   tab.pointer_up()
 }
 
+fn distance(a: (F64, F64), b: (F64, F64)) -> F64 { (a.0 - b.0).hypot(a.1 - b.1) }
+
+// Pans until a landing that she isn't on is at this point of the window.
+fn put_a_landing_at(tab: BrowserTab, point: (F64, F64)) {
+  stage = tab.bounding_box(css(".stage"))
+  (x, y) = (stage.width * 0.6, stage.height * 0.35)
+  for drags in 0..=10 {
+    expect drags < 10
+    her = tab.bounding_box(css(".visitor"))
+    others = tab.bounding_boxes(css(".inlay")).filter(it => not it.overlaps(her)).map(middle)
+    nearest = others.min_by(it => distance(it, point)) else panic("a wing has other landings")
+    if distance(nearest, point) < 2.0 { break }
+    tab.point_at(css(".stage"), x, y)
+    tab.pointer_down()
+
+    // A short drag would be taken for a click.
+    tab.point_at(css(".stage"), x + 30.0, y)
+    tab.point_at(
+      css(".stage"),
+      (x + point.0 - nearest.0).clamp(0.0, stage.width - 1.0),
+      (y + point.1 - nearest.1).clamp(0.0, stage.height - 1.0),
+    )
+    tab.pointer_up()
+  }
+
+  // A press that came at once might be ignored as a double press.
+  wait(1s)
+}
+
 test "a tap on Lionel's speech closes it, and doesn't cost her the star" {
   set_time_limit(120s)
   tab = open_touch_screen()
@@ -81,25 +110,12 @@ test "a tap closes the first tip, and a tap on the altimeter doesn't reach the l
   expect tab.is_disabled("Stop") and altimeter(tab) == "0 = 0 up − 0 down"
   expect tab.count(css(".first-tip")) == 0
 
-  from = middle(tab.bounding_boxes(css(".inlay"))[0])
-  to = middle(tab.bounding_box(css(".altimeter")))
-  tab.finger_down(css(".stage"), from.0, from.1)
-  tab.finger_move(css(".stage"), to.0, to.1)
-  tab.finger_up()
-  landing = tab.bounding_boxes(css(".inlay"))[0]
-  expect landing.overlaps(tab.bounding_box(css(".altimeter")))
-  expect not landing.overlaps(tab.bounding_box(css(".visitor")))
-  tap_at(tab, middle(landing))
+  // The drawing can't be dragged far enough for the altimeter's middle.
+  box = tab.bounding_box(css(".altimeter"))
+  point = (box.x + box.width - 10.0, box.y + 10.0)
+  put_a_landing_at(tab, point)
+  tap_at(tab, point)
   expect tab.is_disabled("Stop") and altimeter(tab) == "0 = 0 up − 0 down"
-}
-
-// Drags the farthest landing, which no panel hides, to this point of the window.
-fn put_a_landing_at(tab: BrowserTab, point: (F64, F64)) {
-  (x, y) = middle(tab.bounding_boxes(css(".inlay"))[0])
-  tab.point_at(css(".stage"), x, y)
-  tab.pointer_down()
-  tab.point_at(css(".stage"), point.0, point.1)
-  tab.pointer_up()
 }
 
 test "no tap or click on a panel moves her, at its middle or its edges, whatever is behind it" {
@@ -107,6 +123,9 @@ test "no tap or click on a panel moves her, at its middle or its edges, whatever
   (width, height, is_touch) = each((667, 331, true), (375, 553, true), (1400, 900, false))
   tab = if is_touch { open_touch_screen() } else { open_page() }
   tab.resize(width, height)
+
+  // A still sky is quicker to draw.
+  tab.set_reduced_motion(true)
   panels = css(".instruments > :not(.controls), .speech > *")
   var slips = List<Text>()
   for trail in ["", "NWN"] {
@@ -115,21 +134,81 @@ test "no tap or click on a panel moves her, at its middle or its edges, whatever
     (reading, saved) = (altimeter(tab), tab.stored(:local, "diary"))
     boxes = tab.bounding_boxes(panels)
     expect boxes.size == 2
-    for box in boxes {
+    for number, box in boxes {
       (x, y) = middle(box)
       (dx, dy) = (box.width / 2.0 - 2.0, box.height / 2.0 - 2.0)
       for point in [(x, y), (x - dx, y), (x + dx, y), (x, y - dy), (x - dx / 2.0, y + dy)] {
         resume(tab, "The Twin Courts", trail)
-        wait(1s)
+        tab.click("Zoom in")
         put_a_landing_at(tab, point)
         if is_touch { tap_at(tab, point) } else { click_at(tab, point) }
         let_her_arrive(tab)
         if altimeter(tab) != reading or tab.stored(:local, "diary") != saved {
           slips.push("{point.0.round()}, {point.1.round()} after \"{trail}\"")
+        } else {
+          // The altimeter comes first. It closes nothing, and the other panel closes itself.
+          expect tab.count(panels) == 2 - number
         }
       }
     }
   }
 
   expect slips == []
+}
+
+test "a closed tip stays closed in another wing and after starting over, until a reload" {
+  tab = open_page()
+  tab.click("Close the tip")
+  walk(tab, "N")
+  expect altimeter(tab) == "+3 = 3 up − 0 down"
+  tab.click("Start this wing over")
+  tab.click("Start over")
+  expect tab.count(css(".first-tip")) == 0
+  tab.click("Wing")
+  tab.click("The Even Cloister")
+  expect tab.count(css(".first-tip")) == 0
+  tab.reload()
+  expect tab.count(css(".first-tip")) == 1
+}
+
+test "closing a speech doesn't close the tip that a new wing would show" {
+  tab = open_page()
+  walk(tab, "NW")
+  tab.press("escape")
+  walk(tab, "N")
+  tab.press("escape")
+  tab.click("Wing")
+  tab.click("The Even Cloister")
+  expect tab.count(css(".first-tip")) == 1
+}
+
+test "Escape closes a dialog or the list first, and then the speech, and the arrows walk" {
+  tab = open_page()
+  walk(tab, "NWN")
+  tab.click(each("How to play", "See it from the side", "Start this wing over", "Wing"))
+  tab.press("escape")
+  expect speakers(tab) == [lionel]
+  tab.press("escape")
+  expect speakers(tab) == []
+  walk(tab, "S")
+  expect altimeter(tab) == "+5 = 7 up − 2 down"
+}
+
+test "an Escape that's held from the last flight doesn't close the speech" {
+  tab = open_page()
+  walk(tab, "NW")
+  tab.press("up")
+  tab.key_down("escape")
+  let_her_arrive(tab)
+  tab.key_repeat("escape")
+  expect speakers(tab) == [lionel]
+}
+
+test "each tab closes its own speech, and has it again when the other walks her to a door" {
+  (first, second) = (open_page(), open_page())
+  walk(first, "NWN")
+  first.press("escape")
+  expect speakers(first) == [] and speakers(second) == [lionel]
+  walk(second, "SN")
+  expect speakers(first) == [lionel]
 }
