@@ -57,6 +57,19 @@ fn expect_whole_and_clear(tab: BrowserTab) {
   }
 }
 
+test "beside the notebook, the largest wing's nine signs can be read, and are whole and clear" {
+  set_time_limit(120s)
+  tab = open_page()
+  resume(tab, "The Architect's Apology", "")
+  for (width, height) in [(840, 560), (1024, 768), (1366, 657)] {
+    tab.resize(width, height)
+    expect tab.texts(css(".wanted text, .rise")) == ["?", "?", "?", "?", "?", "Studio +17"]
+    expect tab.count(css(".signboard, .medallion")) == 9
+    expect_readable(tab)
+    expect_whole_and_clear(tab)
+  }
+}
+
 test "on phones, every wing's signs can be read and cover nothing, whichever tower invites her" {
   set_time_limit(120s)
   wing = wings[each(0..wings.size)]
