@@ -1,8 +1,10 @@
+import random
 import test_tabs { BoundingBox, BrowserTab, css, open_blank_tab }
 import ./circuits { Circuit }
 import ./diary
-import ./helpers { is_within, open_page, resume }
+import ./helpers { is_within, open_page, open_touch_screen, resume }
 import ./invitations
+import ./masonry
 import ./plans { wings }
 import ./stairs { retraced }
 
@@ -35,10 +37,36 @@ fn touches(oval: BoundingBox, diamond: BoundingBox) -> Bool {
   false
 }
 
+fn number_in(tab: BrowserTab, target: Str, attribute: Str) -> F64 {
+  tab.attribute(css(target), attribute)?.to_float() else panic("{target} has a {attribute}")
+}
+
+// How many pixels each of the drawing's units takes. A landing is 216 of them across.
+fn drawn_scale(tab: BrowserTab) -> F64 {
+  tab.bounding_boxes(css(".floor:has(+ .inlay)"))[0].width / 216.0
+}
+
+// The size of the type, in pixels, on each tower's sign that matches.
+fn type_on_boards(tab: BrowserTab, boards: Str) -> List<F64> {
+  first = ":nth-child(1 of {boards})"
+  share = number_in(tab, "{first} > text", "font-size") / number_in(tab, "{first} > rect", "height")
+  tab.bounding_boxes(css("{boards} > rect")).map(it => it.height * share)
+}
+
 fn expect_readable(tab: BrowserTab) {
   // A line of text has a box that's about a pixel taller than its type.
   for (part, pixels) in [(".wanted text, .rise", 11.0), (".signboard text, .name", 9.0)] {
     for text in tab.bounding_boxes(css(part)) { expect text.height.round() >= pixels + 1.0 }
+  }
+
+  // That's rough, so the type's own size is worked out too, to a hundredth of a pixel.
+  for (boards, pixels) in [(".wanted", 10.99), (".signboard", 8.99)] {
+    for size in type_on_boards(tab, boards) { expect size >= pixels }
+  }
+
+  scale = drawn_scale(tab)
+  for (line, pixels) in [(".rise", 10.99), (".name", 8.99)] {
+    expect number_in(tab, ":nth-child(1 of .medallion) > {line}", "font-size") * scale >= pixels
   }
 }
 
@@ -101,5 +129,29 @@ test "on phones, every wing's signs can be read and cover nothing, whichever tow
 
     way = invitations.nth(wing, number).way
     route += way + retraced(way)
+  }
+}
+
+// Each side of every size at which the layout changes.
+const widths = [320, 527, 528, 831, 832, 1199, 1200, 1600]
+const heights = [320, 511, 512, 783, 784, 900]
+
+test "in windows of every shape, every wing's signs can be read, and are whole and clear" {
+  set_time_limit(360s)
+  number = each(0..wings.size)
+  wing = wings[number]
+  var rng = random.new(number), windows = widths.flat_map(width => heights.map(it => (width, it)))
+  for _ in 0..24 { windows.push((320 + rng.below(1700), 320 + rng.below(900))) }
+  tab = open_touch_screen()
+  tab.set_reduced_motion(true)
+  resume(tab, wing.name, "")
+  for (width, height) in windows {
+    tab.resize(width, height)
+    if F64(masonry.frame(wing).width) * drawn_scale(tab) >= 260.0 { expect_readable(tab) }
+    expect_whole_and_clear(tab)
+    covered = tab.bounding_boxes(css(".signboard, .medallion, .inlay"))
+    for control in tab.bounding_boxes(css(".stage button, .altimeter")) {
+      expect not covered.any(it => it.overlaps(control))
+    }
   }
 }
