@@ -9,10 +9,12 @@ import ./journey
 import ./letters { Welcome }
 import ./notebook { Notebook }
 import ./scene { Scene }
-import ./screen
+import ./screen { BrowserLayout, Layout }
 import ./side_view { SideView }
 import ./sky { Drift, Sky }
 import ./speech { Speech }
+
+with Layout = BrowserLayout {}
 
 var listener = shortcuts.Listener()
 var shows_side_view = false

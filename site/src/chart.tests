@@ -1,10 +1,13 @@
 import random
 import test_tabs { BrowserTab, css, role, wait }
 import ./diary
-import ./helpers { is_within, let_her_arrive, open_page, resume, shortest_ways, walk, wander }
+import ./helpers {
+  NoLayout, is_within, let_her_arrive, open_page, resume, shortest_ways, walk, wander,
+}
 import ./invitations
 import ./plans { wings }
 import ./rooms { room_at }
+import ./screen { Layout }
 import ./stairs { Place }
 import ./words { signed }
 
@@ -118,7 +121,8 @@ test "a room where she has earned a star has the red ring when it invites her ag
   expect tab.count(css(".mark.invited circle")) == 1
 }
 
-test "through 24 invitations, each host's room has the mark that the map's key gives it" {
+test "through 24 invitations, each host's room has the mark that the map's key gives it"
+    with Layout = NoLayout {} {
   set_time_limit(120s)
   wing = wings[each(0, 1)]
   rooms = List.filled_by(25, number => invitations.nth(wing, number).room)

@@ -2,8 +2,16 @@ import random
 import test_tabs { BoundingBox, BrowserTab, becomes_true, css, open_blank_tab, open_tab }
 import ./diary
 import ./invitations
+import ./screen { Layout }
 import ./stairs { Flight, Place }
 import ./wing { Wing }
+
+// With this the signs just shrink with the drawing, and a test can stay in the simulated browser.
+pub data NoLayout {}
+
+pub NoLayout is Layout {
+  fn can_be_measured(self) -> Bool { false }
+}
 
 pub fn open_page() -> BrowserTab {
   tab = open_tab("/")

@@ -1,8 +1,9 @@
 import test_tabs { css }
-import ./helpers { altimeter, let_her_arrive, open_page, resume, shortest_ways, walk }
+import ./helpers { NoLayout, altimeter, let_her_arrive, open_page, resume, shortest_ways, walk }
 import ./plans { wings }
+import ./screen { Layout }
 
-with test_tabs
+with test_tabs, Layout = NoLayout {}
 
 test "the right door at the wrong height is someone else's" {
   tab = open_page()

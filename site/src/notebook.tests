@@ -1,7 +1,8 @@
 import test_tabs { BrowserTab, css }
-import ./helpers { altimeter, let_her_arrive, open_page, walk }
+import ./helpers { NoLayout, altimeter, let_her_arrive, open_page, walk }
+import ./screen { Layout }
 
-with test_tabs
+with test_tabs, Layout = NoLayout {}
 
 // Each circuit's name, and then its clockwise rise.
 fn noted(tab: BrowserTab) -> List<Text> {

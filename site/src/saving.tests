@@ -2,10 +2,11 @@ import json
 import random
 import test_tabs { BrowserTab, css, wait }
 import ./diary { Diary }
-import ./helpers { altimeter, open_page, resume, walk, wander }
+import ./helpers { NoLayout, altimeter, open_page, resume, walk, wander }
 import ./plans { wings }
+import ./screen { Layout }
 
-with test_tabs
+with test_tabs, Layout = NoLayout {}
 
 test "a reload keeps her height, her circuits and her invitation" {
   tab = open_page()

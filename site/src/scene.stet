@@ -6,7 +6,7 @@ import ./building { Building }
 import ./journey
 import ./masonry
 import ./residents { Resident }
-import ./screen
+import ./screen { Layout }
 import ./shapes
 import ./signs { CourtyardSign, TowerSign }
 import ./stairs { Landing }
@@ -39,8 +39,7 @@ pub view Scene() {
   var hovered: Landing? = none
   var box: page.Rect? = none
   live sight = match @box {
-    some(box) if screen.is_small and box.width * box.height > 0.0 =>
-      viewing.sight(@frame, box.width, box.height)
+    some(box) if box.width * box.height > 0.0 => viewing.sight(@frame, box.width, box.height)
     else => Sight { frame: @frame }
   }
 
@@ -107,9 +106,7 @@ pub view Scene() {
   }
 
   task measure_drawing {
-    run while screen.is_small
-
-    await page.watch_rect(".drawing", rect => @box = rect)
+    if Layout.can_be_measured() { await page.watch_rect(".drawing", rect => @box = rect) }
   }
 
   <svg

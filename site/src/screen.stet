@@ -1,13 +1,21 @@
-// The kind of window that the page is in. Views measure themselves only in the kinds that need it,
-// since a test that measures anything has to run in Chromium, which is far slower.
+// The kind of window that the page is in, and whether it can be measured. A test that measures
+// anything has to run in Chromium, which is far slower.
+
+// Only a test says no, so that it can stay in the simulated browser.
+pub port Layout {
+  can_be_measured() -> Bool
+}
+
+pub data BrowserLayout {}
+
+pub BrowserLayout is Layout {
+  fn can_be_measured(self) -> Bool { true }
+}
 
 var size = Window.size()
 
 // There's height for all of the notebook's parts at once.
 pub live is_tall = @size.1 >= 900
-
-// These are the sizes at which style.css puts the notebook below the drawing.
-pub live is_small = @size.0 < 832 or @size.1 < 512
 
 task follow_window {
   loop {

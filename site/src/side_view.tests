@@ -1,7 +1,8 @@
 import test_tabs { css, wait }
-import ./helpers { open_page, walk }
+import ./helpers { NoLayout, open_page, walk }
+import ./screen { Layout }
 
-with test_tabs
+with test_tabs, Layout = NoLayout {}
 
 test "the side view shows her own thread, turns by itself, and yields to the slider" {
   tab = open_page()

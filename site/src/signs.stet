@@ -1,4 +1,4 @@
-// The lettering on the drawing. On a small screen it doesn't shrink as far as the drawing does.
+// The lettering on the drawing. It doesn't shrink as far as the drawing does.
 import ./journey
 import ./towers
 import ./treads { floor_of }

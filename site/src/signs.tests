@@ -137,7 +137,7 @@ const widths = [320, 527, 528, 831, 832, 1199, 1200, 1600]
 const heights = [320, 511, 512, 783, 784, 900]
 
 test "in windows of every shape, every wing's signs can be read, and are whole and clear" {
-  set_time_limit(360s)
+  set_time_limit(720s)
   number = each(0..wings.size)
   wing = wings[number]
   var rng = random.new(number), windows = widths.flat_map(width => heights.map(it => (width, it)))

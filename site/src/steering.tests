@@ -2,14 +2,15 @@
 import random
 import test_tabs { BrowserTab, css }
 import ./diary
-import ./helpers { altimeter, let_her_arrive, open_page, resume }
+import ./helpers { NoLayout, altimeter, let_her_arrive, open_page, resume }
 import ./invitations
 import ./plans { wings }
+import ./screen { Layout }
 import ./stairs { Flight, Heading, Landing }
 import ./wing { Wing }
 import ./words { signed }
 
-with test_tabs
+with test_tabs, Layout = NoLayout {}
 
 data Model {
   wing: Wing,

@@ -1,7 +1,8 @@
 import test_tabs { css, role, wait }
-import ./helpers { altimeter, let_her_arrive, open_page, walk }
+import ./helpers { NoLayout, altimeter, let_her_arrive, open_page, walk }
+import ./screen { Layout }
 
-with test_tabs
+with test_tabs, Layout = NoLayout {}
 
 test "a lap ends at the same spot in the drawing, seven steps higher" {
   tab = open_page()
