@@ -18,6 +18,13 @@ test "on a phone that's held sideways, she can be seen at the Archive's door" {
   expect not covers(tab, ".instruments", ".visitor")
 }
 
+test "in The Three Bells, the altimeter leaves the whole of the gate's landing in sight" {
+  tab = open_touch_screen()
+  tab.resize(1200, 800)
+  resume(tab, "The Three Bells", "")
+  expect not covers(tab, ".altimeter", ".floor:has(+ .inlay)")
+}
+
 test "when the camera is zoomed in and follows her back to the gate, she can be seen there" {
   set_time_limit(120s)
   tab = open_touch_screen()
