@@ -39,7 +39,7 @@ test "when the camera is zoomed in and follows her back to the gate, she can be 
 const windows = [
   (320, 454), (320, 568), (375, 600), (568, 320), (667, 331), (844, 340), (932, 430), (768, 1024),
   (840, 560), (1024, 500), (1024, 700), (1200, 520), (1200, 680), (1200, 860), (1280, 600),
-  (1536, 760), (1920, 950),
+  (1536, 760), (1536, 784), (1920, 950),
 ]
 
 test "in every wing and window, the buttons and the altimeter leave the whole plan in sight" {
@@ -50,7 +50,7 @@ test "in every wing and window, the buttons and the altimeter leave the whole pl
   for (width, height) in windows {
     tab.resize(width, height)
     for (panels, parts) in [
-      (".stage button, .altimeter", ".visitor, .inlay, .signboard, .medallion"),
+      (".stage button, .altimeter", ".visitor, .floor:has(+ .inlay), .signboard, .medallion"),
       (".first-tip, .give-away", ".visitor, .altimeter"),
     ] {
       if covers(tab, panels, parts) { hidden.push("{panels} at {width} by {height}") }

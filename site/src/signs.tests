@@ -149,7 +149,7 @@ test "in windows of every shape, every wing's signs can be read, and are whole a
     tab.resize(width, height)
     if F64(masonry.frame(wing).width) * drawn_scale(tab) >= 260.0 { expect_readable(tab) }
     expect_whole_and_clear(tab)
-    covered = tab.bounding_boxes(css(".signboard, .medallion, .inlay"))
+    covered = tab.bounding_boxes(css(".signboard, .medallion, .floor:has(+ .inlay)"))
     for control in tab.bounding_boxes(css(".stage button, .altimeter")) {
       expect not covered.any(it => it.overlaps(control))
     }
