@@ -1,6 +1,6 @@
 /* The drawing is fitted clear of the buttons, and spills behind them when it's panned or zoomed. */
 .drawing {
-  position: absolute; top: 2rem; left: 3.5rem; width: calc(100% - 3.5rem); height: calc(100% - 2rem); overflow: visible;
+  position: absolute; top: 2rem; left: 5rem; width: calc(100% - 5rem); height: calc(100% - 2.75rem); overflow: visible;
   touch-action: none; user-select: none; cursor: grab;
 }
 .drawing.pointing { cursor: pointer }
