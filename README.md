@@ -63,6 +63,7 @@ You may also notice these:
 - After the tour, a room may invite her again. The map then rings it in red, and any star that it had comes back once she has called.
 - Where the notebook is beside the drawing and the window is at least 900 pixels tall, the invitation, the circuits, the towers' names on the map and her line stay in sight together. The circuits and the map each scroll by themselves, and the map comes back to her when she moves. In other windows the notebook scrolls as one.
 - In every window, the invited tower's sign and the courtyards' rises have type of at least 11 pixels, and the other names at least 9. No sign is cut off, or covers another sign or a landing. To keep that so, the lettering shrinks after all if the drawing is under 260 pixels wide.
+- A wing's name that's too long for its picker ends in an ellipsis, and the list gives it whole.
 - Until you pan or zoom, the altimeter and the buttons cover no landing and no sign. After that, the camera keeps her out from behind them as she walks. What a resident says can cover the nearest landings, until you close it.
 - A tap or click on a speech, the first tip or the altimeter never walks her, and you can't pan or zoom from them. A closed panel is gone at once, so the second half of a double click goes to the drawing.
 - A closed speech stays closed until she next stops at a door, even the same one, or the page is opened again. Entering a wing where she's at a door counts as stopping there. A closed tip stays closed in every wing, until the page is opened again. Closing either puts the focus on the drawing, and changes nothing in her walk or in another tab.

@@ -1,3 +1,4 @@
 .picker { flex: 1; min-width: 0 }
+.wing-name { overflow: hidden; text-overflow: ellipsis }
 .choice { display: grid; padding: 0.2rem 0 }
 small { color: var(--muted-foreground) }

@@ -8,7 +8,7 @@ import ./wing { Wing }
 
 pub view WingPicker() {
   <menus.Select aria-label="Wing" class="picker">
-    view label() { {journey.wing.name} }
+    view label() { <span class="wing-name">{journey.wing.name}</span> }
     for wing in wings {
       <menus.Option
         selected={wing.name == journey.wing.name}
