@@ -51,7 +51,7 @@ It's written in Stet, whose pages are experimental. It has been tried only in Ch
 **She keeps what she has found.**
 
 - Proved: no flight removes a circuit or a room from her notebook, and a room is added just when she comes to its door. A saved walk is read back turn for turn, to its end or to the first turn that the wing doesn't have.
-- Only tested: that the map draws those rooms, that each flight is saved, and that walking in one tab erases nothing that another has saved.
+- Only tested: that the map draws those rooms, that each flight is saved, that the page says so when a save fails, until one succeeds or the notice is dismissed, and that walking in one tab erases nothing that another has saved.
 
 The signs, the side view, the camera, the layout and closing a speech are only tested too. The musical steps have tests of their pitch, but nobody has listened to them.
 

@@ -160,3 +160,47 @@ test "she can walk and change wings while the storage is full, and it's saved on
   tab.reload()
   expect altimeter(tab) == "+5 = 5 up − 0 down"
 }
+
+fn warns(tab: BrowserTab) -> Bool {
+  tab.is_visible("Your changes couldn't be saved on this device.")
+}
+
+test "the page says that her walk couldn't be saved, until there's room and it has been" {
+  tab = open_page()
+  tab.set_storage_full(true)
+  walk(tab, "NW")
+  expect altimeter(tab) == "+5 = 5 up − 0 down" and warns(tab)
+  tab.set_storage_full(false)
+  walk(tab, "N")
+  expect not warns(tab)
+  tab.reload()
+  expect altimeter(tab) == "+7 = 7 up − 0 down"
+}
+
+type Change = flight | other_wing | fresh_start
+
+fn make(tab: BrowserTab, change: Change) {
+  match change {
+    :flight => walk(tab, "E")
+    :other_wing => for control in ["Wing", "The Even Cloister"] { tab.click(control) }
+    :fresh_start => for control in ["Start this wing over", "Start over"] { tab.click(control) }
+  }
+}
+
+test "whichever save fails, the page says so until one succeeds or the notice is dismissed" {
+  set_time_limit(120s)
+  tab = open_page()
+  walk(tab, "NWN")
+  tab.set_storage_full(true)
+  expect not warns(tab)
+  make(tab, each(Change.flight, Change.other_wing, Change.fresh_start))
+  expect warns(tab)
+
+  // Time, closing a speech and making room all save nothing.
+  wait(10m)
+  tab.press("escape")
+  tab.set_storage_full(false)
+  expect warns(tab)
+  if each(true, false) { tab.click("Dismiss") } else { walk(tab, "NW") }
+  expect not warns(tab)
+}
