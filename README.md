@@ -41,7 +41,7 @@ It's written in Stet, whose pages are experimental. It has been tried only in Ch
 - Proved: a call counts every flight since the one before, or since the gate. Its "shortest way" is the length of a real route from there, and no route is shorter. It earns a star just when she took that many. The laps that are found for a hint add up to just the rise that's asked for.
 - Only tested: that these two searches end, that a hint asks for the right rise and has no more laps than it needs, and the words and stars that the page shows.
 
-**A lap counts, even with side trips.** When she reaches a landing, take her flights since an earlier time that she stood there, and leave out every side trip, which is any stretch that she walked and then came straight back along, however long. If what's left goes round one or more courtyards and passes no landing twice, she has closed that circuit. If several earlier times would do, only the latest counts. A new circuit is announced, listed and shown on its sign at that flight, and its buttons repeat none of her side trips. Saved walks are read by the same rule.
+**A lap counts, even with side trips.** When she reaches a landing, take her flights since an earlier time that she stood there, and leave out every side trip, which is any stretch that she walked and then came straight back along, however long. If what's left goes round one or more courtyards and passes no landing twice, she has closed that circuit. If several earlier times would do, only the latest counts. So a lap whose side trip goes round another courtyard may be noted a flight later. A new circuit is announced, listed and shown on its sign at that flight, and its buttons repeat none of her side trips. Saved walks are read by the same rule.
 
 - Proved: each circuit in the notebook is an unbroken ring that passes no landing twice, and she has walked all of its flights. The route for its lap button keeps to the wing's flights, comes back to the same landing, and rises by just the circuit's rise.
 - Only tested: when a circuit is noted, that it goes round the courtyards that it's named for, which way is clockwise, and that the button walks its route. All but the last are compared with a slow model, on random walks and on every ring of every wing.
@@ -58,17 +58,21 @@ The signs, the side view, the camera, the layout and closing a speech are only t
 You may also notice these:
 
 - She finishes the flight that she's on before she turns round or stops.
-- She stops as soon as she reaches her host's room, even in the middle of a lap or of retracing.
+- She stops as soon as she reaches her host's room, even in the middle of a lap or of "Retrace all", and that counts as the call.
 - Side trips and steps back leave her height as it was, but their flights still count against the star.
 - After the tour, a room may invite her again. The map then rings it in red, and any star that it had comes back once she has called.
 - Where the notebook is beside the drawing and the window is at least 900 pixels tall, the invitation, the circuits, the towers' names on the map and her line stay in sight together. The circuits and the map each scroll by themselves, and the map comes back to her when she moves. In other windows the notebook scrolls as one.
 - In every window, the invited tower's sign and the courtyards' rises have type of at least 11 pixels, and the other names at least 9. No sign is cut off, or covers another sign or a landing. To keep that so, the lettering shrinks after all if the drawing is under 260 pixels wide.
 - A wing's name that's too long for its picker ends in an ellipsis, and the list gives it whole.
 - Until you pan or zoom, the altimeter and the buttons cover no landing and no sign. After that, the camera keeps her out from behind them as she walks. What a resident says can cover the nearest landings, until you close it.
+- The first tip may overlap her or the altimeter in windows of 360 by 360 or less. It can also overlap her in others that are no more than about 400 pixels tall.
 - A tap or click on a speech, the first tip or the altimeter never walks her, and you can't pan or zoom from them. A closed panel is gone at once, so the second half of a double click goes to the drawing.
 - A closed speech stays closed until she next stops at a door, even the same one, or the page is opened again. Entering a wing where she's at a door counts as stopping there. A closed tip stays closed in every wing, until the page is opened again. Closing either puts the focus on the drawing, and changes nothing in her walk or in another tab.
 - Escape does one thing at a time. It closes an open dialog, list or tooltip, or else stops her, or else closes the speech or the tip.
-- The browser keeps only the turns that she took, and the rest is worked out from them. So changing a plan or a tour changes what a saved walk leads to. Tabs share one visitor. If two move her at once, the first to reach a landing is kept, and the other tab follows it.
+- The browser keeps only the turns that she took, and the rest is worked out from them. The four plans and their invitations are fixed, so no old text of a saved walk is kept, and changing one would change what a saved walk leads to.
+- A browser that's killed may lose the last minute of her walk.
+- When a save fails, the notice is the only safeguard. If another tab then saves, a reload loses the flights that weren't saved.
+- Tabs share one visitor. If two move her at once, the first to reach a landing is kept, and the other tab follows it.
 
 ## The code
 
