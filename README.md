@@ -5,7 +5,8 @@ A puzzle in an impossible building, drawn in HTML and SVG. Walk round a courtyar
 - **Walk** by clicking a landing or a tower, or with the arrow keys or the compass. Z steps back, R retraces your whole thread, and Escape stops.
 - **Close what a resident says,** or the first tip, by tapping or clicking it, with its button, or with Escape while she stands still.
 - **Look round** by dragging, scrolling or pinching, or with Shift and the arrow keys. "See it from the side" turns your latest flights in real space, where the laps come apart.
-- **The notebook** lists the circuits that you've closed, with buttons that lap them, and maps the rooms that you've found. "Ask the way" gives a hint, and the fewest flights earn a star.
+- **The notebook** lists the circuits that you've closed, with buttons that lap them, and maps the rooms that you've found. "Ask the way" gives a hint, and the fewest flights earn a star. The letter counts your flights, and the "Guest book" lists the invitations that you've answered.
+- **Try again** for a missed star, from the welcome or the guest book, while your own walk waits. During a try, "Show me" walks a shortest way for you to watch.
 
 It's written in Stet, whose pages are experimental. It has been tried only in Chromium, and needs Node 22.15 or later to run or test.
 
@@ -41,6 +42,8 @@ It's written in Stet, whose pages are experimental. It has been tried only in Ch
 - Proved: a call counts every flight since the one before, or since the gate. Its "shortest way" is the length of a real route from there, and no route is shorter. It earns a star just when she took that many. The laps that are found for a hint add up to just the rise that's asked for.
 - Only tested: that these two searches end, that a hint asks for the right rise and has no more laps than it needs, and the words and stars that the page shows.
 
+**No try changes her own walk, and none loses a star.** A try puts her where an answered invitation began, with the altimeter and the thread as they were then, and a count of 0. Only that invitation's room counts as a call. Her best count is the lowest of her first call and her finished tries, and every star follows it. The rooms and circuits that she finds stay in the notebook, even if she gives up, and a try's laps are judged by its own flights and those that led to its start. An unfinished try survives a reload or a change of wing. A way that she's shown earns nothing, and only Stop works until she begins a try or goes back.
+
 **A lap counts, even with side trips.** When she reaches a landing, take her flights since an earlier time that she stood there, and leave out every side trip, which is any stretch that she walked and then came straight back along, however long. If what's left goes round one or more courtyards and passes no landing twice, she has closed that circuit. If several earlier times would do, only the latest counts. So a lap whose side trip goes round another courtyard may be noted a flight later. A new circuit is announced, listed and shown on its sign at that flight, and its buttons repeat none of her side trips. Saved walks are read by the same rule.
 
 - Proved: each circuit in the notebook is an unbroken ring that passes no landing twice, and she has walked all of its flights. The route for its lap button keeps to the wing's flights, comes back to the same landing, and rises by just the circuit's rise.
@@ -60,16 +63,22 @@ You may also notice these:
 - She finishes the flight that she's on before she turns round or stops.
 - She stops as soon as she reaches her host's room, even in the middle of a lap or of "Retrace all", and that counts as the call.
 - Side trips and steps back leave her height as it was, but their flights still count against the star.
-- After the tour, a room may invite her again. The map then rings it in red, and any star that it had comes back once she has called.
-- Where the notebook is beside the drawing and the window is at least 900 pixels tall, the invitation, the circuits, the towers' names on the map and her line stay in sight together. The circuits and the map each scroll by themselves, and the map comes back to her when she moves. In other windows the notebook scrolls as one.
+- After the tour, a room may invite her again. The map then rings it in red, and any star that it had comes back once she has called. It does the same during a try.
+- A welcome offers "Try again" whenever the walk that it scores missed the fewest flights, even if an earlier one earned the star.
+- "Show me" gives up the try's flights so far, as "Start again" does, and can be pressed again once she has stopped. The hint is off while she's being shown.
+- The map keeps the weather that she saw in a try, but not on a way that she was shown.
+- Beginning a try, or leaving it, puts the focus on the drawing. If she's then at a door, that counts as stopping there. The first tip never shows in a try.
+- Only the tab that finishes a try shows its welcome. The others go straight back to her own walk.
+- Each of a wing's towers has its own color of coat, at every height and in portraits.
+- Where the notebook is beside the drawing and the window is at least 900 pixels tall, the invitation, the circuits, the towers' names on the map and her line stay in sight together. The circuits and the map each scroll by themselves, and the map comes back to her when she moves. If the invited room is scrolled out of the map's box, it's named in red at that edge. In other windows the notebook scrolls as one, and the map's box holds all of it.
 - In every window, the invited tower's sign and the courtyards' rises have type of at least 11 pixels, and the other names at least 9. No sign is cut off, or covers another sign or a landing. To keep that so, the lettering shrinks after all if the drawing is under 260 pixels wide.
 - A wing's name that's too long for its picker ends in an ellipsis, and the list gives it whole.
 - Until you pan or zoom, the altimeter and the buttons cover no landing and no sign. After that, the camera keeps her out from behind them as she walks. What a resident says can cover the nearest landings, until you close it.
 - The first tip may overlap her or the altimeter in windows of 360 by 360 or less. It can also overlap her in others that are no more than about 400 pixels tall.
-- A tap or click on a speech, the first tip or the altimeter never walks her, and you can't pan or zoom from them. A closed panel is gone at once, so the second half of a double click goes to the drawing.
+- A tap or click on a speech, the first tip or the altimeter never walks her, and you can't pan or zoom from them. For half a second after a tap or click closes a panel, the drawing ignores presses where the panel and its button were. Closing it by a key doesn't do that.
 - A closed speech stays closed until she next stops at a door, even the same one, or the page is opened again. Entering a wing where she's at a door counts as stopping there. A closed tip stays closed in every wing, until the page is opened again. Closing either puts the focus on the drawing, and changes nothing in her walk or in another tab.
 - Escape does one thing at a time. It closes an open dialog, list or tooltip, or else stops her, or else closes the speech or the tip.
-- The browser keeps only the turns that she took, and the rest is worked out from them. The four plans and their invitations are fixed, so no old text of a saved walk is kept, and changing one would change what a saved walk leads to.
+- The browser keeps only the turns that she took, in her own walk and in each try, and the rest is worked out from them. The four plans and their invitations are fixed, so no old text of a saved walk is kept, and changing one would change what a saved walk leads to.
 - A browser that's killed may lose the last minute of her walk.
 - When a save fails, the notice is the only safeguard. If another tab then saves, a reload loses the flights that weren't saved.
 - Tabs share one visitor. If two move her at once, the first to reach a landing is kept, and the other tab follows it.
