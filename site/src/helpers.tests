@@ -45,6 +45,8 @@ pub fn walk(tab: BrowserTab, headings: Str) {
 
 pub fn altimeter(tab: BrowserTab) -> Text { tab.texts(css(".altitude, .tally")).join(" = ") }
 
+pub fn count(tab: BrowserTab) -> Text { tab.texts(css(".count")).join("") }
+
 // Opens the page again, with this as her saved walk.
 pub fn resume(tab: BrowserTab, wing: Str, trail: Str) {
   tab.store(:local, "diary", "\{\"wing\":\"{wing}\",\"trails\":\{\"{wing}\":\"{trail}\"}}")

@@ -24,6 +24,7 @@ live saved = storage.slot("diary", Diary {}, on.outside_change: resume())
 pub var visit = @saved.value.visit_to(saved_wing())
 pub live wing = @visit.wing
 pub live walk = @visit.walk
+pub live errand = @visit.errand()
 
 // The flights that she has yet to finish, and how far she has gone along the first.
 pub var ahead: List<Flight> = []

@@ -1,7 +1,7 @@
 p, h2 { margin: 0 }
 .speaker { display: flex; gap: 0.75rem; align-items: center }
 .remark { font: italic 1.05rem/1.35 var(--font-heading) }
-.gap, .score { font-size: 0.9rem; color: var(--muted-foreground) }
+.gap, .count, .score { font-size: 0.9rem; color: var(--muted-foreground) }
 
 .invitation {
   display: grid; gap: 0.55rem; padding: 0.9rem 1rem;

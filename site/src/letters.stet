@@ -6,13 +6,15 @@ import ./plans
 import ./residents { Portrait }
 import ./rooms { how_far, room_at }
 import ./stairs { Place }
-import ./visit { Call }
+import ./visit { Call, Errand }
 import ./words { signed }
 
-pub view Invitation(place: Place) {
+pub view Invitation(errand: Errand) {
   var shows_hint = false
-  live room = room_at(journey.wing, place)
-  live number = journey.visit.calls.size + 1
+  live room = room_at(journey.wing, errand.room)
+  live number = errand.number + 1
+
+  place = errand.room
 
   <section class="invitation" aria-label="Invitation">
     <span class="eyebrow">
@@ -29,6 +31,9 @@ pub view Invitation(place: Place) {
       </p>
     </div>
     <p class="gap">"That's {how_far(place.altitude - journey.altitude)}."</p>
+    <p class="count">
+      "{errand.flights.with_noun("flight", "flights")} taken, {errand.fewest} for a star"
+    </p>
     <div class="row">
       <button
         class="small"

@@ -1,5 +1,7 @@
-import test_tabs { css }
-import ./helpers { NoLayout, altimeter, let_her_arrive, open_page, resume, shortest_ways, walk }
+import test_tabs { css, wait }
+import ./helpers {
+  NoLayout, altimeter, count, let_her_arrive, open_page, resume, shortest_ways, walk,
+}
 import ./plans { wings }
 import ./screen { Layout }
 
@@ -95,4 +97,20 @@ test "a call next door takes one flight" {
   resume(tab, wings[1].name, shortest_ways(wings[1], 9).join(""))
   walk(tab, "E")
   expect tab.texts(css(".score")) == ["★ You took 1 flight, and there's no shorter way."]
+}
+
+test "the letter counts each flight at its landing, and starts afresh for the next invitation" {
+  tab = open_page()
+  expect count(tab) == "0 flights taken, 7 for a star"
+  tab.press("up")
+  wait(400ms)
+  expect tab.is_enabled("Stop") and count(tab) == "0 flights taken, 7 for a star"
+  let_her_arrive(tab)
+  expect count(tab) == "1 flight taken, 7 for a star"
+  walk(tab, "SN")
+  expect count(tab) == "3 flights taken, 7 for a star"
+  walk(tab, "WNESWN")
+  tab.click("Open the next invitation")
+  walk(tab, "EN")
+  expect altimeter(tab) == "+20 = 23 up − 3 down" and count(tab) == "2 flights taken, 12 for a star"
 }

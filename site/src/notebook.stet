@@ -15,10 +15,7 @@ pub view Notebook() {
       <SoundButton/>
       <HelpButton/>
     </div>
-    <Invitation
-      place={journey.visit.destination}
-      key="{journey.wing.name} {journey.visit.calls.size}"
-    />
+    <Invitation errand={journey.errand} key="{journey.wing.name} {journey.errand.number}"/>
     <section class="circuits"><h2 class="eyebrow">"Circuits"</h2><CircuitList/></section>
     <section class="map"><h2 class="eyebrow">"Map"</h2><Chart/></section>
   </aside>

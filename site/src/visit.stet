@@ -10,6 +10,9 @@ import ./wing { Wing }
 // An invitation that she has answered, with the flights that it took and the fewest that would do.
 pub data Call { room: Place, flights: Int, fewest: Int }
 
+// The invitation that she's answering, counted from 0, with the flights that it has taken so far.
+pub data Errand { number: Size, room: Place, flights: Int, fewest: Int }
+
 pub type Visit {
   pub readonly wing: Wing,
   // The wing's flights are listed just once, since each one that she takes is looked up.
@@ -17,6 +20,8 @@ pub type Visit {
   pub readonly walk: Walk,
   footprints: Footprints,
   pub readonly destination: Place,
+  // The fewest flights to her destination, from where she got its invitation.
+  fewest: Int,
   pub readonly circuits: List<Circuit> = [],
   // Each room whose door she has come to, in the order that she found them.
   pub readonly rooms: List<Place> = [],
@@ -38,6 +43,7 @@ pub type Visit {
   }
   // However many calls she has paid, she's invited to a room that can be reached.
   claim @wing.has_room(@destination)
+  claim solving.is_fewest(@wing, setting_out(@wing, @calls, @calls.size), @destination, @fewest)
   // The flights that no call has counted yet are those that she has taken since the last one.
   claim 0 <= flights_in(@calls) <= @walk.history.size
   claim @wing.carries(
@@ -74,13 +80,25 @@ pub proof fn stars_are_fair(visit: Visit, number: Size) {
 }
 
 pub fn Visit.new(wing: Wing) -> Visit {
+  destination = invitations.nth(wing, 0).room
   Visit {
     wing,
     flights: wing.flights(),
     walk: Walk(wing.gate),
     footprints: Footprints(wing.gate),
-    destination: invitations.nth(wing, 0).room,
+    destination,
+    fewest: solving.fewest_flights(wing, wing.entrance(), destination),
   }
+}
+
+pub fn Visit.errand(self) -> Errand {
+  spec start = setting_out(@wing, @calls, result.number)
+  claim result.number == @calls.size and result.room == @destination
+  claim result.flights == @walk.history.size - flights_in(@calls)
+  claim solving.is_fewest(@wing, start, result.room, result.fewest)
+
+  flights = @walk.history.size - @calls.sum(it => it.flights)
+  Errand { number: @calls.size, room: @destination, flights, fewest: @fewest }
 }
 
 // Walks one flight, and returns what she finds at the end of it.
@@ -149,18 +167,19 @@ pub fn Visit.knows(self, circuit: Str) -> Bool { @circuits.any(it => it.name == 
 
 fn Visit.pay_call(edit self) -> Call {
   proved require @walk.place() == @destination
-  claim identical(self, Visit { ..old self, calls: @calls, destination: @destination })
+  claim identical(self, Visit {
+    ..old self,
+    calls: @calls,
+    destination: @destination,
+    fewest: @fewest,
+  })
+
   claim @calls == old @calls + [result] and result.room == old @destination
   claim flights_in(@calls) == @walk.history.size
 
-  start = @calls.last()?.room else @wing.entrance()
-  call = Call {
-    room: @destination,
-    flights: @walk.history.size - @calls.sum(it => it.flights),
-    fewest: solving.fewest_flights(@wing, start, @destination),
-  }
-
+  call = Call { room: @destination, flights: @errand().flights, fewest: @fewest }
   @calls.push(call)
   @destination = invitations.nth(@wing, @calls.size).room
+  @fewest = solving.fewest_flights(@wing, call.room, @destination)
   call
 }
