@@ -5,6 +5,7 @@ import widgets/toasts
 import widgets/tooltips
 import ./altimeter { Altimeter }
 import ./controls { Controls }
+import ./guest_book { GuestBook }
 import ./journey
 import ./letters { Welcome }
 import ./notebook { Notebook }
@@ -41,6 +42,7 @@ view Page() {
     </div>
     <Notebook/>
     if @shows_side_view { <SideView on.close={@shows_side_view = false}/> }
+    <GuestBook/>
     if journey.call is some(call) { <Welcome call={call}/> }
     <dialog.ConfirmDialog/>
     <toasts.ToastList/>

@@ -2,6 +2,7 @@ import random
 import test_tabs { BoundingBox, BrowserTab, becomes_true, css, open_blank_tab, open_tab }
 import ./diary
 import ./invitations
+import ./plans { wings }
 import ./screen { Layout }
 import ./stairs { Flight, Place }
 import ./wing { Wing }
@@ -46,6 +47,25 @@ pub fn walk(tab: BrowserTab, headings: Str) {
 pub fn altimeter(tab: BrowserTab) -> Text { tab.texts(css(".altitude, .tally")).join(" = ") }
 
 pub fn count(tab: BrowserTab) -> Text { tab.texts(css(".count")).join("") }
+
+// The cells of each row of the guest book.
+pub fn guest_book(tab: BrowserTab) -> List<Text> {
+  tab.click("Guest book")
+  rows = tab.texts(css(".guest-book tr:not(:has([colspan])) > td")).chunks(6).map(cells => cells.join(", "))
+  tab.click("Close")
+  rows
+}
+
+// What the list says beside each wing's name.
+pub fn wings_stars(tab: BrowserTab) -> List<Text> {
+  tab.click("Wing")
+  stars = wings.map(it => tab.texts(css("[aria-label=\"{it.name}\"] .earned")).join(""))
+  tab.press("escape")
+
+  // The arrow keys would open the list again.
+  tab.focus(css(".stage"))
+  stars
+}
 
 // Opens the page again, with this as her saved walk.
 pub fn resume(tab: BrowserTab, wing: Str, trail: Str) {

@@ -65,6 +65,8 @@ fn saved_wing() -> Wing {
   wings.first_where(it => it.name == @saved.value.wing) else wings[0]
 }
 
+pub fn visit_to(other: Wing) -> Visit { @saved.value.visit_to(other) }
+
 // Puts her wherever the diary leaves off.
 fn resume() {
   @visit = @saved.value.visit_to(saved_wing())

@@ -1,6 +1,7 @@
 // What the residents say to the visitor: by letter, at the door, and when she finds her host.
 import icons { Icon }
 import widgets/dialog
+import ./guest_book { GuestBookButton }
 import ./journey
 import ./plans
 import ./residents { Portrait }
@@ -31,9 +32,12 @@ pub view Invitation(errand: Errand) {
       </p>
     </div>
     <p class="gap">"That's {how_far(place.altitude - journey.altitude)}."</p>
-    <p class="count">
-      "{errand.flights.with_noun("flight", "flights")} taken, {errand.fewest} for a star"
-    </p>
+    <div class="progress">
+      <p class="count">
+        "{errand.flights.with_noun("flight", "flights")} taken, {errand.fewest} for a star"
+      </p>
+      <GuestBookButton/>
+    </div>
     <div class="row">
       <button
         class="small"
@@ -112,7 +116,7 @@ view Farewell() {
     for i, call in calls key i { <Portrait altitude={call.room.altitude}/> }
   </div>
   <p class="summary">
-    "You've toured {journey.wing.name}, and found {calls.count(it => it.is_shortest())} of {calls.size} shortest ways. "
+    "You've toured {journey.wing.name}, and found {journey.visit.stars()} of {calls.size} shortest ways. "
     "The invitations go on for as long as the stairs do."
   </p>
   <button class="primary" on.click={journey.enter(next.name)}>"On to {next.name}"</button>

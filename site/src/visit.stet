@@ -163,6 +163,8 @@ pub proof fn noted_circuits_can_be_lapped(
   }
 }
 
+pub fn Visit.stars(self) -> Int { @calls.count(it => it.is_shortest()) }
+
 pub fn Visit.knows(self, circuit: Str) -> Bool { @circuits.any(it => it.name == circuit) }
 
 fn Visit.pay_call(edit self) -> Call {

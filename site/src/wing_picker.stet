@@ -4,18 +4,27 @@ import widgets/dialog
 import widgets/menus
 import ./journey
 import ./plans { wings }
+import ./visit { Visit }
 import ./wing { Wing }
 
 pub view WingPicker() {
   <menus.Select aria-label="Wing" class="picker">
     view label() { <span class="wing-name">{journey.wing.name}</span> }
-    for wing in wings {
+    for number, wing in wings {
       <menus.Option
         selected={wing.name == journey.wing.name}
         aria-label={wing.name}
+        aria-describedby="stars-{number}"
         on.click={enter(wing)}
       >
         <span class="choice">{wing.name}<small>{wing.motto}</small></span>
+        <span id="stars-{number}" class="earned">
+          if wing.name == journey.wing.name {
+            {stars(journey.visit)}
+          } else {
+            <SavedStars wing={wing}/>
+          }
+        </span>
       </menus.Option>
     }
   </menus.Select>
@@ -27,6 +36,17 @@ pub view WingPicker() {
   >
     <Icon name={icons.eraser}/>
   </button>
+}
+
+fn stars(visit: Visit) -> Text {
+  if visit.calls.is_empty() { "" } else { "★ {visit.stars()} of {visit.calls.size}" }
+}
+
+// A wing that she isn't in stays as it is, so its walk is read just once, as the list opens.
+view SavedStars(wing: Wing) {
+  var earned = stars(journey.visit_to(wing))
+
+  {@earned}
 }
 
 // The focus goes to the drawing, so that the arrow keys walk and don't open the list again.

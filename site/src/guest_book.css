@@ -1,0 +1,1 @@
+.guest-book { width: 46rem }

@@ -1,0 +1,60 @@
+// The invitations that she has answered in this wing.
+import fields
+import icons { Icon }
+import extra/data_table
+import widgets/dialog
+import ./journey
+import ./rooms { room_at }
+import ./visit { Call }
+import ./words { signed }
+
+data Entry { number: Int, host: Text, room: Text, best: Int, fewest: Int, star: Text }
+Entry is fields.Fields
+
+var is_open = false
+
+fn entry(number: Size, call: Call) -> Entry {
+  room = room_at(journey.wing, call.room)
+  Entry {
+    number: number + 1,
+    host: room.resident,
+    room: "{room.tower} {signed(call.room.altitude)}",
+    best: call.flights,
+    fewest: call.fewest,
+    star: if call.is_shortest() { "★" } else { "" },
+  }
+}
+
+pub view GuestBookButton() {
+  <button class="small ghost" on.click={@is_open = true}>
+    <Icon name={icons.book_open}/>"Guest book"
+  </button>
+}
+
+pub view GuestBook() {
+  if @is_open {
+    <dialog.Dialog aria-label="Answered invitations" class="guest-book" on.close={@is_open = false}>
+      // The focus begins here so that a small window opens the book at its first row.
+      <h2 tabindex="-1" autofocus>"Guest book of {journey.wing.name}"</h2>
+      <Entries/>
+      <footer><button class="primary" on.click={@is_open = false}>"Close"</button></footer>
+    </dialog.Dialog>
+  }
+}
+
+view Entries() {
+  live calls = journey.visit.calls
+  live entries = List.filled_by(@calls.size, number => entry(number, @calls[number]))
+  live columns = [
+    data_table.column("number", "No.", sortable: false),
+    data_table.column("host", "Host", sortable: false, cell_class: "card-top"),
+    data_table.column("room", "Room", sortable: false),
+    data_table.column("best", "Best", sortable: false),
+    data_table.column("fewest", "Fewest", sortable: false),
+    data_table.column("star", "Star", sortable: false, cell_class: "card-top"),
+  ]
+  live table = data_table.table(@entries, it => "{it.number}", @columns)
+
+  <data_table.Table table={@table} label="Calls" empty="No invitations answered yet."/>
+  if @table.page_count > 1 { <data_table.Footer table={@table}/> }
+}

@@ -1,0 +1,26 @@
+import test_tabs { css }
+import ./helpers { NoLayout, guest_book, open_page, resume, shortest_ways, walk, wings_stars }
+import ./plans { wings }
+import ./screen { Layout }
+
+with test_tabs, Layout = NoLayout {}
+
+test "the book and the list of wings have just the invitations that she has answered" {
+  tab = open_page()
+  expect guest_book(tab) == [] and wings_stars(tab) == ["", "", "", ""]
+  walk(tab, "NSNWNESWN")
+  tab.click("Open the next invitation")
+  walk(tab, "EN")
+  expect guest_book(tab) == ["1, Delphine the heron, Tea House +14, 9, 7, "]
+  expect wings_stars(tab) == ["★ 0 of 1", "", "", ""]
+}
+
+test "each wing has its own book, oldest first, and the list has the stars of the others too" {
+  tab = open_page()
+  resume(tab, wings[0].name, "NSNWNESWN" + "SENESWNESWNN")
+  expect guest_book(tab)
+    == ["1, Delphine the heron, Tea House +14, 9, 7, ", "2, Ferris the hare, Belfry +3, 12, 12, ★"]
+  tab.click("Wing")
+  tab.click("The Even Cloister")
+  expect guest_book(tab) == [] and wings_stars(tab) == ["★ 1 of 2", "", "", ""]
+}
