@@ -115,7 +115,7 @@ view Mark(place: Place) {
     aria-label="{room.tower} {signed(place.altitude)}"
     data-tip={room.resident}
   >
-    if not is_invited and calls.any(it => it.is_shortest()) {
+    if not is_invited and calls.any(it => it.has_star()) {
       <path
         class="star"
         d="M0 -8l2.3 5l5.4 .6l-4 3.7l1.1 5.4l-4.8 -2.8l-4.8 2.8l1.1 -5.4l-4 -3.7l5.4 -.6z"

@@ -19,9 +19,9 @@ fn entry(number: Size, call: Call) -> Entry {
     number: number + 1,
     host: room.resident,
     room: "{room.tower} {signed(call.room.altitude)}",
-    best: call.flights,
+    best: call.best,
     fewest: call.fewest,
-    star: if call.is_shortest() { "★" } else { "" },
+    star: if call.has_star() { "★" } else { "" },
   }
 }
 

@@ -4,7 +4,7 @@ import ./diary
 import ./invitations
 import ./plans { wings }
 import ./screen { Layout }
-import ./stairs { Flight, Place }
+import ./stairs { Flight, Landing, Place }
 import ./wing { Wing }
 
 // With this the signs just shrink with the drawing, and a test can stay in the simulated browser.
@@ -89,13 +89,19 @@ pub fn wander(wing: Wing, flights: Int, seed: Size) -> Text {
   diary.spell(route)
 }
 
+// The flights that these letters spell, from this landing.
+pub fn route_from(wing: Wing, from: Landing, letters: Str) -> List<Flight> {
+  there = diary.spell(wing.route(wing.gate, from))
+  diary.read_route(wing, there + letters)[there.size..]
+}
+
 // The letters of a shortest way to each of a wing's first invitations, from the one before.
 pub fn shortest_ways(wing: Wing, count: Size) -> List<Text> {
   rooms = [wing.entrance()] + List.filled_by(count, number => invitations.nth(wing, number).room)
   List.filled_by(count, number => shortest_way(wing, rooms[number], rooms[number + 1]))
 }
 
-fn shortest_way(wing: Wing, from: Place, to: Place) -> Text {
+pub fn shortest_way(wing: Wing, from: Place, to: Place) -> Text {
   flights = wing.flights()
   var ways = Map<Place, Text>(), waiting = Deque<Place>()
   ways[from] = ""

@@ -2,13 +2,15 @@
 import ./circuits { Circuit, Turn }
 import ./footprints { Footprints }
 import ./invitations
+import ./retry { Attempt, Retry }
 import ./solving
 import ./stairs { Flight, Landing, Place, is_ring, takes, total_rise }
 import ./walk { Walk }
 import ./wing { Wing }
 
 // An invitation that she has answered, with the flights that it took and the fewest that would do.
-pub data Call { room: Place, flights: Int, fewest: Int }
+// `best` is the lowest count of this call and her finished tries.
+pub data Call { room: Place, flights: Int, fewest: Int, best: Int }
 
 // The invitation that she's answering, counted from 0, with the flights that it has taken so far.
 pub data Errand { number: Size, room: Place, flights: Int, fewest: Int }
@@ -17,6 +19,7 @@ pub type Visit {
   pub readonly wing: Wing,
   // The wing's flights are listed just once, since each one that she takes is looked up.
   flights: List<Flight>,
+  // Her own walk, which waits while she's on a try.
   pub readonly walk: Walk,
   footprints: Footprints,
   pub readonly destination: Place,
@@ -26,6 +29,12 @@ pub type Visit {
   // Each room whose door she has come to, in the order that she found them.
   pub readonly rooms: List<Place> = [],
   pub readonly calls: List<Call> = [],
+  // The lowest and the highest that she has been, on her own walk or on a try.
+  pub readonly reached: (Int, Int) = (0, 0),
+  // The try that she's on. One that has reached its host stays here until she leaves it.
+  pub readonly retry: Retry? = none,
+  // The tries that she has finished or given up, oldest first.
+  pub readonly attempts: List<Attempt> = [],
 }
   claim every flight: Flight { @flights.has(flight) == @wing.has(flight) }
   // She got where she is from the gate, by the wing's own flights, and her thread lies along them.
@@ -39,7 +48,7 @@ pub type Visit {
   // Each circuit in the notebook is a ring of the wing's flights, all of which she has walked.
   claim every circuit in @circuits {
     is_ring(circuit.lap)
-      and every flight in circuit.lap { @wing.has(flight) and takes(@walk.history, flight) }
+      and every flight in circuit.lap { @wing.has(flight) and @has_walked(flight) }
   }
   // However many calls she has paid, she's invited to a room that can be reached.
   claim @wing.has_room(@destination)
@@ -56,6 +65,48 @@ pub type Visit {
     solving.has_route(@wing, setting_out(@wing, @calls, i), call.room, call.flights)
       and solving.is_fewest(@wing, setting_out(@wing, @calls, i), call.room, call.fewest)
   }
+  // A try goes on from her walk as it was when the invitation began, by the wing's own flights.
+  claim if @retry is some(it) {
+    it.attempt.number < @calls.size
+      and it.walk.history == @way_to_start(it.attempt.number) + it.attempt.route
+      and it.walk.start == @wing.gate
+      and @wing.carries(it.walk.thread, @wing.entrance(), it.walk.place())
+      and @wing.carries(
+        it.attempt.route,
+        setting_out(@wing, @calls, it.attempt.number),
+        it.walk.place(),
+      )
+      and if it.walk.place() == @calls[it.attempt.number].room { @attempts.has(it.attempt) }
+  }
+  claim every number in 0..=@calls.size {
+    @wing.carries(@way_to_start(number), @wing.entrance(), setting_out(@wing, @calls, number))
+  }
+  // Her best count is that of a way that she has walked, from the invitation's start to its room.
+  claim every i, call in @calls {
+    call.best == call.flights
+      or call.best < call.flights and any attempt in @attempts {
+        attempt.number == i
+          and attempt.route.size == call.best
+          and @wing.carries(attempt.route, setting_out(@wing, @calls, i), call.room)
+      }
+  }
+  // Nothing that she does ever takes a star away.
+  claim every method {
+    every i, call in old @calls {
+      if call.has_star() { i < @calls.size and @calls[i].has_star() }
+    }
+  }
+
+spec fn Visit.has_walked(self, flight: Flight) -> Bool {
+  takes(@walk.history, flight)
+    or (@retry is some(it) and takes(it.attempt.route, flight))
+    or any attempt in @attempts { takes(attempt.route, flight) }
+}
+
+// Her own walk, up to where she got the invitation with this number.
+spec fn Visit.way_to_start(self, number: Int) -> [Flight] {
+  @walk.history[..flights_in(@calls[..number])]
+}
 
 spec fn flights_in(calls: [Call]) -> Int { calls.sum(it => it.flights) }
 
@@ -68,6 +119,8 @@ pub type Discovery = circuit(Circuit) | host(Call)
 
 pub fn Call.is_shortest(self) -> Bool { @flights == @fewest }
 
+pub fn Call.has_star(self) -> Bool { @best == @fewest }
+
 // A call earns its star just when no route would have taken fewer flights than she did.
 pub proof fn stars_are_fair(visit: Visit, number: Size) {
   require number < visit.calls.size
@@ -76,6 +129,10 @@ pub proof fn stars_are_fair(visit: Visit, number: Size) {
   spec start = setting_out(visit.wing, visit.calls, number)
   claim call.is_shortest() == every route: List<Flight> {
     if visit.wing.carries(route, start, call.room) { route.size >= call.flights }
+  }
+
+  claim call.has_star() == every route: List<Flight> {
+    if visit.wing.carries(route, start, call.room) { route.size >= call.best }
   }
 }
 
@@ -93,16 +150,29 @@ pub fn Visit.new(wing: Wing) -> Visit {
 
 pub fn Visit.errand(self) -> Errand {
   spec start = setting_out(@wing, @calls, result.number)
-  claim result.number == @calls.size and result.room == @destination
-  claim result.flights == @walk.history.size - flights_in(@calls)
+  claim match @retry {
+    some(it) => result.number == it.attempt.number
+      and result.room == @calls[result.number].room
+      and result.flights == it.attempt.route.size
+    none => result.number == @calls.size
+      and result.room == @destination
+      and result.flights == @walk.history.size - flights_in(@calls)
+  }
+
   claim solving.is_fewest(@wing, start, result.room, result.fewest)
+
+  if @retry is some(it) {
+    (number, flights) = (it.attempt.number, it.attempt.route.size)
+    return Errand { number, room: @calls[number].room, flights, fewest: @calls[number].fewest }
+  }
 
   flights = @walk.history.size - @calls.sum(it => it.flights)
   Errand { number: @calls.size, room: @destination, flights, fewest: @fewest }
 }
 
-// Walks one flight, and returns what she finds at the end of it.
+// Walks one flight of her own walk, and returns what she finds at the end of it.
 pub fn Visit.cross(edit self, flight: Flight) -> List<Discovery> {
+  require @retry is none
   claim @walk.history == old @walk.history + [flight] and @wing == old @wing
 
   // She meets her host just when she's at the right door and the right height.
@@ -115,6 +185,7 @@ pub fn Visit.cross(edit self, flight: Flight) -> List<Discovery> {
       and result.has(:host(call))
       and @calls == old @calls + [call]
       and call.room == old @destination
+      and call.best == call.flights
       and flights_in(@calls) == @walk.history.size
   }
 
@@ -137,16 +208,96 @@ pub fn Visit.cross(edit self, flight: Flight) -> List<Discovery> {
   )
   @footprints.step_to(flight.to)
   here = @walk.place()
-  if @wing.tower_at(here.landing) is not none and not @rooms.has(here) { @rooms.push(here) }
-
-  var found = List<Discovery>()
-  if circuits.closed_by(@wing, @footprints) is some(circuit) and not @knows(circuit.name) {
-    @circuits.push(circuit)
-    found.push(:circuit(circuit))
-  }
-
+  var found = @note(here, circuits.closed_by(@wing, @footprints))
   if here == @destination { found.push(:host(@pay_call())) }
   found
+}
+
+// Puts her where this invitation began, in place of any try that she's on.
+pub fn Visit.begin_try(edit self, number: Size) {
+  require number < @calls.size
+  claim identical(self, Visit { ..old self, retry: @retry, attempts: @attempts })
+  claim @retry is some(it) and it.attempt.number == number and it.attempt.route.is_empty()
+
+  @leave_try()
+  lead_in = @walk.history[..@calls[..number].sum(it => it.flights)]
+  @retry = Retry(number, @walk.history.size, @wing.gate, lead_in)
+}
+
+pub fn Visit.leave_try(edit self) {
+  claim identical(self, Visit { ..old self, retry: none, attempts: @attempts })
+
+  if @unfinished() is some(it) and not it.route.is_empty() { @attempts.push(it) }
+  @retry = none
+}
+
+// The try that she's on, unless it has reached its host.
+pub fn Visit.unfinished(self) -> Attempt? {
+  if @retry is some(it) and it.walk.place() != @calls[it.attempt.number].room {
+    it.attempt
+  } else {
+    none
+  }
+}
+
+// Walks one flight of a try. If it finds the host, that call has this try's count.
+pub fn Visit.cross_on_try(edit self, flight: Flight) -> List<Discovery> {
+  require @unfinished() is not none
+
+  // Her own walk and its invitation stay as they were, and of her calls only a best count changes.
+  claim identical(@walk, old @walk) and identical(@footprints, old @footprints)
+  claim @wing == old @wing and @destination == old @destination and @fewest == old @fewest
+  claim @calls.size == old @calls.size and flights_in(@calls) == flights_in(old @calls)
+  claim old @retry is some(before)
+    and @retry is some(now)
+    and now.attempt == Attempt { ..before.attempt, route: before.attempt.route + [flight] }
+
+  spec errand = old @errand()
+  spec has_arrived = flight.to == errand.room.landing
+    and (old @retry)?.walk.altitude == errand.room.altitude - flight.rise()
+  claim result.any(it => it is :host(_)) == has_arrived
+  claim every i, call in old @calls {
+    @calls[i]
+      == if has_arrived and i == errand.number {
+        Call { ..call, best: min(call.best, errand.flights + 1) }
+      } else {
+        call
+      }
+  }
+
+  claim every circuit in old @circuits { @circuits.has(circuit) }
+  claim every room: Place {
+    @rooms.has(room)
+      == ((old @rooms).has(room)
+        or (room == @retry?.walk.place() and @wing.towers.any(it => it.landing == flight.to)))
+  }
+
+  if not @flights.has(flight) { panic("a flight has to be one of the wing's") }
+  edit current = @retry else panic("she's on a try")
+  current.cross(flight)
+  (here, closed) = (current.walk.place(), circuits.closed_by(@wing, current.footprints))
+  (number, flights) = (current.attempt.number, current.attempt.route.size)
+  has_found_host = here == @calls[number].room
+  if has_found_host {
+    @attempts.push(current.attempt)
+    @calls[number].best = min(@calls[number].best, flights)
+  }
+
+  var found = @note(here, closed)
+  if has_found_host { found.push(:host(Call { ..@calls[number], flights })) }
+  found
+}
+
+// Writes in the notebook where a flight has brought her, and any circuit that it closed.
+fn Visit.note(edit self, here: Place, closed: Circuit?) -> List<Discovery> {
+  @reached = (min(@reached.0, here.altitude), max(@reached.1, here.altitude))
+  if @wing.tower_at(here.landing) is not none and not @rooms.has(here) { @rooms.push(here) }
+  if closed is some(circuit) and not @knows(circuit.name) {
+    @circuits.push(circuit)
+    return [:circuit(circuit)]
+  }
+
+  []
 }
 
 // Any lap button's route can be walked, and comes back just as much higher as the button says.
@@ -163,12 +314,12 @@ pub proof fn noted_circuits_can_be_lapped(
   }
 }
 
-pub fn Visit.stars(self) -> Int { @calls.count(it => it.is_shortest()) }
+pub fn Visit.stars(self) -> Int { @calls.count(it => it.has_star()) }
 
 pub fn Visit.knows(self, circuit: Str) -> Bool { @circuits.any(it => it.name == circuit) }
 
 fn Visit.pay_call(edit self) -> Call {
-  proved require @walk.place() == @destination
+  proved require @retry is none and @walk.place() == @destination
   claim identical(self, Visit {
     ..old self,
     calls: @calls,
@@ -179,7 +330,8 @@ fn Visit.pay_call(edit self) -> Call {
   claim @calls == old @calls + [result] and result.room == old @destination
   claim flights_in(@calls) == @walk.history.size
 
-  call = Call { room: @destination, flights: @errand().flights, fewest: @fewest }
+  flights = @errand().flights
+  call = Call { room: @destination, flights, fewest: @fewest, best: flights }
   @calls.push(call)
   @destination = invitations.nth(@wing, @calls.size).room
   @fewest = solving.fewest_flights(@wing, call.room, @destination)

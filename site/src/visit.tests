@@ -2,6 +2,7 @@ import random
 import sim
 import tasks
 import ./diary
+import ./helpers { route_from, shortest_way }
 import ./plans { wings }
 import ./stairs { leads, retraced, total_rise }
 import ./wing { Courtyard }
@@ -185,4 +186,138 @@ test "a side trip can be as long as she likes, and go round other courtyards" {
   expect visit.walk.history.size == trail.size
   expect visit.circuits.map(it => (it.name, it.lap.size))
     == [("Fig and Well Courts", 6), ("Well Court", 4), ("Fig Court", 4)]
+}
+
+// A slow model of the ticket's rules for tries follows. It keeps each route whole, from the gate.
+data Model {
+  wing: Wing,
+  own: List<Flight> = [],
+  // How long her own walk was when each invitation began.
+  starts: List<Size> = [0],
+  // Every count for each answered invitation.
+  counts: List<List<Int>> = [],
+  trying: Size? = none,
+  tried: List<Flight> = [],
+  rooms: List<Place> = [],
+  circuits: List<Text> = [],
+  heights: List<Int> = [0],
+}
+
+fn Model.route(self) -> List<Flight> {
+  if @trying is none { @own } else { @tried }
+}
+
+fn Model.number(self) -> Size { @trying else @counts.size }
+
+fn Model.room(self) -> Place { invitations.nth(@wing, @number()).room }
+
+fn Model.end_of(self, route: [Flight]) -> Place {
+  Place { landing: route.last()?.to else @wing.gate, altitude: total_rise(route) }
+}
+
+fn Model.count(self) -> Int { @route().size - @starts[@number()] }
+
+// Returns the count that the welcome shows, if there is one.
+fn Model.cross(edit self, possible: [Circuit], flight: Flight) -> Int? {
+  if @trying is none { @own.push(flight) } else { @tried.push(flight) }
+  here = @end_of(@route())
+  @heights.push(here.altitude)
+  if @wing.towers.any(it => it.landing == here.landing) and not @rooms.has(here) {
+    @rooms.push(here)
+  }
+
+  if closed_by_the_rule(possible, @route()) is some(it) and not @circuits.has(it.name) {
+    @circuits.push(it.name)
+  }
+
+  if here != @room() { return none }
+  count = @count()
+  if @trying is some(number) {
+    @counts[number].push(count)
+  } else {
+    @counts.push([count])
+    @starts.push(@own.size)
+  }
+
+  count
+}
+
+fn expect_walk(walk: Walk, route: [Flight]) {
+  expect walk.history == route and walk.thread == without_side_trips(route)
+  expect walk.climbed == route.sum(it => max(it.rise(), 0)) and walk.altitude == total_rise(route)
+}
+
+fn expect_alike(visit: Visit, model: Model) {
+  expect_walk(visit.walk, model.own)
+  expect_walk(visit.retry?.walk else visit.walk, model.route())
+  expect visit.destination == invitations.nth(model.wing, model.counts.size).room
+
+  start = model.end_of(model.own[..model.starts[model.number()]])
+  fewest = shortest_way(model.wing, start, model.room()).size
+  expect visit.errand()
+    == Errand { number: model.number(), room: model.room(), flights: model.count(), fewest }
+  expect visit.calls.map(it => (it.flights, some(it.best)))
+    == model.counts.map(it => (it[0], it.min()))
+  expect visit.rooms == model.rooms and visit.circuits.map(it => it.name) == model.circuits
+  expect (some(visit.reached.0), some(visit.reached.1))
+    == (model.heights.min(), model.heights.max())
+}
+
+test "in every wing, any mix of walking and tries leaves all as the model says" (seed: u16) {
+  wing = wings[seed % 4]
+  possible = outlines(wing)
+  var rng = random.new(seed), visit = Visit(wing), model = Model { wing }
+  for _ in 0..24 {
+    choice = rng.below(7)
+    if choice < 2 and not model.counts.is_empty() {
+      number = rng.below(model.counts.size)
+      visit.begin_try(number)
+      model.trying = number
+      model.tried = model.own[..model.starts[number]]
+    } else if choice == 2 {
+      visit.leave_try()
+      model.trying = none
+    } else {
+      here = model.end_of(model.route())
+      letters = if choice < 5 {
+        shortest_way(wing, here, model.room())
+      } else {
+        diary.spell(wing.route(here.landing, wing.landings()[rng.below(wing.landings().size)]))
+      }
+
+      for flight in route_from(wing, here.landing, letters) {
+        found = if model.trying is none { visit.cross(flight) } else { visit.cross_on_try(flight) }
+        score = model.cross(possible, flight)
+        expect found
+            .filter_map(it => if it is :host(call) { some(call.flights) } else { none })
+            .first()
+          == score
+        if score is none { continue }
+        expect_alike(visit, model)
+        visit.leave_try()
+        model.trying = none
+        break
+      }
+    }
+
+    expect_alike(visit, model)
+  }
+}
+
+fn go(edit visit: Visit, letters: Str) {
+  for flight in route_from(visit.wing, (visit.retry?.walk else visit.walk).landing, letters) {
+    _ = if visit.retry is none { visit.cross(flight) } else { visit.cross_on_try(flight) }
+  }
+}
+
+test "a try finishes a lap that was begun on the way to its start" {
+  var visit = Visit(wings[0])
+
+  go(edit visit, "NWNESWN" + "SENESWNESWNN")
+  before = visit.circuits.map(it => it.name)
+  visit.begin_try(1)
+  go(edit visit, "EES")
+  expect before == ["Fig Court", "Well Court"] and visit.circuits.size == 2
+  go(edit visit, "W")
+  expect visit.circuits.map(it => it.name) == before + ["Fig and Well Courts"]
 }
