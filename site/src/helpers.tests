@@ -4,7 +4,7 @@ import ./diary
 import ./invitations
 import ./plans { wings }
 import ./screen { Layout }
-import ./stairs { Flight, Landing, Place }
+import ./stairs { Flight, Place }
 import ./wing { Wing }
 
 // With this the signs just shrink with the drawing, and a test can stay in the simulated browser.
@@ -87,12 +87,6 @@ pub fn wander(wing: Wing, flights: Int, seed: Size) -> Text {
   }
 
   diary.spell(route)
-}
-
-// The flights that these letters spell, from this landing.
-pub fn route_from(wing: Wing, from: Landing, letters: Str) -> List<Flight> {
-  there = diary.spell(wing.route(wing.gate, from))
-  diary.read_route(wing, there + letters)[there.size..]
 }
 
 // The letters of a shortest way to each of a wing's first invitations, from the one before.

@@ -148,6 +148,11 @@ pub fn Visit.new(wing: Wing) -> Visit {
   }
 }
 
+// The walk of the try that she's on, or else her own.
+pub fn Visit.present_walk(self) -> read Walk {
+  if @retry is some(it) { it.walk } else { @walk }
+}
+
 pub fn Visit.errand(self) -> Errand {
   spec start = setting_out(@wing, @calls, result.number)
   claim match @retry {

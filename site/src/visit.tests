@@ -2,7 +2,7 @@ import random
 import sim
 import tasks
 import ./diary
-import ./helpers { route_from, shortest_way }
+import ./helpers { shortest_way }
 import ./plans { wings }
 import ./stairs { leads, retraced, total_rise }
 import ./wing { Courtyard }
@@ -249,7 +249,7 @@ fn expect_walk(walk: Walk, route: [Flight]) {
 
 fn expect_alike(visit: Visit, model: Model) {
   expect_walk(visit.walk, model.own)
-  expect_walk(visit.retry?.walk else visit.walk, model.route())
+  expect_walk(visit.present_walk(), model.route())
   expect visit.destination == invitations.nth(model.wing, model.counts.size).room
 
   start = model.end_of(model.own[..model.starts[model.number()]])
@@ -263,7 +263,9 @@ fn expect_alike(visit: Visit, model: Model) {
     == (model.heights.min(), model.heights.max())
 }
 
-test "in every wing, any mix of walking and tries leaves all as the model says" (seed: u16) {
+test "in every wing, any mix of walking and tries is as the model says, and is read back" (
+  seed: u16,
+) {
   wing = wings[seed % 4]
   possible = outlines(wing)
   var rng = random.new(seed), visit = Visit(wing), model = Model { wing }
@@ -285,7 +287,7 @@ test "in every wing, any mix of walking and tries leaves all as the model says" 
         diary.spell(wing.route(here.landing, wing.landings()[rng.below(wing.landings().size)]))
       }
 
-      for flight in route_from(wing, here.landing, letters) {
+      for flight in diary.read_route_from(wing, here.landing, letters) {
         found = if model.trying is none { visit.cross(flight) } else { visit.cross_on_try(flight) }
         score = model.cross(possible, flight)
         expect found
@@ -301,11 +303,15 @@ test "in every wing, any mix of walking and tries leaves all as the model says" 
     }
 
     expect_alike(visit, model)
+    var saved = diary.Diary {}
+    saved.trails[wing.name] = diary.spell(visit.walk.history)
+    saved.tries[wing.name] = diary.tries_of(visit)
+    expect saved.visit_to(wing) == visit
   }
 }
 
 fn go(edit visit: Visit, letters: Str) {
-  for flight in route_from(visit.wing, (visit.retry?.walk else visit.walk).landing, letters) {
+  for flight in diary.read_route_from(visit.wing, visit.present_walk().landing, letters) {
     _ = if visit.retry is none { visit.cross(flight) } else { visit.cross_on_try(flight) }
   }
 }
