@@ -36,8 +36,8 @@ fn center_her_line() {
 }
 
 pub view Chart() {
-  live reached = journey.walk.range()
-  live wanted = journey.visit.destination
+  live reached = journey.visit.reached
+  live wanted = journey.errand.room
   live lowest = layer(min(@reached.0, @wanted.altitude)) - 1
   live highest = layer(max(@reached.1, @wanted.altitude)) + 1
   live top = ceiling(@highest)
@@ -100,7 +100,7 @@ view Layer(number: Int, is_seen: Bool) {
 view Mark(place: Place) {
   room = room_at(journey.wing, place)
   calls = journey.visit.calls.filter(it => it.room == place)
-  is_invited = place == journey.visit.destination
+  is_invited = place == journey.errand.room
 
   // Rooms that are one step apart have their heights on opposite sides, so both can be read.
   is_odd = place.altitude % 2 != 0

@@ -5,6 +5,7 @@ import extra/data_table
 import widgets/dialog
 import ./journey
 import ./rooms { room_at }
+import ./try_buttons { TryAgain }
 import ./visit { Call }
 import ./words { signed }
 
@@ -12,6 +13,8 @@ data Entry { number: Int, host: Text, room: Text, best: Int, fewest: Int, star: 
 Entry is fields.Fields
 
 var is_open = false
+
+pub fn close() { @is_open = false }
 
 fn entry(number: Size, call: Call) -> Entry {
   room = room_at(journey.wing, call.room)
@@ -33,11 +36,11 @@ pub view GuestBookButton() {
 
 pub view GuestBook() {
   if @is_open {
-    <dialog.Dialog aria-label="Answered invitations" class="guest-book" on.close={@is_open = false}>
+    <dialog.Dialog aria-label="Answered invitations" class="guest-book" on.close={close()}>
       // The focus begins here so that a small window opens the book at its first row.
       <h2 tabindex="-1" autofocus>"Guest book of {journey.wing.name}"</h2>
       <Entries/>
-      <footer><button class="primary" on.click={@is_open = false}>"Close"</button></footer>
+      <footer><button class="primary" on.click={close()}>"Close"</button></footer>
     </dialog.Dialog>
   }
 }
@@ -52,9 +55,22 @@ view Entries() {
     data_table.column("best", "Best", sortable: false),
     data_table.column("fewest", "Fewest", sortable: false),
     data_table.column("star", "Star", sortable: false, cell_class: "card-top"),
+    data_table.actions_column("Second try", width: 104),
   ]
   live table = data_table.table(@entries, it => "{it.number}", @columns)
 
-  <data_table.Table table={@table} label="Calls" empty="No invitations answered yet."/>
+  <data_table.Table table={@table} label="Calls" empty="No invitations answered yet.">
+    view cell(row, field) {
+      if field == "actions" {
+        <TryAgain
+          number={row.number - 1}
+          class="small"
+          aria-label="Try again: invitation {row.number}"
+        />
+      } else {
+        {@table.cell_text(row, field)}
+      }
+    }
+  </data_table.Table>
   if @table.page_count > 1 { <data_table.Footer table={@table}/> }
 }

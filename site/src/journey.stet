@@ -3,7 +3,7 @@ import storage
 import widgets/toasts
 import ./circuits { Circuit, Turn }
 import ./climate
-import ./diary { Diary }
+import ./diary { Diary, Tries }
 import ./plans { wings }
 import ./stairs { Flight, Heading, Landing, retraced }
 import ./stride { Stride }
@@ -23,8 +23,9 @@ live saved = storage.slot("diary", Diary {}, on.outside_change: resume())
 
 pub var visit = @saved.value.visit_to(saved_wing())
 pub live wing = @visit.wing
-pub live walk = @visit.walk
+pub live walk = @visit.present_walk()
 pub live errand = @visit.errand()
+pub live is_trying = @visit.retry is not none
 
 // The flights that she has yet to finish, and how far she has gone along the first.
 pub var ahead: List<Flight> = []
@@ -77,10 +78,12 @@ fn resume() {
 
 // Returns false, and saves nothing, if another tab has saved something that this one hadn't heard.
 fn save_walk() -> Bool {
-  (known, name, trail) = (@saved.value, @wing.name, diary.spell(@walk.history))
+  (known, name) = (@saved.value, @wing.name)
+  (trail, tries) = (diary.spell(@visit.walk.history), diary.tries_of(@visit))
   @saved.change(newest => {
     if newest != known { return false }
     newest.trails[name] = trail
+    newest.tries[name] = tries
     true
   })
 }
@@ -93,8 +96,26 @@ pub fn enter(name: Str) {
 
 pub fn start_over() {
   name = @wing.name
-  @saved.change(it => it.trails[name] = "")
+  @saved.change(it => {
+    it.trails[name] = ""
+    it.tries[name] = Tries {}
+  })
+
   resume()
+}
+
+pub fn begin_try(number: Size) {
+  if @is_walking { return }
+  @visit.begin_try(number)
+  @call = none
+  if not save_walk() { resume() }
+}
+
+pub fn leave_try() {
+  if @is_walking { return }
+  @visit.leave_try()
+  @call = none
+  if not save_walk() { resume() }
 }
 
 // She always finishes the flight that she's on, so a new route starts from the end of it.
@@ -152,7 +173,7 @@ fn advance(seconds: F64) {
   @gone = 0.0
   _ = @ahead.remove(0)
   if @wing.tower_at(flight.to) is some(tower) { @faces_left = tower.stands == :to_the_west }
-  discoveries = @visit.cross(flight)
+  discoveries = if @is_trying { @visit.cross_on_try(flight) } else { @visit.cross(flight) }
   if save_walk() {
     for discovery in discoveries { announce(discovery) }
   } else {

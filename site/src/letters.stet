@@ -7,6 +7,7 @@ import ./plans
 import ./residents { Portrait }
 import ./rooms { how_far, room_at }
 import ./stairs { Place }
+import ./try_buttons { TryAgain, TryButtons }
 import ./visit { Call, Errand }
 import ./words { signed }
 
@@ -19,8 +20,12 @@ pub view Invitation(errand: Errand) {
 
   <section class="invitation" aria-label="Invitation">
     <span class="eyebrow">
-      "Invitation {@number}"
-      if @number <= journey.wing.tour.size { " of {journey.wing.tour.size}" }
+      if journey.is_trying {
+        "Trying invitation {@number} again"
+      } else {
+        "Invitation {@number}"
+        if @number <= journey.wing.tour.size { " of {journey.wing.tour.size}" }
+      }
     </span>
     <div class="speaker">
       <Portrait altitude={place.altitude}/>
@@ -54,6 +59,7 @@ pub view Invitation(errand: Errand) {
         <Icon name={icons.signpost}/>"Ask the way"
       </button>
     </div>
+    if journey.is_trying { <TryButtons number={errand.number}/> }
     if @shows_hint {
       <p class="hint">{rooms.directions(journey.wing, journey.walk_at_end.place(), place)}</p>
     }
@@ -63,14 +69,14 @@ pub view Invitation(errand: Errand) {
 // The resident of the room whose door she has stopped at.
 pub view Doorstep(place: Place, children: view()) {
   room = room_at(journey.wing, place)
-  wanted = journey.visit.destination
+  wanted = journey.errand.room
 
   <div class="doorstep speaker">
     <Portrait altitude={place.altitude}/>
     <div>
       <span class="eyebrow">"{room.resident} · {room.tower} {signed(place.altitude)}"</span>
       <p class="remark">"“{room.remark}”"</p>
-      if wanted.landing == place.landing {
+      if wanted.landing == place.landing and wanted != place {
         <p class="gap">
           "Right door, wrong height. Your host is {how_far(wanted.altitude - place.altitude)}."
         </p>
@@ -83,8 +89,12 @@ pub view Doorstep(place: Place, children: view()) {
 pub view Welcome(call: Call) {
   room = room_at(journey.wing, call.room)
   flights = call.flights.with_noun("flight", "flights")
+  number = if journey.is_trying { journey.errand.number } else { journey.visit.calls.size - 1 }
 
-  <dialog.Dialog aria-label="You have arrived" on.close={journey.take_leave()}>
+  <dialog.Dialog
+    aria-label="You have arrived"
+    on.close={if journey.is_trying { try_buttons.go_back() } else { journey.take_leave() }}
+  >
     <div class="welcome">
       <Portrait altitude={call.room.altitude}/>
       <span class="eyebrow">"{room.tower}, altitude {signed(call.room.altitude)}"</span>
@@ -97,16 +107,25 @@ pub view Welcome(call: Call) {
           "You took {flights}. The shortest way takes {call.fewest}."
         }
       </p>
-      <Farewell/>
+      <Farewell>
+        if not call.is_shortest() { <TryAgain number={number}/> }
+      </Farewell>
     </div>
   </dialog.Dialog>
 }
 
-view Farewell() {
+view Farewell(children: view()) {
   calls = journey.visit.calls
 
-  if calls.size != journey.wing.tour.size {
-    <button class="primary" on.click={journey.take_leave()}>"Open the next invitation"</button>
+  if journey.is_trying or calls.size != journey.wing.tour.size {
+    <div class="row">
+      if journey.is_trying {
+        <button class="primary" on.click={try_buttons.go_back()}>"Back to my walk"</button>
+      } else {
+        <button class="primary" on.click={journey.take_leave()}>"Open the next invitation"</button>
+      }
+      children()
+    </div>
     return
   }
 
@@ -120,5 +139,8 @@ view Farewell() {
     "The invitations go on for as long as the stairs do."
   </p>
   <button class="primary" on.click={journey.enter(next.name)}>"On to {next.name}"</button>
-  <button class="ghost" on.click={journey.take_leave()}>"Stay in this wing"</button>
+  <div class="row">
+    <button class="ghost" on.click={journey.take_leave()}>"Stay in this wing"</button>
+    children()
+  </div>
 }

@@ -90,9 +90,9 @@ pub view Scene() {
     placement
   }
 
-  // The camera trails her, so it goes on until it has caught up.
+  // The camera trails her, so it goes on until it has caught up. A try moves her without a walk.
   task follow_visitor {
-    restart on journey.is_walking
+    restart on if journey.is_walking { none } else { some(journey.walk.landing) }
 
     loop {
       _ = await Window.next_frame()

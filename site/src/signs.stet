@@ -51,7 +51,7 @@ pub view CourtyardSign(courtyard: Courtyard, sight: Sight) {
 // The tower that she's invited to also shows the height that she's wanted at.
 pub view TowerSign(tower: Tower, sight: Sight) {
   tip = towers.tip(tower)
-  wanted = journey.visit.destination
+  wanted = journey.errand.room
   is_wanted = wanted.landing == tower.landing
   label = if is_wanted { "{tower.name} {signed(wanted.altitude)}" } else { tower.name }
   reach = 11 * label.char_count() + 26

@@ -1,0 +1,37 @@
+// The buttons that begin a second try, or leave it.
+import ./guest_book
+import ./journey
+
+// The button may be about to go, and on a phone the drawing may have been scrolled away.
+action focus_drawing() {
+  restart if running
+
+  await next_draw()
+  Window.focus("stage")
+}
+
+fn begin(number: Size) {
+  guest_book.close()
+  journey.begin_try(number)
+  focus_drawing()
+}
+
+pub fn go_back() {
+  journey.leave_try()
+  focus_drawing()
+}
+
+pub view TryAgain(number: Size, ...button) {
+  <button disabled={journey.is_walking} on.click={begin(number)} ...>"Try again"</button>
+}
+
+pub view TryButtons(number: Size) {
+  <div class="try-buttons" role="group" aria-label="This try">
+    <button class="small" disabled={journey.is_walking} on.click={begin(number)}>
+      "Start again"
+    </button>
+    <button class="small" disabled={journey.is_walking} on.click={go_back()}>
+      "Back to my walk"
+    </button>
+  </div>
+}
