@@ -51,7 +51,7 @@ view Entries() {
   live columns = [
     data_table.column("number", "No.", sortable: false),
     data_table.column("host", "Host", sortable: false, cell_class: "card-top"),
-    data_table.column("room", "Room", sortable: false),
+    data_table.column("room", "Room", sortable: false, cell_class: "room"),
     data_table.column("best", "Best", sortable: false),
     data_table.column("fewest", "Fewest", sortable: false),
     data_table.column("star", "Star", sortable: false, cell_class: "card-top"),
