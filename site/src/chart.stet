@@ -38,8 +38,11 @@ fn center_her_line() {
 pub view Chart() {
   live reached = journey.visit.reached
   live wanted = journey.errand.room
-  live lowest = layer(min(@reached.0, @wanted.altitude)) - 1
-  live highest = layer(max(@reached.1, @wanted.altitude)) + 1
+
+  // A way that she's shown can go beyond what she has reached, and her line has to stay on the map.
+  live walked = journey.walk.range()
+  live lowest = layer(min(min(@reached.0, @walked.0), @wanted.altitude)) - 1
+  live highest = layer(max(max(@reached.1, @walked.1), @wanted.altitude)) + 1
   live top = ceiling(@highest)
   live bottom = ceiling(@lowest - 1)
 

@@ -43,6 +43,7 @@ view LapButton(circuit: Circuit, turn: Turn) {
   <button
     class="small"
     aria-label="{rise}: {turn.name} round {circuit.name}"
+    disabled={journey.is_shown}
     on.click={journey.lap(circuit, turn)}
   >
     <Icon name={if turn == :clockwise { icons.rotate_cw } else { icons.rotate_ccw }}/>{rise}

@@ -34,6 +34,8 @@ pub fn obey(order: Order) {
 }
 
 pub view Controls() {
+  can_go_back = not journey.is_shown and not journey.walk_at_end.thread.is_empty()
+
   <div class="controls">
     <div class="compass" role="group" aria-label="Flights from here">
       for heading in [Heading.west, Heading.north, Heading.south, Heading.east] {
@@ -44,10 +46,10 @@ pub view Controls() {
       <button disabled={not journey.is_walking} on.click={obey(:stop)}>
         <Icon name={icons.hand}/>"Stop"
       </button>
-      <button disabled={journey.walk_at_end.thread.is_empty()} on.click={obey(:step_back)}>
+      <button disabled={not can_go_back} on.click={obey(:step_back)}>
         <Icon name={icons.undo_2}/>"Step back"
       </button>
-      <button disabled={journey.walk_at_end.thread.is_empty()} on.click={obey(:retrace_all)}>
+      <button disabled={not can_go_back} on.click={obey(:retrace_all)}>
         <Icon name={icons.rewind}/>"Retrace all"
       </button>
     </div>
@@ -61,7 +63,7 @@ view Way(heading: Heading) {
     class="way {heading.name}"
     aria-label="Walk {heading.name}"
     aria-describedby="rise-{heading.name}"
-    disabled={@flight is none}
+    disabled={@flight is none or journey.is_shown}
     on.click={obey(:head(heading))}
   >
     <Icon name={icons.arrow_up_right}/>

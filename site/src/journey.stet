@@ -5,6 +5,7 @@ import ./circuits { Circuit, Turn }
 import ./climate
 import ./diary { Diary, Tries }
 import ./plans { wings }
+import ./solving
 import ./stairs { Flight, Heading, Landing, retraced }
 import ./stride { Stride }
 import ./tally { Tally }
@@ -23,7 +24,12 @@ live saved = storage.slot("diary", Diary {}, on.outside_change: resume())
 
 pub var visit = @saved.value.visit_to(saved_wing())
 pub live wing = @visit.wing
-pub live walk = @visit.present_walk()
+
+// While she's shown a way, this walk is drawn in place of the try's, and nothing else hears of it.
+var shown: Walk? = none
+pub live is_shown = @shown is not none
+
+pub live walk = @shown else @visit.present_walk()
 pub live errand = @visit.errand()
 pub live is_trying = @visit.retry is not none
 
@@ -74,6 +80,7 @@ fn resume() {
   @ahead.clear()
   @gone = 0.0
   @call = none
+  @shown = none
 }
 
 // Returns false, and saves nothing, if another tab has saved something that this one hadn't heard.
@@ -107,15 +114,32 @@ pub fn start_over() {
 pub fn begin_try(number: Size) {
   if @is_walking { return }
   @visit.begin_try(number)
-  @call = none
-  if not save_walk() { resume() }
+  _ = settle()
+}
+
+// The try is saved as it begins, so a reload or another tab finds her at its start.
+pub fn show_the_way() {
+  if @is_walking { return }
+  number = @errand.number
+  @visit.begin_try(number)
+  if not settle() { return }
+  @ahead = solving.shortest_route(@wing, @walk.place(), @errand.room)
+  @shown = @visit.present_walk()
 }
 
 pub fn leave_try() {
   if @is_walking { return }
   @visit.leave_try()
+  _ = settle()
+}
+
+// Saves a try's beginning or end. Returns false if she has had to follow another tab instead.
+fn settle() -> Bool {
   @call = none
-  if not save_walk() { resume() }
+  @shown = none
+  is_saved = save_walk()
+  if not is_saved { resume() }
+  is_saved
 }
 
 // She always finishes the flight that she's on, so a new route starts from the end of it.
@@ -125,29 +149,36 @@ pub fn route_to(landing: Landing) -> List<Flight> {
 
 pub fn stop() { @ahead.truncate(1) }
 
+// Every move that she's asked to make comes through here.
+fn set_out(route: [Flight]) {
+  if not @is_shown { @ahead.extend(route) }
+}
+
 pub fn go_to(landing: Landing) {
+  if @is_shown { return }
   stop()
   go_on_to(landing)
 }
 
 // Goes there after whatever she has already set out to do.
-pub fn go_on_to(landing: Landing) { @ahead.append(@wing.route(@bound_for, landing)) }
+pub fn go_on_to(landing: Landing) { set_out(@wing.route(@bound_for, landing)) }
 
 pub fn head(heading: Heading) {
-  if @wing.exit(@bound_for, heading) is some(flight) { @ahead.push(flight) }
+  if @wing.exit(@bound_for, heading) is some(flight) { set_out([flight]) }
 }
 
 pub fn lap(circuit: Circuit, turn: Turn) {
-  @ahead.append(circuits.round_trip(@wing, circuit, turn, @bound_for))
+  set_out(circuits.round_trip(@wing, circuit, turn, @bound_for))
 }
 
 pub fn step_back() {
-  if @walk_at_end.thread.last() is some(flight) { @ahead.push(flight.reversed()) }
+  if @walk_at_end.thread.last() is some(flight) { set_out([flight.reversed()]) }
 }
 
 pub fn retrace_all() {
+  if @is_shown { return }
   stop()
-  @ahead.append(retraced(@walk_at_end.thread))
+  set_out(retraced(@walk_at_end.thread))
 }
 
 pub fn take_leave() { @call = none }
@@ -173,6 +204,11 @@ fn advance(seconds: F64) {
   @gone = 0.0
   _ = @ahead.remove(0)
   if @wing.tower_at(flight.to) is some(tower) { @faces_left = tower.stands == :to_the_west }
+  if @is_shown {
+    @shown = continued(@walk, [flight])
+    return
+  }
+
   discoveries = if @is_trying { @visit.cross_on_try(flight) } else { @visit.cross(flight) }
   if save_walk() {
     for discovery in discoveries { announce(discovery) }

@@ -10,7 +10,9 @@ p, h2 { margin: 0 }
 .request { font: 1.12rem/1.3 var(--font-heading); font-variant-numeric: lining-nums }
 .height { font-size: 1.3em; line-height: 1; color: var(--thread) }
 .progress { display: flex; justify-content: space-between; align-items: center; margin: -0.5rem -0.5rem -0.25rem 0 }
-.hint { padding-top: 0.5rem; border-top: 1px dashed var(--rule); font-size: 0.9rem }
+.count { text-wrap: balance }
+.watching { color: var(--thread) }
+.hint, .watching { padding-top: 0.5rem; border-top: 1px dashed var(--rule); font-size: 0.9rem }
 
 .doorstep { max-width: 23rem; padding: 0.6rem 0.9rem; border-radius: var(--radius); background: var(--paper); box-shadow: var(--lift) }
 .doorstep .gap { color: var(--thread); line-height: 1.3 }

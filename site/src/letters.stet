@@ -46,21 +46,26 @@ pub view Invitation(errand: Errand) {
     <div class="row">
       <button
         class="small"
-        disabled={journey.bound_for == place.landing}
+        disabled={journey.bound_for == place.landing or journey.is_shown}
         on.click={journey.go_on_to(place.landing)}
       >
         <Icon name={icons.door_open}/>"Go to the door"
       </button>
       <button
         class="small ghost"
-        aria-expanded={@shows_hint}
+        disabled={journey.is_shown}
+        aria-expanded={@shows_hint and not journey.is_shown}
         on.click={@shows_hint = not @shows_hint}
       >
         <Icon name={icons.signpost}/>"Ask the way"
       </button>
     </div>
     if journey.is_trying { <TryButtons number={errand.number}/> }
-    if @shows_hint {
+    if journey.is_shown {
+      <p class="watching" role="status">
+        "This is only for watching, and earns nothing. Start again to walk it yourself."
+      </p>
+    } else if @shows_hint {
       <p class="hint">{rooms.directions(journey.wing, journey.walk_at_end.place(), place)}</p>
     }
   </section>

@@ -61,6 +61,7 @@ pub view Scene() {
   }
 
   fn landing_under(event: PointerEvent) -> Landing? {
+    if journey.is_shown { return none }
     at = viewing.in_frame(Motion { x: event.x, y: event.y }, @frame, event.width, event.height)
     (x, y) = @camera.point_under(at.x, at.y)
     viewing.landing_at(journey.wing, x, y)

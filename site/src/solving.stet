@@ -62,6 +62,31 @@ pub fn fewest_flights(wing: Wing, from: Place, to: Place) -> Int {
   panic("an invitation's room can be reached")
 }
 
+// Counting is asked for at every call, and is quicker without the routes, so this searches again.
+pub fn shortest_route(wing: Wing, from: Place, to: Place) -> List<Flight> {
+  claim wing.carries(result, from, to) and is_fewest(wing, from, to, result.size)
+
+  flights = wing.flights()
+  var seen = Set.of([from]), routes = Map<Place, List<Flight>>()
+  routes[from] = []
+  for count in 0..fewest_flights(wing, from, to) {
+    invariant every end, route in routes { wing.carries(route, from, end) and route.size == count }
+
+    for place, route in replace(edit routes, Map()) {
+      invariant every end, it in routes { wing.carries(it, from, end) and it.size == count + 1 }
+
+      for flight in flights {
+        next = Place { landing: flight.to, altitude: place.altitude + flight.rise() }
+        if flight.from != place.landing or seen.has(next) { continue }
+        seen.add(next)
+        routes[next] = route + [flight]
+      }
+    }
+  }
+
+  routes.get(to) else panic("a route has the fewest flights")
+}
+
 spec fn rise_of(laps: [Int], rises: [Int]) -> Int {
   range_list(0, min(laps.size, rises.size)).sum(i => laps[i] * rises[i])
 }

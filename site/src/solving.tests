@@ -1,5 +1,7 @@
+import ./helpers { shortest_way }
+import ./invitations
 import ./plans { wings }
-import ./stairs { total_rise }
+import ./stairs { leads, total_rise }
 
 test "loops of +7 and -5 combine to make any height" {
   expect [0, 2, -7, 1, -4].map(it => laps_to_rise(wings[0], it))
@@ -65,6 +67,20 @@ test "any flight changes the height that she'd reach the gate at by something th
       before = total_rise(wing.route(flight.from, wing.gate))
       after = flight.rise() + total_rise(wing.route(flight.to, wing.gate))
       expect (after - before) % unit == 0
+    }
+  }
+}
+
+test "in every wing, a route of the fewest flights is found to each of the first 40 invitations" {
+  for wing in wings {
+    var from = wing.entrance()
+    for number in 0..40 {
+      to = invitations.nth(wing, number).room
+      route = shortest_route(wing, from, to)
+      expect route.size == shortest_way(wing, from, to).size
+      expect leads(route, from.landing, to.landing)
+        and from.altitude + total_rise(route) == to.altitude
+      from = to
     }
   }
 }

@@ -1,4 +1,4 @@
-// The buttons that begin a second try, or leave it.
+// The buttons that begin a second try, show its way, or leave it.
 import ./guest_book
 import ./journey
 
@@ -16,6 +16,11 @@ fn begin(number: Size) {
   focus_drawing()
 }
 
+fn show_the_way() {
+  journey.show_the_way()
+  focus_drawing()
+}
+
 pub fn go_back() {
   journey.leave_try()
   focus_drawing()
@@ -30,6 +35,7 @@ pub view TryButtons(number: Size) {
     <button class="small" disabled={journey.is_walking} on.click={begin(number)}>
       "Start again"
     </button>
+    <button class="small" disabled={journey.is_walking} on.click={show_the_way()}>"Show me"</button>
     <button class="small" disabled={journey.is_walking} on.click={go_back()}>
       "Back to my walk"
     </button>

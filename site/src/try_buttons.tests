@@ -227,3 +227,75 @@ test "two tabs that try and steer at once end up with one visitor, and her own w
   second.click("Back to my walk")
   for tab in [first, second] { expect_own_walk(tab) }
 }
+
+// The middle of the landing north of the gate.
+fn click_a_landing(tab: BrowserTab) {
+  tab.point_at(css(".drawing"), 36.0, 672.0)
+  tab.pointer_down()
+  tab.pointer_up()
+}
+
+test "a way that she's shown earns nothing, and walking it by hand earns the star" {
+  set_time_limit(120s)
+  tab = open_page()
+  walk(tab, "NENWSWNEESWWN")
+  tab.click("Try again")
+  tab.click("Show me")
+  let_her_arrive(tab)
+  expect altimeter(tab) == "+14 = 14 up − 0 down" and tab.count(css(".welcome")) == 0
+  expect tab.has_text(css(".invitation"), "only for watching")
+  expect count(tab) == "0 flights taken, 7 for a star" and tab.count(css(".doorstep .gap")) == 0
+  expect guest_book(tab) == ["1, Delphine the heron, Tea House +14, 13, 7, "]
+  expect ["+12", "+14", "+7"].map(it => has_room(tab, "Tea House {it}")) == [true, true, false]
+
+  for key in ["down", "z", "r"] { tab.press(key) }
+  click_a_landing(tab)
+  expect tab.is_disabled("Stop") and altimeter(tab) == "+14 = 14 up − 0 down"
+  expect tab.count(css(".controls button:enabled, .circuit button:enabled")) == 0
+
+  if each(true, false) { tab.reload() } else { tab.click("Start again") }
+  expect altimeter(tab) == "0 = 0 up − 0 down" and asked(tab) == trying_first
+  expect count(tab) == "0 flights taken, 7 for a star"
+  expect not tab.has_text(css(".invitation"), "only for watching")
+  click_a_landing(tab)
+  walk(tab, "WNESWN")
+  expect tab.texts(css(".score")) == ["★ You took 7 flights, and there's no shorter way."]
+  expect has_room(tab, "Tea House +7")
+}
+
+test "a lap that she's shown isn't noted" {
+  tab = open_page()
+  resume(tab, wings[0].name, "N" + "ENWS".repeat(3) + "ENWW" + "SEENWW".repeat(3))
+  expect tab.texts(css(".medallion .rise")) == ["?", "−5"]
+  try_again(tab, 1)
+  tab.click("Show me")
+  let_her_arrive(tab)
+  expect tab.texts(css(".medallion .rise")) == ["?", "−5"] and tab.count(css(".toast")) == 0
+  tab.click("Start again")
+  walk(tab, "NWNES")
+  expect tab.texts(css(".medallion .rise")) == ["+7", "−5"] and tab.count(css(".toast")) == 1
+}
+
+test "only Stop changes a way that she's shown, and another tab has her at the try's start" {
+  set_time_limit(240s)
+  (tab, other) = (after_a_missed_star(), open_page())
+  try_again(tab, 1)
+  walk(tab, "NNW")
+  tab.click("Show me")
+  expect tab.is_disabled("Show me") and tab.is_disabled("Go to the door")
+  for key in ["right", "z", "r"] { tab.press(key) }
+  click_a_landing(tab)
+  let_her_arrive(tab)
+  expect altimeter(tab) == "+14 = 14 up − 0 down" and has_room(tab, "Tea House 0")
+  expect altimeter(other) == "0 = 0 up − 0 down" and asked(other) == trying_first
+  expect count(other) == "0 flights taken, 7 for a star" and other.is_enabled("Walk north")
+
+  tab.click("Show me")
+  if each(true, false) { tab.click("Stop") } else { tab.press("escape") }
+  walk(tab, "W")
+  expect altimeter(tab) == "+3 = 3 up − 0 down"
+  tab.click("Back to my walk")
+  for it in [tab, other] { expect_own_walk(it) }
+  walk(tab, "S")
+  expect altimeter(tab) == "+16 = 23 up − 7 down"
+}
