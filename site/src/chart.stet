@@ -1,4 +1,5 @@
 // The notebook's map: each tower as the endless column that it really is.
+import icons { Icon }
 import page
 import ./climate { layer, layer_height }
 import ./journey
@@ -35,7 +36,20 @@ fn center_her_line() {
   Window.scroll("chart", 0, shapes.rounded(line.y - heights.y - box.height / 2.0) + heading_height)
 }
 
+type Edge = top | bottom
+
+// The edge of the map's box that the invited room is beyond. The towers' names cover its top.
+fn edge_hiding_room() -> Edge? {
+  (box, names) = (try page.rect("#chart"), try page.rect("#chart .heading"))
+  ring = try page.rect("#chart .invited circle")
+  middle = ring.y + ring.height / 2.0
+  if middle < names.y + names.height { return :top }
+  if middle > box.y + box.height { return :bottom }
+  none
+}
+
 pub view Chart() {
+  var hiding: Edge? = none
   live reached = journey.visit.reached
   live wanted = journey.errand.room
 
@@ -55,12 +69,28 @@ pub view Chart() {
     await page.watch_rect("#chart", _ => center_her_line())
   }
 
+  // Only in a tall window does the box scroll.
+  task watch_invited_room {
+    restart on screen.is_tall, @wanted
+
+    @hiding = none
+    if not screen.is_tall { return }
+    await next_draw()
+    await race(
+      () => await page.watch_rect("#chart .invited circle", _ => @hiding = edge_hiding_room()),
+      () => await page.watch_rect("#chart", _ => @hiding = edge_hiding_room()),
+    )
+  }
+
   <div id="chart" class="chart" role="group" aria-label="Map of the rooms">
-    <svg class="heading" viewBox="0 0 {width} {heading_height}">
-      for tower in journey.wing.towers {
-        <text class="tower" x={column(tower.landing)} y={heading_height - 6}>{tower.name}</text>
-      }
-    </svg>
+    <div class="top">
+      <svg class="heading" viewBox="0 0 {width} {heading_height}">
+        for tower in journey.wing.towers {
+          <text class="tower" x={column(tower.landing)} y={heading_height - 6}>{tower.name}</text>
+        }
+      </svg>
+      if @hiding == :top { <Beyond edge={:top} place={@wanted}/> }
+    </div>
     <svg class="heights" viewBox="0 {@top} {width} {@bottom - @top}">
       for number in @lowest..=@highest {
         <Layer number={number} is_seen={layer(@reached.0) <= number <= layer(@reached.1)}/>
@@ -78,12 +108,22 @@ pub view Chart() {
       }
       <Mark place={@wanted}/>
     </svg>
+    <div class="bottom">
+      if @hiding == :bottom { <Beyond edge={:bottom} place={@wanted}/> }
+    </div>
   </div>
   <p class="aside key">
     <span>"● room found"</span>
     <span class="gold">"● host met"</span>
     <span class="gold">"★ shortest way"</span>
     <span class="red">"○ invited"</span>
+  </p>
+}
+
+view Beyond(edge: Edge, place: Place) {
+  <p class="beyond">
+    <Icon name={if edge == :top { icons.arrow_up } else { icons.arrow_down }}/>
+    "{room_at(journey.wing, place).tower} {signed(place.altitude)}"
   </p>
 }
 

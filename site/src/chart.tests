@@ -2,7 +2,7 @@ import random
 import test_tabs { BrowserTab, css, role, wait }
 import ./diary
 import ./helpers {
-  NoLayout, is_within, let_her_arrive, open_page, resume, shortest_ways, walk, wander,
+  NoLayout, is_within, let_her_arrive, open_page, resume, shortest_ways, try_again, walk, wander,
 }
 import ./invitations
 import ./plans { wings }
@@ -160,4 +160,52 @@ test "the keyboard can find out who lives in a room on the map" {
   tab.press_in("−7: counterclockwise round Fig Court", "tab")
   wait(1s)
   expect tab.texts(role(:tooltip)) == ["Lionel the hare"]
+}
+
+// The words at the edge of the map's box, after the name of that edge.
+fn at_edge(tab: BrowserTab) -> Text {
+  wait(500ms)
+  words = tab.texts(css(".beyond")).first() else return ""
+  (label, box) = (tab.bounding_box(css(".beyond")), tab.bounding_box(css(".chart")))
+  expect is_within(label, box) and not label.overlaps(tab.bounding_box(css(".chart .heading")))
+  if label.y < box.y + 25.0 { return "top: {words}" }
+  expect label.y + label.height > box.y + box.height - 5.0
+  "bottom: {words}"
+}
+
+test "the invited room is named at the map's top edge, until it's scrolled to" {
+  set_time_limit(240s)
+  tab = open_page()
+  tab.resize(1400, 900)
+  expect at_edge(tab) == ""
+  walk(tab, "N" + "NESW".repeat(10))
+  expect tab.texts(css(".altitude")) == ["−47"] and at_edge(tab) == "top: Tea House +14"
+  tab.scroll_by(css(".chart"), 0.0, -1000.0)
+  expect at_edge(tab) == ""
+
+  // The ring is now just behind the towers' names.
+  (ring, box) = (tab.bounding_box(css(".invited circle")), tab.bounding_box(css(".chart")))
+  tab.scroll_by(css(".chart"), 0.0, ring.y - box.y)
+  expect at_edge(tab) == "top: Tea House +14"
+}
+
+test "the words at the map's edge follow the window, the wing and a try" {
+  set_time_limit(120s)
+  tab = open_page()
+  tab.resize(1400, 900)
+  resume(tab, wings[0].name, "NWNESWN" + "ESWN".repeat(6))
+  expect at_edge(tab) == "bottom: Belfry +3"
+  for (across, down, words) in [
+    (1400, 1500, ""), (1400, 900, "bottom: Belfry +3"), (1400, 700, ""), (390, 950, ""),
+    (1400, 900, "bottom: Belfry +3"),
+  ] {
+    tab.resize(across, down)
+    expect at_edge(tab) == words
+  }
+
+  try_again(tab, 1)
+  tab.scroll_by(css(".chart"), 0.0, -1000.0)
+  expect at_edge(tab) == "bottom: Tea House +14"
+  for control in ["Wing", "The Even Cloister"] { tab.click(control) }
+  expect at_edge(tab) == ""
 }
