@@ -28,7 +28,7 @@ pub view Invitation(errand: Errand) {
       }
     </span>
     <div class="speaker">
-      <Portrait altitude={place.altitude}/>
+      <Portrait room={place}/>
       <p class="request">
         "{@room.resident} expects you in the "
         <b>{@room.tower}</b>
@@ -77,7 +77,7 @@ pub view Doorstep(place: Place, children: view()) {
   wanted = journey.errand.room
 
   <div class="doorstep speaker">
-    <Portrait altitude={place.altitude}/>
+    <Portrait room={place}/>
     <div>
       <span class="eyebrow">"{room.resident} · {room.tower} {signed(place.altitude)}"</span>
       <p class="remark">"“{room.remark}”"</p>
@@ -101,7 +101,7 @@ pub view Welcome(call: Call) {
     on.close={if journey.is_trying { try_buttons.go_back() } else { journey.take_leave() }}
   >
     <div class="welcome">
-      <Portrait altitude={call.room.altitude}/>
+      <Portrait room={call.room}/>
       <span class="eyebrow">"{room.tower}, altitude {signed(call.room.altitude)}"</span>
       <h2>"You found {room.resident}"</h2>
       <p class="remark">"“{room.remark}”"</p>
@@ -137,7 +137,7 @@ view Farewell(children: view()) {
   next = plans.after(journey.wing)
 
   <div class="hosts">
-    for i, call in calls key i { <Portrait altitude={call.room.altitude}/> }
+    for i, call in calls key i { <Portrait room={call.room}/> }
   </div>
   <p class="summary">
     "You've toured {journey.wing.name}, and found {journey.visit.stars()} of {calls.size} shortest ways. "

@@ -1,7 +1,23 @@
-// The people who live in the towers. They all have one body, and differ in their heads.
+// The people who live in the towers. They all have one body, and differ in their heads and coats.
 import ./climate { Folk }
+import ./journey
+import ./stairs { Landing, Place }
 import ./towers
 import ./wing { Tower }
+
+// A wing's towers have these in order. None is the visitor's red.
+table Coat | color: Literal {
+  blue     | "#3b76c9"
+  yellow   | "#f5c542"
+  green    | "#3f9a62"
+  purple   | "#9a5bc9"
+}
+
+fn coat_at(door: Landing) -> Coat {
+  Coat.all[
+    journey.wing.towers.find_where(it => it.landing == door) else panic("a door is in a tower")
+  ]
+}
 
 // Each outline is of the right half, and is mirrored for the left.
 table ears(folk: Folk) -> Str {
@@ -30,23 +46,23 @@ pub view Resident(tower: Tower, folk: Folk) {
   at = towers.doorstep(tower)
 
   <g class="resident" transform="translate({at.x} {at.y + 8})">
-    <Figure folk={folk} key={folk.name}/>
+    <Figure folk={folk} coat={coat_at(tower.landing)} key={folk.name}/>
   </g>
 }
 
-pub view Portrait(altitude: Int) {
-  weather = climate.weather_at(altitude)
+pub view Portrait(room: Place) {
+  weather = climate.weather_at(room.altitude)
 
   <svg class="portrait weather-{weather.name}" viewBox="-64 -178 128 128" aria-hidden="true">
-    <Figure folk={weather.folk}/>
+    <Figure folk={weather.folk} coat={coat_at(room.landing)}/>
   </svg>
 }
 
-view Figure(folk: Folk) {
+view Figure(folk: Folk, coat: Coat) {
   eye_level = if folk == :frog { -21 } else { -3 }
 
   <g class="figure {folk.name}">
-    <path class="robe" d="M-14 -88h28q18 40 18 84q-32 14 -64 0q0 -44 18 -84z"/>
+    <path class="robe" fill={coat.color} d="M-14 -88h28q18 40 18 84q-32 14 -64 0q0 -44 18 -84z"/>
     <g transform="translate(0 -106)">
       <path class="ears" d={ears(folk)}/>
       <path class="ears" d={ears(folk)} transform="scale(-1 1)"/>
