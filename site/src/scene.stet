@@ -9,6 +9,7 @@ import ./residents { Resident }
 import ./screen { Layout }
 import ./shapes
 import ./signs { CourtyardSign, TowerSign }
+import ./speech
 import ./stairs { Landing }
 import ./treads { floor_of }
 import ./viewing { Sight, closest_scale }
@@ -116,7 +117,7 @@ pub view Scene() {
     viewBox={@frame.view_box()}
     role="img"
     aria-label="A drawing of {journey.wing.name}"
-    on.pointerdown={if event.button == 0 { @pointers.press(event) }}
+    on.pointerdown={if event.button == 0 and not speech.was_just_at(event) { @pointers.press(event) }}
     on.pointermove={move_pointer(event)}
     on.pointerup={lift_pointer(event)}
     on.pointercancel={@pointers.cancel(event)}

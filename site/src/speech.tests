@@ -212,3 +212,56 @@ test "each tab closes its own speech, and has it again when the other walks her 
   walk(second, "SN")
   expect speakers(first) == [lionel]
 }
+
+test "a double tap on Lionel's speech only closes it, and a tap a second later walks her" {
+  set_time_limit(120s)
+  tab = open_touch_screen()
+  tab.resize(667, 331)
+  walk(tab, "NWN")
+  point = middle(tab.bounding_box(css(".doorstep")))
+  tap_at(tab, point)
+  wait(250ms)
+  tap_at(tab, point)
+  expect speakers(tab) == [] and tab.is_disabled("Stop") and altimeter(tab) == "+7 = 7 up − 0 down"
+  wait(1s)
+  tap_at(tab, point)
+  let_her_arrive(tab)
+  expect tab.texts(css(".altitude")) == ["+11"]
+}
+
+// The first press is on the panel's corner or its button, or is a key. Then one comes on a landing.
+test "the drawing ignores a press only for half a second, where a click has closed a panel" {
+  set_time_limit(240s)
+  (trail, first, delay, landing, does_walk) = each(
+    ("", "panel", 450ms, "panel", false),
+    ("NWN", "panel", 550ms, "panel", true),
+    ("NWN", "button", 100ms, "button", false),
+    ("NWN", "button", 100ms, "panel", false),
+    ("NWN", "panel", 100ms, "outside", true),
+    ("NWN", "enter", 100ms, "panel", true),
+    ("NWN", "escape", 100ms, "panel", true),
+  )
+  tab = open_page()
+  tab.resize(1400, 900)
+  tab.set_reduced_motion(true)
+  resume(tab, "The Twin Courts", trail)
+  (panel, button) = (tab.bounding_box(css(".speech > *")), tab.bounding_box(css(".speech .close")))
+  on_button = (middle(button).0, button.y + 4.0)
+  point = match landing {
+    "panel" => middle(panel)
+    "button" => on_button
+    else => (middle(panel).0, panel.y - 6.0)
+  }
+
+  put_a_landing_at(tab, point)
+  match first {
+    "panel" => click_at(tab, (panel.x + 10.0, panel.y + 10.0))
+    "button" => click_at(tab, on_button)
+    else => tab.press_in(css(".speech .close"), first)
+  }
+
+  expect tab.count(css(".speech > *")) == 0
+  wait(delay)
+  click_at(tab, point)
+  expect tab.is_enabled("Stop") == does_walk
+}
