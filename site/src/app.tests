@@ -1,5 +1,8 @@
-import test_tabs { BrowserTab, css, open_tab, role }
-import ./helpers { altimeter, is_within, open_page, resume, shortest_ways, walk }
+import test_tabs { BrowserTab, css, open_tab, role, wait }
+import ./helpers {
+  altimeter, is_within, let_her_arrive, open_page, open_touch_screen, resume, shortest_ways,
+  try_again, walk,
+}
 import ./plans { wings }
 
 with test_tabs
@@ -80,7 +83,7 @@ test "in a small window, every dialog opens with its title in sight" {
   tab = open_page()
   tab.resize(width, height)
   resume(tab, wings[0].name, tour[..tour.size - 1])
-  for control in ["See it from the side", "Start this wing over", "How to play"] {
+  for control in ["See it from the side", "Start this wing over", "How to play", "Guest book"] {
     tab.click(control)
     expect shows_title(tab)
     tab.press("escape")
@@ -88,4 +91,67 @@ test "in a small window, every dialog opens with its title in sight" {
 
   walk(tab, tour[tour.size - 1..])
   expect shows_title(tab)
+}
+
+test "the help explains each button for tries" {
+  tab = open_page()
+  tab.click("How to play")
+  for button in ["Guest book", "Try again", "Start again", "Back to my walk", "Show me"] {
+    expect tab.has_text(css("dialog"), button)
+  }
+}
+
+fn press_by_keys(tab: BrowserTab, button: Str) {
+  for presses in 0..=40 {
+    expect presses < 40
+    if tab.is_focused(button) { break }
+    tab.press("tab")
+  }
+
+  tab.press("enter")
+}
+
+test "a try can be begun, shown, started again, walked and left by keyboard" {
+  set_time_limit(120s)
+  tab = open_page()
+  resume(tab, wings[0].name, "NSNWNESWNEN")
+  for button in ["Guest book", "Try again: invitation 1", "Show me"] { press_by_keys(tab, button) }
+  tab.press("escape")
+  let_her_arrive(tab)
+  expect altimeter(tab) == "+3 = 3 up − 0 down"
+  press_by_keys(tab, "Start again")
+  walk(tab, "NW")
+  expect altimeter(tab) == "+5 = 5 up − 0 down"
+  press_by_keys(tab, "Back to my walk")
+  walk(tab, "S")
+  expect altimeter(tab) == "+16 = 23 up − 7 down"
+}
+
+test "on a phone, the book and a try's buttons fit, and a try brings her into sight" {
+  set_time_limit(240s)
+  (width, height) = each((320, 568), (667, 331))
+  window = test_tabs.BoundingBox { x: 0.0, y: 0.0, width: F64(width), height: F64(height) }
+  tab = open_touch_screen()
+  tab.resize(width, height)
+  resume(tab, wings[0].name, "NSNWNESWNEN")
+  for _ in 0..2 { tab.tap("Zoom in") }
+  tab.tap("Guest book")
+  expect not tab.overflows_horizontally(css("dialog, dialog *:has(> table), dialog button"))
+  for button in ["Try again: invitation 1", "Show me", "Start again", "Back to my walk"] {
+    tab.tap(button)
+    let_her_arrive(tab)
+    wait(2s)
+    expect not tab.overflows_horizontally(css("html, .invitation, button"))
+    expect is_within(tab.bounding_box(css(".visitor")), window)
+  }
+
+  expect altimeter(tab) == "+20 = 23 up − 3 down"
+}
+
+test "no run of clicks and reloads breaks a try" {
+  set_time_limit(120s)
+  tab = open_page()
+  resume(tab, wings[0].name, "NSNWNESWNEN")
+  try_again(tab, 1)
+  tab.run_random_steps(80)
 }

@@ -209,3 +209,17 @@ test "the words at the map's edge follow the window, the wing and a try" {
   for control in ["Wing", "The Even Cloister"] { tab.click(control) }
   expect at_edge(tab) == ""
 }
+
+test "in a try with the hint open, and while she's shown the way, all stays in sight" {
+  set_time_limit(120s)
+  tab = open_page()
+  tab.resize(1400, 900)
+  resume(tab, wings[3].name, shortest_ways(wings[3], 5).join(""))
+  try_again(tab, 3)
+  for control in ["Ask the way", "Show me"] {
+    tab.click(control)
+    let_her_arrive(tab)
+    expect_all_in_sight(tab)
+    expect tab.bounding_box(css("ul:has(.circuit)")).height >= tab.bounding_boxes(css(".circuit"))[0].height
+  }
+}

@@ -24,3 +24,12 @@ test "each wing has its own book, oldest first, and the list has the stars of th
   tab.click("The Even Cloister")
   expect guest_book(tab) == [] and wings_stars(tab) == ["★ 1 of 2", "", "", ""]
 }
+
+test "past the first page of the book, a row still tries its own invitation" {
+  tab = open_page()
+  resume(tab, wings[1].name, shortest_ways(wings[1], 60).join(""))
+  tab.click("Guest book")
+  tab.click("Next page")
+  tab.click("Try again: invitation 30")
+  expect tab.texts(css(".invitation .eyebrow")) == ["Trying invitation 30 again"]
+}

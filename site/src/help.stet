@@ -42,6 +42,15 @@ pub view HelpButton() {
         "an invitation, come to the right door at the right altitude. Learn what each circuit does, "
         "and combine them: +7 and −5 make +2. The fewest flights earn a star."
       </p>
+      <p>
+        "The letter counts your flights, and the “Guest book” lists the invitations that you've "
+        "answered, with your best count for each. “Try again” puts you where an invitation began, "
+        "while your own walk waits. You keep what you find, and never lose a star."
+      </p>
+      <p>
+        "During a try, stand still to choose “Start again”, “Back to my walk” or “Show me”. That "
+        "walks a shortest way for you to watch, and earns nothing, so start again to walk it yourself."
+      </p>
       <p>"Click a landing or a tower to walk there. Drag to pan, and scroll or pinch to zoom."</p>
       <shortcuts.Sheet commands={controls.commands}/>
       <footer><button class="primary" on.click={@is_open = false}>"Close"</button></footer>
