@@ -220,6 +220,7 @@ test "in a try with the hint open, and while she's shown the way, all stays in s
     tab.click(control)
     let_her_arrive(tab)
     expect_all_in_sight(tab)
-    expect tab.bounding_box(css("ul:has(.circuit)")).height >= tab.bounding_boxes(css(".circuit"))[0].height
+    expect tab.bounding_box(css("ul:has(.circuit)")).height
+      >= tab.bounding_boxes(css(".circuit"))[0].height
   }
 }

@@ -75,6 +75,9 @@ pub fn Diary.visit_to(self, wing: Wing) -> Visit {
   tries = @tries.get(wing.name) else Tries {}
   var visit = Visit(wing)
   for saved in tries.ended {
+    invariant visit.walk.history.size <= route.size
+      and visit.walk.history == route[..visit.walk.history.size]
+
     walk_on(edit visit, route[..min(saved.after, route.size)])
     try_again(edit visit, saved)
     visit.leave_try()
@@ -88,11 +91,16 @@ pub fn Diary.visit_to(self, wing: Wing) -> Visit {
 
 // Walks whatever she hasn't yet of this route from the gate.
 fn walk_on(edit visit: Visit, route: [Flight]) {
+  claim visit.walk.history
+    == old visit.walk.history + route[min(old visit.walk.history.size, route.size)..]
+
   for i in visit.walk.history.size..route.size { _ = visit.cross(route[i]) }
 }
 
 // As with a trail, a damaged try is followed only as far as it makes sense.
 fn try_again(edit visit: Visit, saved: SavedTry) {
+  claim identical(visit.walk, old visit.walk)
+
   if saved.number >= visit.calls.size { return }
   visit.begin_try(saved.number)
   for flight in read_route_from(visit.wing, visit.present_walk().landing, saved.trail) {

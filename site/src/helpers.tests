@@ -51,7 +51,9 @@ pub fn count(tab: BrowserTab) -> Text { tab.texts(css(".count")).join("") }
 // The cells of each row of the guest book.
 pub fn guest_book(tab: BrowserTab) -> List<Text> {
   tab.click("Guest book")
-  rows = tab.texts(css(".guest-book tr:not(:has([colspan])) > td:not(:has(button))")).chunks(6).map(cells => cells.join(", "))
+  rows = tab.texts(css(".guest-book tr:not(:has([colspan])) > td:not(:has(button))"))
+    .chunks(6)
+    .map(cells => cells.join(", "))
   tab.click("Close")
   rows
 }

@@ -22,15 +22,20 @@ pub fn Retry.new(number: Size, after: Size, gate: Landing, lead_in: [Flight]) ->
   claim result.attempt == Attempt { number, after }
   claim result.walk.start == gate and result.walk.history == lead_in
 
-  var retry =
-    Retry { attempt: Attempt { number, after }, walk: Walk(gate), footprints: Footprints(gate) }
+  var retry = Retry {
+    attempt: Attempt { number, after },
+    walk: Walk(gate),
+    footprints: Footprints(gate),
+  }
+
   for flight in lead_in { retry.follow(flight) }
   retry
 }
 
 pub fn Retry.cross(edit self, flight: Flight) {
   claim @attempt == Attempt { ..old @attempt, route: old @attempt.route + [flight] }
-  claim flight.from == old @walk.landing
+  claim flight.from == old @walk.landing and flight.to == @walk.landing
+  claim @walk.altitude == old @walk.altitude + flight.rise()
   claim @walk.history == old @walk.history + [flight] and @walk.start == old @walk.start
 
   @follow(flight)

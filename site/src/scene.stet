@@ -117,7 +117,9 @@ pub view Scene() {
     viewBox={@frame.view_box()}
     role="img"
     aria-label="A drawing of {journey.wing.name}"
-    on.pointerdown={if event.button == 0 and not speech.was_just_at(event) { @pointers.press(event) }}
+    on.pointerdown={
+      if event.button == 0 and not speech.was_just_at(event) { @pointers.press(event) }
+    }
     on.pointermove={move_pointer(event)}
     on.pointerup={lift_pointer(event)}
     on.pointercancel={@pointers.cancel(event)}

@@ -76,10 +76,13 @@ pub type Visit {
         setting_out(@wing, @calls, it.attempt.number),
         it.walk.place(),
       )
-      and if it.walk.place() == @calls[it.attempt.number].room { @attempts.has(it.attempt) }
+      and if it.walk.place() == @calls[it.attempt.number].room {
+        it.attempt.route.is_empty() or @attempts.has(it.attempt)
+      }
   }
   claim every number in 0..=@calls.size {
-    @wing.carries(@way_to_start(number), @wing.entrance(), setting_out(@wing, @calls, number))
+    0 <= flights_in(@calls[..number]) <= @walk.history.size
+      and @wing.carries(@way_to_start(number), @wing.entrance(), setting_out(@wing, @calls, number))
   }
   // Her best count is that of a way that she has walked, from the invitation's start to its room.
   claim every i, call in @calls {
@@ -137,6 +140,8 @@ pub proof fn stars_are_fair(visit: Visit, number: Size) {
 }
 
 pub fn Visit.new(wing: Wing) -> Visit {
+  claim result.walk.history.is_empty()
+
   destination = invitations.nth(wing, 0).room
   Visit {
     wing,
@@ -261,6 +266,10 @@ pub fn Visit.cross_on_try(edit self, flight: Flight) -> List<Discovery> {
   spec has_arrived = flight.to == errand.room.landing
     and (old @retry)?.walk.altitude == errand.room.altitude - flight.rise()
   claim result.any(it => it is :host(_)) == has_arrived
+  claim if has_arrived {
+    result.has(:host(Call { ..@calls[errand.number], flights: errand.flights + 1 }))
+  }
+
   claim every i, call in old @calls {
     @calls[i]
       == if has_arrived and i == errand.number {
@@ -277,24 +286,79 @@ pub fn Visit.cross_on_try(edit self, flight: Flight) -> List<Discovery> {
         or (room == @retry?.walk.place() and @wing.towers.any(it => it.landing == flight.to)))
   }
 
+  @extend_try(flight)
+  current = @retry else panic("she's on a try")
+  (number, flights) = (current.attempt.number, current.attempt.route.size)
+  proof footprints_of_a_try_are_walked(self)
+  var found = @note(current.walk.place(), circuits.closed_by(@wing, current.footprints))
+  if @unfinished() is none { found.push(:host(Call { ..@calls[number], flights })) }
+  found
+}
+
+// Adds a flight to the try, and scores the try if that finishes it.
+fn Visit.extend_try(edit self, flight: Flight) {
+  proved require @unfinished() is not none
+  claim identical(self, Visit { ..old self, retry: @retry, attempts: @attempts, calls: @calls })
+  claim @calls.size == old @calls.size and flights_in(@calls) == flights_in(old @calls)
+  claim old @retry is some(before)
+    and @retry is some(now)
+    and now.attempt == Attempt { ..before.attempt, route: before.attempt.route + [flight] }
+    and now.walk.landing == flight.to
+    and now.walk.altitude == before.walk.altitude + flight.rise()
+    and every i, call in old @calls {
+      @calls[i]
+        == if i == now.attempt.number and now.walk.place() == call.room {
+          Call { ..call, best: min(call.best, now.attempt.route.size) }
+        } else {
+          call
+        }
+    }
+
   if not @flights.has(flight) { panic("a flight has to be one of the wing's") }
   edit current = @retry else panic("she's on a try")
   current.cross(flight)
-  (here, closed) = (current.walk.place(), circuits.closed_by(@wing, current.footprints))
-  (number, flights) = (current.attempt.number, current.attempt.route.size)
-  has_found_host = here == @calls[number].room
-  if has_found_host {
-    @attempts.push(current.attempt)
-    @calls[number].best = min(@calls[number].best, flights)
+  number = current.attempt.number
+  prove @wing.carries(
+    current.attempt.route,
+    setting_out(@wing, @calls, number),
+    current.walk.place(),
+  )
+  if current.walk.place() != @calls[number].room { return }
+  @attempts.push(current.attempt)
+  @calls[number].best = min(@calls[number].best, current.attempt.route.size)
+  prove every i in 0..=@calls.size {
+    setting_out(@wing, @calls, i) == setting_out(@wing, old @calls, i)
   }
 
-  var found = @note(here, closed)
-  if has_found_host { found.push(:host(Call { ..@calls[number], flights })) }
-  found
+  prove @wing.carries(
+    @attempts[@attempts.size - 1].route,
+    setting_out(@wing, @calls, number),
+    @calls[number].room,
+  )
+  prove every attempt in old @attempts { @attempts.has(attempt) }
+}
+
+proof fn footprints_of_a_try_are_walked(visit: Visit) {
+  claim every flight: Flight {
+    if visit.retry is some(it) and it.footprints.has(flight) {
+      visit.wing.has(flight) and visit.has_walked(flight)
+    }
+  }
+
+  if visit.retry is some(it) {
+    spec lead_in = visit.way_to_start(it.attempt.number)
+    prove every flight in lead_in { visit.walk.history.has(flight) }
+    prove every flight in it.walk.history { lead_in.has(flight) or it.attempt.route.has(flight) }
+  }
 }
 
 // Writes in the notebook where a flight has brought her, and any circuit that it closed.
 fn Visit.note(edit self, here: Place, closed: Circuit?) -> List<Discovery> {
+  proved require if closed is some(circuit) {
+    is_ring(circuit.lap)
+      and every flight in circuit.lap { @wing.has(flight) and @has_walked(flight) }
+  }
+
   @reached = (min(@reached.0, here.altitude), max(@reached.1, here.altitude))
   if @wing.tower_at(here.landing) is not none and not @rooms.has(here) { @rooms.push(here) }
   if closed is some(circuit) and not @knows(circuit.name) {

@@ -20,6 +20,7 @@ pub type Walk {
   claim leads(@history, @start, @landing)
   // She's never lost: winding in all of the thread leaves her at the start, at altitude 0.
   claim leads(@thread, @start, @landing) and total_rise(@thread) == @altitude
+  claim every flight in @thread { @history.has(flight) }
 
 pub fn Walk.new(start: Landing) -> Walk { Walk { start, landing: start } }
 
