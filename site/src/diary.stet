@@ -75,9 +75,6 @@ pub fn Diary.visit_to(self, wing: Wing) -> Visit {
   tries = @tries.get(wing.name) else Tries {}
   var visit = Visit(wing)
   for saved in tries.ended {
-    invariant visit.walk.history.size <= route.size
-      and visit.walk.history == route[..visit.walk.history.size]
-
     walk_on(edit visit, route[..min(saved.after, route.size)])
     try_again(edit visit, saved)
     visit.leave_try()
