@@ -149,9 +149,11 @@ pub fn route_to(landing: Landing) -> List<Flight> {
 
 pub fn stop() { @ahead.truncate(1) }
 
-// Every move that she's asked to make comes through here.
+// Every move that she's asked to make comes through here. A press that was held as she finished a
+// try can ask for one from behind its welcome.
 fn set_out(route: [Flight]) {
-  if not @is_shown { @ahead.extend(route) }
+  has_finished_try = @is_trying and @visit.unfinished() is none
+  if not @is_shown and not has_finished_try { @ahead.extend(route) }
 }
 
 pub fn go_to(landing: Landing) {

@@ -299,3 +299,36 @@ test "only Stop changes a way that she's shown, and another tab has her at the t
   walk(tab, "S")
   expect altimeter(tab) == "+16 = 23 up − 7 down"
 }
+
+test "a press that's held while she finishes a try doesn't walk her on behind its welcome" {
+  set_time_limit(120s)
+  tab = open_page()
+  resume(tab, wings[0].name, "NSNWNESWNEN")
+  try_again(tab, 1)
+  walk(tab, "NWNESW")
+  tab.press("up")
+  tab.point_at(css(".drawing"), 36.0, 672.0)
+  tab.pointer_down()
+  let_her_arrive(tab)
+  tab.pointer_up()
+  wait(2s)
+  expect tab.is_disabled("Stop") and altimeter(tab) == "+14 = 14 up − 0 down"
+  tab.press("escape")
+  expect_own_walk(tab)
+}
+
+test "another tab can take her away from under a welcome or the guest book" {
+  (tab, other) = (open_page(), open_page())
+  resume(tab, wings[0].name, "NSNWNESW")
+  walk(tab, "N")
+  if each(true, false) {
+    for control in ["Open the next invitation", "Guest book"] { tab.click(control) }
+  }
+
+  for control in each(["Start this wing over", "Start over"], ["Wing", "The Even Cloister"]) {
+    other.click(control)
+  }
+
+  expect tab.count(css(".welcome, .guest-book td button")) == 0
+  expect altimeter(tab) == "0 = 0 up − 0 down"
+}
