@@ -40,13 +40,18 @@ It's written in Stet, whose pages are experimental. It has been tried only in Ch
 **The fewest flights earn a star, and a hint leads to her host.**
 
 - Proved: a call counts every flight since the one before, or since the gate. Its "shortest way" is the length of a real route from there, and no route is shorter. It earns a star just when she took that many. The laps that are found for a hint add up to just the rise that's asked for.
-- Only tested: that these two searches end, that a hint asks for the right rise and has no more laps than it needs, and the words and stars that the page shows.
+- Proved too: the letter's count is her flights since the invitation or the try began, and its number for a star is the fewest. The route for "Show me" is a real one between the places that it's asked for, and none is shorter.
+- Only tested: that these searches end with an answer, that a hint asks for the right rise and has no more laps than it needs, and the words and stars that the page shows.
 
 **No try changes her own walk, and none loses a star.** A try puts her where an answered invitation began, with the altimeter and the thread as they were then, and a count of 0. Only that invitation's room counts as a call. Her best count is the lowest of her first call and her finished tries, and every star follows it. The rooms and circuits that she finds stay in the notebook, even if she gives up, and a try's laps are judged by its own flights and those that led to its start. An unfinished try survives a reload or a change of wing. A way that she's shown earns nothing, and only Stop works until she begins a try or goes back.
 
+- Proved: beginning a try, walking it and leaving it all keep her own walk, its invitation and its count as they were. So does whatever is saved of her tries. A try's walk is her own up to where that invitation began, and then the try's flights, so the rules of altitude and the thread hold in it too. She meets a host on a try just at that invitation's room.
+- Proved: finishing a try makes that invitation's best count the lower of the try's and the best so far, and changes no other. A best count is that of her first call, or of a try that went from the invitation's start to its room. It's a star just when no route is shorter. No flight or try takes a star away.
+- Only tested: that the page sends each flight to the right walk, that a way that she's shown earns nothing and takes no other move, that tries and their stars are saved and read back, and that other tabs follow them. Random mixes of walking and tries are compared with a slow model in every wing, and read back after each step.
+
 **A lap counts, even with side trips.** When she reaches a landing, take her flights since an earlier time that she stood there, and leave out every side trip, which is any stretch that she walked and then came straight back along, however long. If what's left goes round one or more courtyards and passes no landing twice, she has closed that circuit. If several earlier times would do, only the latest counts. So a lap whose side trip goes round another courtyard may be noted a flight later. A new circuit is announced, listed and shown on its sign at that flight, and its buttons repeat none of her side trips. Saved walks are read by the same rule.
 
-- Proved: each circuit in the notebook is an unbroken ring that passes no landing twice, and she has walked all of its flights. The route for its lap button keeps to the wing's flights, comes back to the same landing, and rises by just the circuit's rise.
+- Proved: each circuit in the notebook is an unbroken ring that passes no landing twice, and she has walked all of its flights, on her own walk or in a try. The route for its lap button keeps to the wing's flights, comes back to the same landing, and rises by just the circuit's rise.
 - Only tested: when a circuit is noted, that it goes round the courtyards that it's named for, which way is clockwise, and that the button walks its route. All but the last are compared with a slow model, on random walks and on every ring of every wing.
 
 **The weather and the residents belong to the altitude.** It's proved that heights from 5 to 55 steps apart have different weather and different kinds of resident. That each courtyard is level or rises or drops by that much, and what's drawn, are only tested.
@@ -56,7 +61,7 @@ It's written in Stet, whose pages are experimental. It has been tried only in Ch
 - Proved: no flight removes a circuit or a room from her notebook, and a room is added just when she comes to its door. A saved walk is read back turn for turn, to its end or to the first turn that the wing doesn't have.
 - Only tested: that the map draws those rooms, that each flight is saved, that the page says so when a save fails, until one succeeds or the notice is dismissed, and that walking in one tab erases nothing that another has saved.
 
-The signs, the side view, the camera, the layout and closing a speech are only tested too. The musical steps have tests of their pitch, but nobody has listened to them.
+The signs, the guest book, the coats, the map's edge, the side view, the camera, the layout and closing a speech are only tested too. The musical steps have tests of their pitch, but nobody has listened to them.
 
 You may also notice these:
 
@@ -67,7 +72,7 @@ You may also notice these:
 - A welcome offers "Try again" whenever the walk that it scores missed the fewest flights, even if an earlier one earned the star.
 - "Show me" gives up the try's flights so far, as "Start again" does, and can be pressed again once she has stopped. The hint is off while she's being shown.
 - The map keeps the weather that she saw in a try, but not on a way that she was shown.
-- Beginning a try, or leaving it, puts the focus on the drawing. If she's then at a door, that counts as stopping there. The first tip never shows in a try.
+- Beginning a try, or leaving it, puts the focus on the drawing. If it moves her to a door, that counts as stopping there. The first tip never shows in a try.
 - Only the tab that finishes a try shows its welcome. The others go straight back to her own walk.
 - Each of a wing's towers has its own color of coat, at every height and in portraits.
 - Where the notebook is beside the drawing and the window is at least 900 pixels tall, the invitation, the circuits, the towers' names on the map and her line stay in sight together. The circuits and the map each scroll by themselves, and the map comes back to her when she moves. If the invited room is scrolled out of the map's box, it's named in red at that edge. In other windows the notebook scrolls as one, and the map's box holds all of it.
@@ -79,6 +84,8 @@ You may also notice these:
 - A closed speech stays closed until she next stops at a door, even the same one, or the page is opened again. Entering a wing where she's at a door counts as stopping there. A closed tip stays closed in every wing, until the page is opened again. Closing either puts the focus on the drawing, and changes nothing in her walk or in another tab.
 - Escape does one thing at a time. It closes an open dialog, list or tooltip, or else stops her, or else closes the speech or the tip.
 - The browser keeps only the turns that she took, in her own walk and in each try, and the rest is worked out from them. The four plans and their invitations are fixed, so no old text of a saved walk is kept, and changing one would change what a saved walk leads to.
+- The guest book has 25 rows to a page.
+- A tab that still runs the page from before there were tries erases them when it saves. Her own walks are kept.
 - A browser that's killed may lose the last minute of her walk.
 - When a save fails, the notice is the only safeguard. If another tab then saves, a reload loses the flights that weren't saved.
 - Tabs share one visitor. If two move her at once, the first to reach a landing is kept, and the other tab follows it.
@@ -89,9 +96,9 @@ It's all in site/src. Start with stairs.stet, which explains the illusion. Claim
 
 | | |
 |-|-|
-| Rules | stairs, walk, wing, plans, footprints, circuits, invitations, solving, visit, tally, climate, rooms, diary, words |
+| Rules | stairs, walk, wing, plans, footprints, circuits, invitations, solving, visit, retry, tally, climate, rooms, diary, words |
 | Geometry | treads, stride, shapes, masonry, towers, solid, viewing |
 | State | journey, screen, speech |
 | Views | app, and the rest |
 
-From Stet it uses the look, icons, gestures, the zoom buttons, dialog, menus, shortcuts, toasts and tooltips. It leaves out extra/zoomable's frame, which holds a picture to its edges and takes the arrow keys, since here the drawing floats in an open sky and the arrows walk. It leaves out tabs so that the circuits and the map show together, and extra/data_table because the circuits are a short list of buttons with no columns to sort.
+From Stet it uses the look, icons, gestures, the zoom buttons, extra/data_table for the guest book, dialog, menus, shortcuts, toasts and tooltips. It leaves out extra/zoomable's frame, which holds a picture to its edges and takes the arrow keys, since here the drawing floats in an open sky and the arrows walk. It leaves out tabs so that the circuits and the map show together, and extra/data_table for the circuits, which are a short list of buttons with no columns to sort.
