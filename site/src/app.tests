@@ -90,7 +90,7 @@ test "in a small window, every dialog opens with its title in sight" {
   }
 
   walk(tab, tour[tour.size - 1..])
-  expect shows_title(tab)
+  expect shows_title(tab) and not tab.overflows_horizontally(css("dialog"))
 }
 
 test "the help explains each button for tries" {

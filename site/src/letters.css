@@ -18,7 +18,7 @@ p, h2 { margin: 0 }
 .doorstep .gap { color: var(--thread); line-height: 1.3 }
 
 .welcome { --portrait: 8rem; display: grid; gap: 0.7rem; justify-items: center; text-align: center }
-.hosts { --portrait: 3rem; display: flex; justify-content: center; gap: 0.4rem; width: 100%; padding-top: 0.9rem; border-top: 1px solid var(--rule) }
+.hosts { --portrait: min(3rem, 12vw); display: flex; justify-content: center; gap: 0.4rem; width: 100%; padding-top: 0.9rem; border-top: 1px solid var(--rule) }
 .welcome .row { justify-content: center }
 .welcome h2 { font-size: 1.7rem }
 .welcome .remark { font-size: 1.2rem }
