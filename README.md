@@ -7,6 +7,7 @@ A puzzle in an impossible building, drawn in HTML and SVG. Walk round a courtyar
 - **Look round** by dragging, scrolling or pinching, or with Shift and the arrow keys. "See it from the side" turns your latest flights in real space, where the laps come apart.
 - **The notebook** lists the circuits that you've closed, with buttons that lap them, and maps the rooms that you've found. "Ask the way" gives a hint, and the fewest flights earn a star. The letter counts your flights, and the "Guest book" lists the invitations that you've answered.
 - **Try again** for a missed star, from the welcome or the guest book, while your own walk waits. During a try, "Show me" walks a shortest way for you to watch.
+- **Find a room** of your own with the button by the map, to see who lives at any height from −200 to +200.
 
 It's written in Stet, whose pages are experimental. It has been tried only in Chromium, and needs Node 22.15 or later to run or test.
 
@@ -49,6 +50,8 @@ It's written in Stet, whose pages are experimental. It has been tried only in Ch
 - Proved: finishing a try makes that invitation's best count the lower of the try's and the best so far, and changes no other. A best count is that of her first call, or of a try that went from the invitation's start to its room. It's a star just when no route is shorter. No flight or try takes a star away.
 - Only tested: that the page sends each flight to the right walk, that a way that she's shown earns nothing and takes no other move, that tries and their stars are saved and read back, and that other tabs follow them. Random mixes of walking and tries are compared with a slow model in every wing, and read back after each step.
 
+**A room of her own is one that she can reach, and it changes nothing else.** "Find a room" takes one of the wing's towers and a whole altitude from −200 to +200, in place of any earlier choice. It refuses the room where she stands, and one that no route leads to, which is every other floor of The Even Cloister. A refusal says why, and changes nothing. Choosing or forgetting a room never moves her. When a flight of her own walk or of a try brings her there, she stops and a notice names the resident. That isn't a call, and her invitations, counts and stars are what the same flights would give with no room chosen. The room isn't saved, and a reload, a change of wing or starting over forgets it.
+
 **A lap counts, even with side trips.** When she reaches a landing, take her flights since an earlier time that she stood there, and leave out every side trip, which is any stretch that she walked and then came straight back along, however long. If what's left goes round one or more courtyards and passes no landing twice, she has closed that circuit. If several earlier times would do, only the latest counts. So a lap whose side trip goes round another courtyard may be noted a flight later. A new circuit is announced, listed and shown on its sign at that flight, and its buttons repeat none of her side trips. Saved walks are read by the same rule.
 
 - Proved: each circuit in the notebook is an unbroken ring that passes no landing twice, and she has walked all of its flights, on her own walk or in a try. The route for its lap button keeps to the wing's flights, comes back to the same landing, and rises by just the circuit's rise.
@@ -74,6 +77,11 @@ You may also notice these:
 - The map keeps the weather that she saw in a try, but not on a way that she was shown.
 - Beginning a try, or leaving it, puts the focus on the drawing. If it moves her to a door, that counts as stopping there. The first tip never shows in a try.
 - Only the tab that finishes a try shows its welcome. The others go straight back to her own walk.
+- Only a flight that she walks in this tab finds a room of her own. If a try begins or ends there, or she's shown the way there, or another tab walks her there, she has to step away and come back. A change of wing or starting over in another tab forgets it too.
+- If her own room is also her host's, she gets the notice as well as the welcome.
+- The altitude may have spaces round it, or the page's own "−". While she's on a flight she stands in no room, so she can choose the one that she has just left.
+- Once no laps are needed, "Directions" names the flights to the door, since "Go to the door" leads to her host's. Like the hint, it's off while she's being shown.
+- The map doesn't say who lives in a room of her own until she has been there, unless it's her host.
 - Each of a wing's towers has its own color of coat, at every height and in portraits.
 - Where the notebook is beside the drawing and the window is at least 900 pixels tall, the invitation, the circuits, the towers' names on the map and her line stay in sight together. The circuits and the map each scroll by themselves, and the map comes back to her when she moves. If the invited room is scrolled out of the map's box, it's named in red at that edge. In other windows the notebook scrolls as one, and the map's box holds all of it.
 - In every window, the invited tower's sign and the courtyards' rises have type of at least 11 pixels, and the other names at least 9. No sign is cut off, or covers another sign or a landing. To keep that so, the lettering shrinks after all if the drawing is under 260 pixels wide.
