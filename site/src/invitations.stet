@@ -27,7 +27,8 @@ fn laps_for(wing: Wing, number: Size) -> List<Int> {
   List.filled_by(wing.courtyards.size, _ => rng.below(2 * most_laps + 1) - most_laps)
 }
 
-fn way_to(wing: Wing, door: Landing, laps: [Int]) -> List<Flight> {
+// A route from the gate to this door, by so many clockwise laps of each courtyard.
+pub fn way_to(wing: Wing, door: Landing, laps: [Int]) -> List<Flight> {
   claim wing.allows(result, wing.gate, door)
 
   var way = List<Flight>()
