@@ -9,6 +9,7 @@
   --paper: #fdf8ee;
   --rule: #ddd1bc;
   --thread: #c2301f;
+  --sought: #1657c8;
   --lift: 0 1px 6px #1c183833;
 }
 

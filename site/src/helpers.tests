@@ -119,3 +119,13 @@ pub fn shortest_way(wing: Wing, from: Place, to: Place) -> Text {
 
   ways[to]
 }
+
+// Fills in the form for a room of her own, which stays open if the choice is refused.
+pub fn seek(tab: BrowserTab, tower: Str, altitude: Str) {
+  tab.click(css("#find-a-room"))
+  tab.type("Tower", tower)
+  tab.type("Altitude", altitude)
+  tab.click("Seek it")
+}
+
+pub fn sought(tab: BrowserTab) -> Text { tab.texts(css(".seeking .words > *")).join(", ") }

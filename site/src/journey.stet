@@ -5,14 +5,15 @@ import ./circuits { Circuit, Turn }
 import ./climate
 import ./diary { Diary, Tries }
 import ./plans { wings }
+import ./seeking
 import ./solving
-import ./stairs { Flight, Heading, Landing, retraced }
+import ./stairs { Flight, Heading, Landing, Place, retraced }
 import ./stride { Stride }
 import ./tally { Tally }
 import ./treads { floor_of }
 import ./visit { Call, Discovery, Visit }
 import ./walk { Walk }
-import ./wing { Wing }
+import ./wing { Tower, Wing }
 import ./words { signed }
 
 // In parts of a pace each second. She hurries when she has far to go.
@@ -40,6 +41,10 @@ pub var faces_left = false
 
 // The call that she's paying, until she takes her leave.
 pub var call: Call? = none
+
+// The room that she has picked for herself. It's kept out of her visit, so it's never saved, and
+// can't change a call or a count.
+pub var sought: Place? = none
 
 live under_way = @ahead.first().map(flight => Stride { flight, gone: @gone })
 pub live is_walking = not @ahead.is_empty()
@@ -76,7 +81,12 @@ pub fn visit_to(other: Wing) -> Visit { @saved.value.visit_to(other) }
 
 // Puts her wherever the diary leaves off.
 fn resume() {
-  @visit = @saved.value.visit_to(saved_wing())
+  newest = @saved.value.visit_to(saved_wing())
+
+  // Another tab may have changed the wing, or started it over.
+  is_back_to_nothing = newest.walk.history.is_empty() and not @visit.walk.history.is_empty()
+  if newest.wing.name != @wing.name or is_back_to_nothing { forget_room() }
+  @visit = newest
   @ahead.clear()
   @gone = 0.0
   @call = none
@@ -108,8 +118,16 @@ pub fn start_over() {
     it.tries[name] = Tries {}
   })
 
+  forget_room()
   resume()
 }
+
+pub fn seek(tower: Tower, altitude: Str) {
+  standing = if @is_walking { none } else { some(@walk.place()) }
+  @sought = seeking.choose(@wing, tower, altitude, standing)
+}
+
+pub fn forget_room() { @sought = none }
 
 pub fn begin_try(number: Size) {
   if @is_walking { return }

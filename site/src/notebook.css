@@ -3,6 +3,8 @@
 h1 { margin: 0; font: italic 600 1.6rem/1.1 var(--font-heading) }
 .tools { display: flex; gap: 0.15rem }
 h2 { margin: 0 0 0.3rem; padding-bottom: 0.2rem; border-bottom: 1px solid var(--rule) }
+header { display: flex; align-items: end; gap: 0.5rem; margin-top: -0.4rem }
+header h2 { flex: 1 }
 
 /* In a tall window it's all in sight at once, and the circuits and the map each scroll by themselves. */
 @media (width >= 52rem) {

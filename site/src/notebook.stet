@@ -1,6 +1,7 @@
 // The visitor's notebook, beside the drawing.
 import ./chart { Chart }
 import ./circuit_list { CircuitList }
+import ./finder { FindButton, Seeking }
 import ./footsteps { SoundButton }
 import ./help { HelpButton }
 import ./journey
@@ -17,6 +18,10 @@ pub view Notebook() {
     </div>
     <Invitation errand={journey.errand} key="{journey.wing.name} {journey.errand.number}"/>
     <section class="circuits"><h2 class="eyebrow">"Circuits"</h2><CircuitList/></section>
-    <section class="map"><h2 class="eyebrow">"Map"</h2><Chart/></section>
+    <section class="map">
+      <header><h2 class="eyebrow">"Map"</h2><FindButton key={journey.wing.name}/></header>
+      <Seeking/>
+      <Chart/>
+    </section>
   </aside>
 }

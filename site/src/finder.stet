@@ -1,0 +1,103 @@
+// Picking a room of her own, and what the notebook says while she seeks it.
+import icons { Icon }
+import widgets/dialog
+import ./journey
+import ./rooms { how_far, room_at }
+import ./seeking { Refusal }
+import ./stairs { Place }
+import ./words { signed }
+
+const allowed = "from {signed(-seeking.furthest)} to {signed(seeking.furthest)}"
+
+fn name_of(room: Place) -> Text {
+  "{room_at(journey.wing, room).tower} {signed(room.altitude)}"
+}
+
+fn why_not(refusal: Refusal) -> Text {
+  match refusal {
+    :blank => "Type an altitude, such as 40 or -40."
+    :not_whole => "The altitude has to be a whole number {allowed}."
+    :too_far => "That's too far. The altitude has to be {allowed}."
+    :already_there => "You're standing at that room already."
+    :out_of_reach(room) => {
+      others = seeking.nearest_heights(journey.wing, room).map(it => signed(it))
+      "This wing's stairs never reach {name_of(room)}. Try {others.join(" or ")}."
+    }
+  }
+}
+
+pub view FindButton() {
+  var is_open = false
+
+  <button id="find-a-room" class="small find" on.click={@is_open = true}>
+    <Icon name={icons.search}/>"Find a room"
+  </button>
+  if @is_open { <Form on.close={@is_open = false}/> }
+}
+
+view Form(on.close) {
+  var tower_name = journey.wing.towers[0].name
+  var altitude = ""
+  var problem = ""
+
+  fn submit() {
+    tower = journey.wing.towers.first_where(it => it.name == @tower_name)
+      else panic("the form lists this wing's towers")
+    journey.seek(tower, @altitude) catch refusal {
+      @problem = why_not(refusal)
+      return
+    }
+
+    on.close()
+  }
+
+  <dialog.Dialog aria-label="A room of your own" class="finder" on.close={on.close()}>
+    <h2>"Find a room"</h2>
+    <form on.submit={submit()} on.input={@problem = ""}>
+      <div class="fields">
+        <label>
+          "Tower"
+          <select value={edit @tower_name}>
+            for tower in journey.wing.towers { <option value={tower.name}>{tower.name}</option> }
+          </select>
+        </label>
+        <label>
+          "Altitude"
+          // It doesn't ask for a phone's number pad, since some of those have no minus sign.
+          <input value={edit @altitude} autocomplete="off" aria-describedby="altitude-rule"/>
+        </label>
+      </div>
+      <p id="altitude-rule" class="rule" aria-live="polite">
+        if @problem.is_empty() {
+          "The altitude can be any whole number {allowed}."
+        } else {
+          <span class="problem">{@problem}</span>
+        }
+      </p>
+      <footer>
+        <button type="button" on.click={on.close()}>"Cancel"</button>
+        <button class="primary">"Seek it"</button>
+      </footer>
+    </form>
+  </dialog.Dialog>
+}
+
+pub view Seeking() {
+  room = journey.sought else return
+
+  <div class="seeking" role="group" aria-label="Your own room">
+    <p class="words">
+      <b>"Seeking {name_of(room)}"</b>
+      <span>{how_far(room.altitude - journey.altitude)}</span>
+    </p>
+    <button
+      class="small ghost"
+      on.click={
+        journey.forget_room()
+        Window.focus("find-a-room")
+      }
+    >
+      "Forget it"
+    </button>
+  </div>
+}
