@@ -1,10 +1,14 @@
 // A room of her own, as the page shows it.
 import test_tabs { BrowserTab, css, wait }
+import ./diary
 import ./helpers {
-  NoLayout, altimeter, count, let_her_arrive, open_page, resume, seek, sought, try_again, walk,
+  NoLayout, altimeter, count, guest_book, let_her_arrive, open_page, resume, seek, sought,
+  shortest_ways, try_again, walk,
 }
 import ./plans { wings }
+import ./rooms { room_at }
 import ./screen { Layout }
+import ./stairs { Place }
 
 with test_tabs, Layout = NoLayout {}
 
@@ -109,4 +113,134 @@ test "the form closes if another tab takes her to another wing, and then lists t
   expect tab.count(css("dialog")) == 0
   tab.click("Find a room")
   expect tab.texts(css("option")) == ["Studio", "Archive", "Lookout", "Attic"]
+}
+
+// The notices of rooms that she has found, newest first, without their buttons.
+fn found(tab: BrowserTab) -> List<Text> {
+  tab.texts(css(".toast")).filter(it => it.starts_with("You found")).map(it => it.replace(" ×", ""))
+}
+
+test "finding her room brings a notice, and isn't a call" {
+  tab = open_page()
+  seek(tab, "Belfry", "1")
+  expect sought(tab) == "Seeking Belfry +1, 1 step above you"
+  expect tab.texts(css(".wanted")) == ["Tea House +14"]
+  walk(tab, "NNESWNN")
+  expect found(tab) == ["You found Anselm the cat"] and sought(tab) == ""
+  expect tab.count(css(".welcome")) == 0 and guest_book(tab) == []
+  expect count(tab) == "7 flights taken, 7 for a star"
+}
+
+test "she stops at the latest room that she chose, and can still earn the star from there" {
+  tab = open_page()
+  seek(tab, "Belfry", "+1")
+  seek(tab, "Tea House", "+7")
+  walk(tab, "NWNE")
+  expect altimeter(tab) == "+7 = 7 up − 0 down" and count(tab) == "3 flights taken, 7 for a star"
+  expect found(tab) == ["You found Lionel the hare"]
+  walk(tab, "ESWN")
+  expect tab.texts(css(".welcome h2, .score"))
+    == ["You found Delphine the heron", "★ You took 7 flights, and there's no shorter way."]
+}
+
+test "she passes her room's door at another height, and is welcomed if it's her host's room too" {
+  tab = open_page()
+  seek(tab, "Tea House", "+14")
+  walk(tab, "NWNESWN")
+  expect tab.texts(css(".welcome h2, .score"))
+    == ["You found Delphine the heron", "★ You took 7 flights, and there's no shorter way."]
+  tab.click("Open the next invitation")
+  expect found(tab) == ["You found Delphine the heron"] and sought(tab) == ""
+  expect guest_book(tab) == ["1, Delphine the heron, Tea House +14, 7, 7, ★"]
+}
+
+test "a way that she's shown doesn't find her room, and a try that she walks does" {
+  set_time_limit(120s)
+  tab = open_page()
+  walk(tab, "NSNWNESWN")
+  tab.click("Try again")
+  seek(tab, "Tea House", "+7")
+  tab.click("Show me")
+  let_her_arrive(tab)
+  expect altimeter(tab) == "+14 = 14 up − 0 down" and found(tab) == []
+  expect sought(tab) == "Seeking Tea House +7, 7 steps below you"
+  expect refusal(tab, "Tea House", "14") == "You're standing at that room already."
+  tab.click("Start again")
+  walk(tab, "NWN")
+  expect found(tab) == ["You found Lionel the hare"] and sought(tab) == ""
+  expect tab.texts(css(".invitation .eyebrow")) == ["Trying invitation 1 again"]
+  expect count(tab) == "3 flights taken, 7 for a star"
+}
+
+test "a second tab neither seeks her room nor hears that she found it" {
+  tab = open_page()
+  resume(tab, "The Three Bells", "")
+  seek(tab, "Foundry", "-1")
+  other = open_page()
+  expect sought(other) == "" and sought(tab) == "Seeking Foundry −1, 1 step below you"
+  walk(tab, "NNE")
+  expect found(tab) == ["You found Mei the cat"] and found(other) == []
+  expect altimeter(other) == altimeter(tab)
+}
+
+test "a flight that loses to another tab's finds nothing, and she goes on seeking" {
+  tab = open_page()
+  seek(tab, "Tea House", "7")
+  walk(tab, "NW")
+  tab.store(:local, "diary", `{"trails":{"The Twin Courts":"NWE"}}`, is_heard: false)
+  walk(tab, "N")
+  expect found(tab) == [] and sought(tab) == "Seeking Tea House +7, 4 steps above you"
+  walk(tab, "WN")
+  expect found(tab) == ["You found Lionel the hare"]
+}
+
+test "she stops at her room in the middle of Retrace all, or while a key is held" {
+  tab = open_page()
+  resume(tab, wings[0].name, "NWNE")
+  seek(tab, "Tea House", "7")
+  key = each("r", "z")
+  tab.key_down(key)
+  for _ in 0..10 {
+    wait(200ms)
+    tab.key_repeat(key)
+  }
+
+  tab.key_up(key)
+  expect altimeter(tab) == "+7 = 9 up − 2 down" and found(tab) == ["You found Lionel the hare"]
+  tab.press("z")
+  let_her_arrive(tab)
+  expect altimeter(tab) == "+5 = 9 up − 4 down"
+}
+
+test "in every wing, seeking rooms on her way leaves all as the same flights do without" {
+  set_time_limit(240s)
+  number = each(0..wings.size)
+  wing = wings[number]
+  trail = shortest_ways(wing, 2).join("")
+  var places: List<Place> = [wing.entrance()]
+  for flight in diary.read_route(wing, trail) {
+    places.push(Place {
+      landing: flight.to,
+      altitude: places[places.size - 1].altitude + flight.rise(),
+    })
+  }
+
+  (tab, plain) = (open_page(), test_tabs.open_tab("/", browser: "other"))
+  resume(tab, wing.name, "")
+  resume(plain, wing.name, trail)
+  var done = 0
+  for at, place in places {
+    tower = wing.tower_at(place.landing) else continue
+    seek(tab, tower.name, "{place.altitude}")
+
+    // She's sent the whole way, and has to stop at this room.
+    walk(tab, trail[done..])
+    done = at
+    expect found(tab).first() == "You found {room_at(wing, place).resident}" and sought(tab) == ""
+    if tab.count(css(".welcome")) > 0 { tab.click("Open the next invitation") }
+  }
+
+  expect altimeter(tab) == altimeter(plain) and count(tab) == count(plain)
+  expect guest_book(tab) == guest_book(plain) and guest_book(tab).size == 2
+  expect tab.texts(css(".request, .mark")) == plain.texts(css(".request, .mark"))
 }

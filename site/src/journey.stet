@@ -5,6 +5,7 @@ import ./circuits { Circuit, Turn }
 import ./climate
 import ./diary { Diary, Tries }
 import ./plans { wings }
+import ./rooms { room_at }
 import ./seeking
 import ./solving
 import ./stairs { Flight, Heading, Landing, Place, retraced }
@@ -232,9 +233,16 @@ fn advance(seconds: F64) {
   discoveries = if @is_trying { @visit.cross_on_try(flight) } else { @visit.cross(flight) }
   if save_walk() {
     for discovery in discoveries { announce(discovery) }
+    if @sought == @walk.place() { stop_at_her_room() }
   } else {
     resume()
   }
+}
+
+fn stop_at_her_room() {
+  toasts.show("You found {room_at(@wing, @walk.place()).resident}")
+  @ahead.clear()
+  forget_room()
 }
 
 fn announce(discovery: Discovery) {
