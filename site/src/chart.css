@@ -12,6 +12,8 @@ svg { display: block; width: 100%; height: auto }
 
 .mark text { font-weight: 700 }
 .met circle, .star { fill: #f5b81f; stroke: #7a5200 }
+.sought text { fill: var(--sought) }
+.mark .ring { fill: transparent; stroke: var(--sought); stroke-width: 2.5 }
 .invited circle { fill: white; stroke: var(--thread); stroke-width: 2.5 }
 .invited text { fill: var(--thread) }
 
@@ -26,3 +28,4 @@ svg { display: block; width: 100%; height: auto }
 .key { display: flex; flex-wrap: wrap; justify-content: space-between; gap: 0 0.5rem; font-size: 0.75rem }
 .gold { color: #8a5d00 }
 .red { color: var(--thread) }
+.blue { color: var(--sought) }

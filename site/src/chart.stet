@@ -55,8 +55,10 @@ pub view Chart() {
 
   // A way that she's shown can go beyond what she has reached, and her line has to stay on the map.
   live walked = journey.walk.range()
-  live lowest = layer(min(min(@reached.0, @walked.0), @wanted.altitude)) - 1
-  live highest = layer(max(max(@reached.1, @walked.1), @wanted.altitude)) + 1
+  live sought = journey.sought else @wanted
+  live ringed = (min(@wanted.altitude, @sought.altitude), max(@wanted.altitude, @sought.altitude))
+  live lowest = layer(min(min(@reached.0, @walked.0), @ringed.0)) - 1
+  live highest = layer(max(max(@reached.1, @walked.1), @ringed.1)) + 1
   live top = ceiling(@highest)
   live bottom = ceiling(@lowest - 1)
 
@@ -104,8 +106,9 @@ pub view Chart() {
         transform="translate(0 {level(journey.altitude)})"
       />
       for place in journey.visit.rooms key (column(place.landing), place.altitude) {
-        if place != @wanted { <Mark place={place}/> }
+        if place != @wanted and place != journey.sought { <Mark place={place}/> }
       }
+      if journey.sought is some(place) and place != @wanted { <Mark place={place}/> }
       <Mark place={@wanted}/>
     </svg>
     <div class="bottom">
@@ -117,6 +120,7 @@ pub view Chart() {
     <span class="gold">"● host met"</span>
     <span class="gold">"★ shortest way"</span>
     <span class="red">"○ invited"</span>
+    if journey.sought is not none { <span class="blue">"○ sought"</span> }
   </p>
 }
 
@@ -144,29 +148,40 @@ view Mark(place: Place) {
   room = room_at(journey.wing, place)
   calls = journey.visit.calls.filter(it => it.room == place)
   is_invited = place == journey.errand.room
+  is_sought = place == journey.sought
+
+  // Who lives in a room of her own is for her to find out.
+  is_known = not is_sought or is_invited or journey.visit.rooms.has(place)
 
   // Rooms that are one step apart have their heights on opposite sides, so both can be read.
   is_odd = place.altitude % 2 != 0
+  margin = if is_sought { 13 } else { 9 }
 
   <g
     class="mark"
     class.met={not calls.is_empty()}
     class.invited={is_invited}
+    class.sought={is_sought}
     transform="translate({column(place.landing)} {level(place.altitude)})"
     role="img"
     tabindex="0"
     aria-label="{room.tower} {signed(place.altitude)}"
-    data-tip={room.resident}
+    data-tip={if is_known { room.resident } else { "Not found yet" }}
   >
     if not is_invited and calls.any(it => it.has_star()) {
       <path
         class="star"
         d="M0 -8l2.3 5l5.4 .6l-4 3.7l1.1 5.4l-4.8 -2.8l-4.8 2.8l1.1 -5.4l-4 -3.7l5.4 -.6z"
       />
-    } else {
+    } else if is_known {
       <circle r="4"/>
     }
-    <text x={if is_odd { -9 } else { 9 }} y="4" text-anchor={if is_odd { "end" } else { "start" }}>
+    if is_sought { <circle class="ring" r="9.5"/> }
+    <text
+      x={if is_odd { -margin } else { margin }}
+      y="4"
+      text-anchor={if is_odd { "end" } else { "start" }}
+    >
       {signed(place.altitude)}
     </text>
   </g>

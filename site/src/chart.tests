@@ -2,7 +2,8 @@ import random
 import test_tabs { BrowserTab, css, role, wait }
 import ./diary
 import ./helpers {
-  NoLayout, is_within, let_her_arrive, open_page, resume, shortest_ways, try_again, walk, wander,
+  NoLayout, is_within, let_her_arrive, open_page, resume, seek, shortest_ways, try_again, walk,
+  wander,
 }
 import ./invitations
 import ./plans { wings }
@@ -158,6 +159,8 @@ test "the keyboard can find out who lives in a room on the map" {
   tab = open_page()
   resume(tab, wings[0].name, "NWNES")
   tab.press_in("−7: counterclockwise round Fig Court", "tab")
+  expect tab.is_focused("Find a room")
+  tab.press("tab")
   wait(1s)
   expect tab.texts(role(:tooltip)) == ["Lionel the hare"]
 }
@@ -223,4 +226,60 @@ test "in a try with the hint open, and while she's shown the way, all stays in s
     expect tab.bounding_box(css("ul:has(.circuit)")).height
       >= tab.bounding_boxes(css(".circuit"))[0].height
   }
+}
+
+fn scale_ends(tab: BrowserTab) -> Text {
+  scale = tab.texts(css(".scale"))
+  "{scale[0]} to {scale[scale.size - 1]}"
+}
+
+test "the map grows to hold a room of her own, and gives away nothing about it"
+    with Layout = NoLayout {} {
+  tab = open_page()
+  for (tower, altitude, ends, spot) in [
+    ("Library", "-200", "−205 to +20", "293 1400"),
+    ("Belfry", "200", "−5 to +205", "221 -1400"),
+  ] {
+    seek(tab, tower, altitude)
+    expect scale_ends(tab) == ends and tab.texts(css(".chart .label")) == ["Fair morning"]
+    expect tab.attribute(css(".sought"), "transform") == "translate({spot})"
+    expect tab.attribute(css(".sought"), "data-tip") == "Not found yet"
+    expect tab.count(css(".sought circle")) == 1 and tab.is_visible("○ sought")
+  }
+
+  tab.click("Forget it")
+  expect scale_ends(tab) == "−5 to +20" and tab.texts(css(".mark")) == ["+14"]
+  expect not tab.is_visible("○ sought")
+}
+
+test "the blue ring goes round a room's dot, star or red ring, and leaves it there"
+    with Layout = NoLayout {} {
+  tab = open_page()
+  resume(tab, wings[0].name, "NWNESWNE")
+  for (tower, altitude, shape, resident) in [
+    ("Tea House", "7", ":not(.met) circle:not(.ring)", "Lionel the hare"),
+    ("Tea House", "14", " .star", "Delphine the heron"),
+    ("Belfry", "3", ".invited circle:not(.ring)", "Ferris the hare"),
+  ] {
+    seek(tab, tower, altitude)
+    expect tab.texts(css(".mark")).sorted() == ["+14", "+3", "+7"]
+    expect tab.count(css(".sought .ring, .sought{shape}")) == 2
+    expect tab.attribute(css(".sought"), "data-tip") == resident
+  }
+}
+
+test "her line stays in sight as the map grows and shrinks, and its edge still names her host's room" {
+  set_time_limit(120s)
+  tab = open_page()
+  tab.resize(1400, 900)
+  resume(tab, wings[0].name, "NWNESWN" + "ESWN".repeat(6))
+  for altitude in ["200", "-200", "3"] {
+    seek(tab, "Belfry", altitude)
+    expect at_edge(tab) == "bottom: Belfry +3"
+    expect_all_in_sight(tab)
+  }
+
+  tab.click("Forget it")
+  expect at_edge(tab) == "bottom: Belfry +3"
+  expect_all_in_sight(tab)
 }

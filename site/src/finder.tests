@@ -115,6 +115,11 @@ test "the form closes if another tab takes her to another wing, and then lists t
   expect tab.texts(css("option")) == ["Studio", "Archive", "Lookout", "Attic"]
 }
 
+fn ringed(tab: BrowserTab) -> List<Text> {
+  if tab.count(css(".ring")) == 0 { return [] }
+  [tab.name_of(css(".mark:has(.ring)"))]
+}
+
 // The notices of rooms that she has found, newest first, without their buttons.
 fn found(tab: BrowserTab) -> List<Text> {
   tab.texts(css(".toast")).filter(it => it.starts_with("You found")).map(it => it.replace(" ×", ""))
@@ -124,9 +129,9 @@ test "finding her room brings a notice, and isn't a call" {
   tab = open_page()
   seek(tab, "Belfry", "1")
   expect sought(tab) == "Seeking Belfry +1, 1 step above you"
-  expect tab.texts(css(".wanted")) == ["Tea House +14"]
+  expect tab.texts(css(".wanted")) == ["Tea House +14"] and ringed(tab) == ["Belfry +1"]
   walk(tab, "NNESWNN")
-  expect found(tab) == ["You found Anselm the cat"] and sought(tab) == ""
+  expect found(tab) == ["You found Anselm the cat"] and sought(tab) == "" and ringed(tab) == []
   expect tab.count(css(".welcome")) == 0 and guest_book(tab) == []
   expect count(tab) == "7 flights taken, 7 for a star"
 }
@@ -135,6 +140,7 @@ test "she stops at the latest room that she chose, and can still earn the star f
   tab = open_page()
   seek(tab, "Belfry", "+1")
   seek(tab, "Tea House", "+7")
+  expect ringed(tab) == ["Tea House +7"] and tab.texts(css(".mark")) == ["+7", "+14"]
   walk(tab, "NWNE")
   expect altimeter(tab) == "+7 = 7 up − 0 down" and count(tab) == "3 flights taken, 7 for a star"
   expect found(tab) == ["You found Lionel the hare"]
@@ -177,7 +183,8 @@ test "a second tab neither seeks her room nor hears that she found it" {
   resume(tab, "The Three Bells", "")
   seek(tab, "Foundry", "-1")
   other = open_page()
-  expect sought(other) == "" and sought(tab) == "Seeking Foundry −1, 1 step below you"
+  expect sought(other) == "" and ringed(other) == []
+  expect sought(tab) == "Seeking Foundry −1, 1 step below you"
   walk(tab, "NNE")
   expect found(tab) == ["You found Mei the cat"] and found(other) == []
   expect altimeter(other) == altimeter(tab)
