@@ -11,3 +11,5 @@ p { margin: 0 }
 .words { flex: 1; display: grid; line-height: 1.2; white-space: nowrap }
 .words b { font-family: var(--font-heading); font-variant-numeric: lining-nums; color: var(--sought) }
 .words span { font-size: 0.85rem; color: var(--muted-foreground) }
+.buttons { display: flex }
+.directions { flex-basis: 100%; margin-top: 0.2rem; font-size: 0.85rem; line-height: 1.3 }

@@ -82,22 +82,41 @@ view Form(on.close) {
   </dialog.Dialog>
 }
 
-pub view Seeking() {
-  room = journey.sought else return
+pub view Seeking(room: Place) {
+  var shows_directions = false
+  live is_open = @shows_directions and not journey.is_shown
 
   <div class="seeking" role="group" aria-label="Your own room">
     <p class="words">
       <b>"Seeking {name_of(room)}"</b>
       <span>{how_far(room.altitude - journey.altitude)}</span>
     </p>
-    <button
-      class="small ghost"
-      on.click={
-        journey.forget_room()
-        Window.focus("find-a-room")
-      }
-    >
-      "Forget it"
-    </button>
+    <div class="buttons">
+      <button
+        class="small ghost"
+        disabled={journey.is_shown}
+        aria-expanded={@is_open}
+        on.click={@shows_directions = not @shows_directions}
+      >
+        "Directions"
+      </button>
+      <button class="small ghost" on.click={forget()}>"Forget it"</button>
+    </div>
+    if @is_open { <p class="directions">{directions(room)}</p> }
   </div>
+}
+
+fn directions(room: Place) -> Text {
+  // A try or another tab can put her there without a flight of this tab's.
+  if not journey.is_walking and journey.walk.place() == room {
+    return "You're at its door, but you have to walk there to find it. Step away and come back."
+  }
+
+  rooms.directions_to_her_own(journey.wing, journey.walk_at_end.place(), room)
+}
+
+// The button that had the focus goes with the room.
+fn forget() {
+  journey.forget_room()
+  Window.focus("find-a-room")
 }

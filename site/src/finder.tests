@@ -115,6 +115,8 @@ test "the form closes if another tab takes her to another wing, and then lists t
   expect tab.texts(css("option")) == ["Studio", "Archive", "Lookout", "Attic"]
 }
 
+fn directions_given(tab: BrowserTab) -> Text { tab.texts(css(".directions")).join("") }
+
 fn ringed(tab: BrowserTab) -> List<Text> {
   if tab.count(css(".ring")) == 0 { return [] }
   [tab.name_of(css(".mark:has(.ring)"))]
@@ -130,6 +132,9 @@ test "finding her room brings a notice, and isn't a call" {
   seek(tab, "Belfry", "1")
   expect sought(tab) == "Seeking Belfry +1, 1 step above you"
   expect tab.texts(css(".wanted")) == ["Tea House +14"] and ringed(tab) == ["Belfry +1"]
+  tab.click("Directions")
+  expect directions_given(tab)
+    == "Going straight to the door leaves you at +6, so you need −5. That's 1 lap clockwise round Well Court."
   walk(tab, "NNESWNN")
   expect found(tab) == ["You found Anselm the cat"] and sought(tab) == "" and ringed(tab) == []
   expect tab.count(css(".welcome")) == 0 and guest_book(tab) == []
@@ -250,4 +255,44 @@ test "in every wing, seeking rooms on her way leaves all as the same flights do 
   expect altimeter(tab) == altimeter(plain) and count(tab) == count(plain)
   expect guest_book(tab) == guest_book(plain) and guest_book(tab).size == 2
   expect tab.texts(css(".request, .mark")) == plain.texts(css(".request, .mark"))
+}
+
+test "the directions follow her, while the letter's buttons keep to her invitation" {
+  tab = open_page()
+  seek(tab, "Belfry", "1")
+  for button in ["Directions", "Ask the way"] { tab.click(button) }
+  expect tab.texts(css(".hint")) == [
+    "Going straight to the door leaves you at 0, so you need +14. That's 2 laps clockwise round Fig Court.",
+  ]
+  tab.click("Go to the door")
+  let_her_arrive(tab)
+  expect tab.texts(css(".doorstep .eyebrow"))[0].ends_with("Tea House 0")
+  walk(tab, "EESW")
+  expect directions_given(tab) == "No more laps. Walk north, then north."
+  for _ in 0..2 { tab.press("up") }
+  expect directions_given(tab) == "No more laps. You're on your way there."
+  let_her_arrive(tab)
+  expect found(tab) == ["You found Anselm the cat"] and directions_given(tab) == ""
+}
+
+test "if a try, a shown way or another tab puts her at her room, she has to walk back to find it" {
+  set_time_limit(120s)
+  (tab, other) = (open_page(), open_page())
+  resume(tab, wings[0].name, shortest_ways(wings[0], 2).join(""))
+  seek(tab, "Tea House", "14")
+  tab.click("Directions")
+  try_again(tab, 1)
+  tab.click("Show me")
+  let_her_arrive(tab)
+  expect tab.is_disabled("Directions") and directions_given(tab) == ""
+  try_again(tab, 2)
+  for _ in 0..2 {
+    expect sought(tab) == "Seeking Tea House +14, level with you" and found(tab) == []
+    expect directions_given(tab)
+      == "You're at its door, but you have to walk there to find it. Step away and come back."
+    walk(other, "SN")
+  }
+
+  walk(tab, "SN")
+  expect found(tab) == ["You found Delphine the heron"] and tab.count(css(".welcome")) == 0
 }

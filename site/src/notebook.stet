@@ -20,7 +20,7 @@ pub view Notebook() {
     <section class="circuits"><h2 class="eyebrow">"Circuits"</h2><CircuitList/></section>
     <section class="map">
       <header><h2 class="eyebrow">"Map"</h2><FindButton key={journey.wing.name}/></header>
-      <Seeking/>
+      if journey.sought is some(room) { <Seeking room={room} key={room}/> }
       <Chart/>
     </section>
   </aside>

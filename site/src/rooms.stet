@@ -23,9 +23,21 @@ pub fn how_far(rise: Int) -> Text {
 }
 
 pub fn directions(wing: Wing, from: Place, room: Place) -> Text {
+  laps_needed(wing, from, room) else "No more laps. “Go to the door” will take you there."
+}
+
+// No button goes to the door of a room of her own, so this names the flights.
+pub fn directions_to_her_own(wing: Wing, from: Place, room: Place) -> Text {
+  if from == room { return "No more laps. You're on your way there." }
+  headings = wing.route(from.landing, room.landing).map(it => it.heading().name)
+  laps_needed(wing, from, room) else "No more laps. Walk {headings.join(", then ")}."
+}
+
+// This is none if going straight to the door would do.
+fn laps_needed(wing: Wing, from: Place, room: Place) -> Text? {
   at_door = from.altitude + total_rise(wing.route(from.landing, room.landing))
   gap = room.altitude - at_door
-  if gap == 0 { return "No more laps. “Go to the door” will take you there." }
+  if gap == 0 { return none }
 
   var laps = List<Text>()
   for i, count in solving.laps_to_rise(wing, gap) {

@@ -2,6 +2,7 @@ import random
 import ./circuits { Circuit, Turn }
 import ./invitations
 import ./plans { wings }
+import ./seeking
 
 // Reads the hint as a player would, and adds up the rises of the lap buttons that it names.
 fn rise_of_laps_in(hint: Str, wing: Wing) -> Int {
@@ -42,6 +43,30 @@ test "from any place that she can get to, the hint's own words lead to her host"
         "leaves you at {signed(at_door)}, so you need {signed(room.altitude - at_door)}."
       }
     )
+  }
+}
+
+test "from any place, the directions' own words lead to a room of her own" (seed: u16) {
+  var rng = random.new(seed)
+  for wing in wings {
+    here = invitations.nth(wing, rng.below(1000)).room
+    tower = wing.towers[rng.below(wing.towers.size)]
+
+    // seeking.tests sees that only the right rooms are refused.
+    room = seeking.choose(wing, tower, "{rng.below(401) - 200}", here) catch _ { continue }
+
+    // She walks the laps, and then asks again.
+    rise = rise_of_laps_in(directions_to_her_own(wing, here, room), wing)
+    var place = Place { ..here, altitude: here.altitude + rise }
+    words = directions_to_her_own(wing, place, room)
+    expect words.starts_with("No more laps.")
+    for word in words.replace(",", "").replace(".", "").words() {
+      heading = stairs.Heading.from_name(word) else continue
+      flight = wing.exit(place.landing, heading) else panic("the directions name a flight")
+      place = Place { landing: flight.to, altitude: place.altitude + flight.rise() }
+    }
+
+    expect place == room
   }
 }
 
