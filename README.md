@@ -78,7 +78,7 @@ You may also notice these:
 - Beginning a try, or leaving it, puts the focus on the drawing. If it moves her to a door, that counts as stopping there. The first tip never shows in a try.
 - Only the tab that finishes a try shows its welcome. The others go straight back to her own walk.
 - Only a flight that she walks in this tab finds a room of her own. If a try begins or ends there, or she's shown the way there, or another tab walks her there, she has to step away and come back. A change of wing or starting over in another tab forgets it too.
-- If her own room is also her host's, she gets the notice as well as the welcome.
+- If her own room is also her host's, the welcome takes the place of the notice.
 - The altitude may have spaces round it, or the page's own "−". While she's on a flight she stands in no room, so she can choose the one that she has just left.
 - Once no laps are needed, "Directions" names the flights to the door, since "Go to the door" leads to her host's. Like the hint, it's off while she's being shown.
 - The map doesn't say who lives in a room of her own until she has been there, unless it's her host.

@@ -161,7 +161,7 @@ test "she passes her room's door at another height, and is welcomed if it's her 
   expect tab.texts(css(".welcome h2, .score"))
     == ["You found Delphine the heron", "★ You took 7 flights, and there's no shorter way."]
   tab.click("Open the next invitation")
-  expect found(tab) == ["You found Delphine the heron"] and sought(tab) == ""
+  expect found(tab) == [] and sought(tab) == ""
   expect guest_book(tab) == ["1, Delphine the heron, Tea House +14, 7, 7, ★"]
 }
 
@@ -248,7 +248,8 @@ test "in every wing, seeking rooms on her way leaves all as the same flights do 
     // She's sent the whole way, and has to stop at this room.
     walk(tab, trail[done..])
     done = at
-    expect found(tab).first() == "You found {room_at(wing, place).resident}" and sought(tab) == ""
+    news = tab.texts(css(".welcome h2")) + found(tab)
+    expect news.first() == "You found {room_at(wing, place).resident}" and sought(tab) == ""
     if tab.count(css(".welcome")) > 0 { tab.click("Open the next invitation") }
   }
 

@@ -240,7 +240,8 @@ fn advance(seconds: F64) {
 }
 
 fn stop_at_her_room() {
-  toasts.show("You found {room_at(@wing, @walk.place()).resident}")
+  // A welcome says the same, and on a phone the notice would cover its button.
+  if @call is none { toasts.show("You found {room_at(@wing, @walk.place()).resident}") }
   @ahead.clear()
   forget_room()
 }
