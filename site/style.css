@@ -58,7 +58,7 @@ dialog h2 { font: 600 1.4rem/1.2 var(--font-heading); outline: none }
 /* On a phone the stage stays in sight, so that a lap that's begun from the notebook can be watched. */
 @media (width < 52rem) and (orientation: portrait) {
   .stage { position: sticky; top: -2.75rem; z-index: 2; height: 72dvh }
-  .notebook :is(button, .mark) { scroll-margin-top: 72dvh }
+  .notebook :is(button, .mark, .seeking) { scroll-margin-top: 72dvh }
 }
 
 /* In a tall window the map is in the corner, so the toasts go over the sky. */

@@ -1,7 +1,7 @@
 import test_tabs { BrowserTab, css, open_tab, role, wait }
 import ./helpers {
-  altimeter, is_within, let_her_arrive, open_page, open_touch_screen, resume, shortest_ways,
-  try_again, walk,
+  altimeter, is_within, let_her_arrive, open_page, open_touch_screen, resume, seek, shortest_ways,
+  sought, try_again, walk,
 }
 import ./plans { wings }
 
@@ -83,7 +83,13 @@ test "in a small window, every dialog opens with its title in sight" {
   tab = open_page()
   tab.resize(width, height)
   resume(tab, wings[0].name, tour[..tour.size - 1])
-  for control in ["See it from the side", "Start this wing over", "How to play", "Guest book"] {
+  for control in [
+    "See it from the side",
+    "Start this wing over",
+    "How to play",
+    "Guest book",
+    "Find a room",
+  ] {
     tab.click(control)
     expect shows_title(tab)
     tab.press("escape")
@@ -154,4 +160,69 @@ test "no run of clicks and reloads breaks a try" {
   resume(tab, wings[0].name, "NSNWNESWNEN")
   try_again(tab, 1)
   tab.run_random_steps(80)
+}
+
+test "the help explains each button for a room of her own" {
+  tab = open_page()
+  tab.click("How to play")
+  for button in ["Find a room", "Directions", "Forget it"] {
+    expect tab.has_text(css("dialog"), button)
+  }
+}
+
+test "a room can be chosen, forgotten and found by keyboard, and keys in its form don't walk her" {
+  set_time_limit(120s)
+  tab = open_page()
+  resume(tab, wings[0].name, "N")
+  for is_forgotten in [true, false] {
+    press_by_keys(tab, "Find a room")
+    for key in ["down", "tab", "z", "r", "left", "up", "enter"] { tab.press(key) }
+    expect tab.count(css(".problem")) == 1
+    tab.type("Altitude", "6")
+    tab.press("enter")
+    expect sought(tab) == "Seeking Belfry +6, 3 steps above you" and tab.is_focused(css(".seeking"))
+    press_by_keys(tab, if is_forgotten { "Forget it" } else { "Directions" })
+    expect tab.is_focused(if is_forgotten { "Find a room" } else { "Directions" })
+    expect tab.is_disabled("Stop") and altimeter(tab) == "+3 = 3 up − 0 down"
+  }
+
+  walk(tab, "NN")
+  expect sought(tab) == ""
+
+  // The button that had the focus has gone, and the keys still work.
+  walk(tab, "S")
+  expect altimeter(tab) == "+2 = 7 up − 5 down"
+}
+
+test "on a phone, the form and the words for her own room fit, and come into sight" {
+  set_time_limit(240s)
+  (width, height) = each((320, 568), (667, 331))
+  window = test_tabs.BoundingBox { x: 0.0, y: 0.0, width: F64(width), height: F64(height) }
+  tab = open_touch_screen()
+  tab.resize(width, height)
+  tab.tap("Find a room")
+  tab.tap("Seek it")
+  for part in tab.bounding_boxes(css("dialog :is(select, input, .problem, button)")) {
+    expect is_within(part, window)
+  }
+
+  tab.type("Altitude", "-200")
+  tab.tap("Seek it")
+  wait(1s)
+  words = tab.bounding_box(css(".seeking .words"))
+  expect is_within(words, window) and not words.overlaps(tab.bounding_box(css(".stage")))
+  tab.tap("Directions")
+  expect tab.count(css(".directions")) == 1
+  expect not tab.overflows_horizontally(css("html, .seeking, button"))
+  tab.tap("Forget it")
+  expect sought(tab) == "" and tab.is_disabled("Stop") and altimeter(tab) == "0 = 0 up − 0 down"
+}
+
+test "no run of clicks breaks a room of her own" {
+  set_time_limit(120s)
+  tab = open_page()
+  resume(tab, wings[1].name, shortest_ways(wings[1], 1).join(""))
+  seek(tab, "Dovecote", "-200")
+  tab.click("Directions")
+  tab.run_random_steps(60)
 }

@@ -26,6 +26,7 @@ svg { display: block; width: 100%; height: auto }
 .bottom .beyond { bottom: 100% }
 
 .key { display: flex; flex-wrap: wrap; justify-content: space-between; gap: 0 0.5rem; font-size: 0.75rem }
+.key:has(.blue) { gap: 0 0.25rem; font-size: 0.7rem }
 .gold { color: #8a5d00 }
 .red { color: var(--thread) }
 .blue { color: var(--sought) }

@@ -283,3 +283,19 @@ test "her line stays in sight as the map grows and shrinks, and its edge still n
   expect at_edge(tab) == "bottom: Belfry +3"
   expect_all_in_sight(tab)
 }
+
+test "with a try, its hint and the directions to a far room all open, all stays in sight" {
+  set_time_limit(120s)
+  tab = open_page()
+  tab.resize(1400, 900)
+  resume(tab, wings[3].name, shortest_ways(wings[3], 5).join(""))
+  try_again(tab, 4)
+  seek(tab, "Lookout", "-196")
+  for control in ["Ask the way", "Directions"] { tab.click(control) }
+  wait(1s)
+  expect_all_in_sight(tab)
+  expect is_within(tab.bounding_box(css(".seeking")), tab.bounding_box(css("main")))
+  expect tab.bounding_box(css(".chart")).height >= 100.0
+  expect tab.bounding_box(css("ul:has(.circuit)")).height
+    >= tab.bounding_boxes(css(".circuit"))[0].height
+}

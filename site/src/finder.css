@@ -6,7 +6,7 @@ p { margin: 0 }
 .rule { font-size: 0.85rem; color: var(--muted-foreground) }
 .problem { color: var(--thread) }
 
-.seeking { display: flex; flex-wrap: wrap; align-items: center; margin-bottom: 0.3rem }
+.seeking { display: flex; flex-wrap: wrap; align-items: center; margin-bottom: 0.3rem; outline: none }
 .seeking button { padding-inline: 0.4rem }
 .words { flex: 1; display: grid; line-height: 1.2; white-space: nowrap }
 .words b { font-family: var(--font-heading); font-variant-numeric: lining-nums; color: var(--sought) }

@@ -35,6 +35,14 @@ pub view FindButton() {
   if @is_open { <Form on.close={@is_open = false}/> }
 }
 
+// On a phone its words may be out of sight, and a screen reader wouldn't say them.
+action focus_her_room() {
+  restart if running
+
+  await next_draw()
+  Window.focus("seeking")
+}
+
 view Form(on.close) {
   var tower_name = journey.wing.towers[0].name
   var altitude = ""
@@ -48,6 +56,7 @@ view Form(on.close) {
       return
     }
 
+    focus_her_room()
     on.close()
   }
 
@@ -86,7 +95,7 @@ pub view Seeking(room: Place) {
   var shows_directions = false
   live is_open = @shows_directions and not journey.is_shown
 
-  <div class="seeking" role="group" aria-label="Your own room">
+  <div id="seeking" tabindex="-1" class="seeking" role="group" aria-label="Your own room">
     <p class="words">
       <b>"Seeking {name_of(room)}"</b>
       <span>{how_far(room.altitude - journey.altitude)}</span>

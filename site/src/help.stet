@@ -51,6 +51,11 @@ pub view HelpButton() {
         "During a try, stand still to choose “Start again”, “Back to my walk” or “Show me”. That "
         "walks a shortest way for you to watch, and earns nothing, so start again to walk it yourself."
       </p>
+      <p>
+        "To see who lives somewhere, choose “Find a room” by the map, and give a tower and an altitude. "
+        "The map rings it in blue until you walk there. “Directions” gives the laps, and “Forget it” "
+        "drops the room. It isn't saved, and the flights still count toward your invitation."
+      </p>
       <p>"Click a landing or a tower to walk there. Drag to pan, and scroll or pinch to zoom."</p>
       <shortcuts.Sheet commands={controls.commands}/>
       <footer><button class="primary" on.click={@is_open = false}>"Close"</button></footer>

@@ -11,4 +11,5 @@ header h2 { flex: 1 }
   :global(.tall) section { display: flex; flex-direction: column; min-height: 0 }
   :global(.tall) .notebook > .circuits { flex: 0 1 auto }
   :global(.tall) .notebook > .map { flex: 1 0 15rem }
+  :global(.tall) .notebook > .map:has(:global(.seeking)) { flex-basis: 17rem }
 }
