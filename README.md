@@ -88,7 +88,7 @@ You may also notice these:
 - A wing's name that's too long for its picker ends in an ellipsis, and the list gives it whole.
 - Until you pan or zoom, the altimeter and the buttons cover no landing and no sign. After that, the camera keeps her out from behind them as she walks. What a resident says can cover the nearest landings, until you close it.
 - The first tip may overlap her or the altimeter in windows of 360 by 360 or less. It can also overlap her in others that are no more than about 400 pixels tall.
-- A tap or click on a speech, the first tip or the altimeter never walks her, and you can't pan or zoom from them. For half a second after a tap or click closes a panel, the drawing ignores presses where the panel and its button were. Closing it by a key doesn't do that.
+- A tap or click on a speech, the first tip or the altimeter never walks her, and you can't pan or zoom from them. For half a second after a tap or click closes a panel, the drawing ignores presses where the panel and its button were. The same goes for choosing a room in its form. Closing either by a key doesn't do that.
 - A closed speech stays closed until she next stops at a door, even the same one, or the page is opened again. Entering a wing where she's at a door counts as stopping there. A closed tip stays closed in every wing, until the page is opened again. Closing either puts the focus on the drawing, and changes nothing in her walk or in another tab.
 - Escape does one thing at a time. It closes an open dialog, list or tooltip, or else stops her, or else closes the speech or the tip.
 - The browser keeps only the turns that she took, in her own walk and in each try, and the rest is worked out from them. The four plans and their invitations are fixed, so no old text of a saved walk is kept, and changing one would change what a saved walk leads to.

@@ -3,7 +3,9 @@ import icons { Icon }
 import widgets/dialog
 import ./journey
 import ./rooms { how_far, room_at }
+import ./screen { Layout }
 import ./seeking { Refusal }
+import ./speech
 import ./stairs { Place }
 import ./words { signed }
 
@@ -41,6 +43,11 @@ action focus_her_room() {
 
   await next_draw()
   Window.focus("seeking")
+}
+
+// The form lies over the drawing, where the second half of a double click would walk her.
+fn guard_drawing(event: PointerEvent) {
+  if Layout.can_be_measured() { speech.note_closing(event, [".finder"]) }
 }
 
 view Form(on.close) {
@@ -85,7 +92,7 @@ view Form(on.close) {
       </p>
       <footer>
         <button type="button" on.click={on.close()}>"Cancel"</button>
-        <button class="primary">"Seek it"</button>
+        <button class="primary" on.click={guard_drawing(event)}>"Seek it"</button>
       </footer>
     </form>
   </dialog.Dialog>

@@ -39,13 +39,17 @@ pub fn close() {
 }
 
 fn close_by_click(event: PointerEvent) {
+  note_closing(event, [".speech > *", ".speech .close"])
+  close()
+}
+
+// Remembers where the parts of a panel are, as this click closes it.
+pub fn note_closing(event: PointerEvent, selectors: [Str]) {
   // A key that presses the button makes a click too, but counts none.
   if event.click_count > 0 {
-    boxes = [".speech > *", ".speech .close"].filter_map(it => page.rect(it))
+    boxes = selectors.filter_map(it => page.rect(it))
     @last_closing = Closing { boxes, time_stamp: event.time_stamp }
   }
-
-  close()
 }
 
 // Whether this press may be the second half of a double click on a panel that has now gone.

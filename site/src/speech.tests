@@ -265,3 +265,22 @@ test "the drawing ignores a press only for half a second, where a click has clos
   click_at(tab, point)
   expect tab.is_enabled("Stop") == does_walk
 }
+
+test "a double tap that chooses a room doesn't walk her to a landing behind the form" {
+  set_time_limit(120s)
+  tab = open_touch_screen()
+  tab.resize(1400, 900)
+  tab.tap("Find a room")
+  point = middle(tab.bounding_box("Seek it"))
+  tab.press("escape")
+  put_a_landing_at(tab, point)
+  tab.tap("Find a room")
+  tab.type("Altitude", "40")
+  tab.tap("Seek it")
+  wait(250ms)
+  tap_at(tab, point)
+  expect tab.is_visible("Seeking Tea House +40") and tab.is_disabled("Stop")
+  wait(1s)
+  tap_at(tab, point)
+  expect tab.is_enabled("Stop")
+}
