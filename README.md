@@ -52,6 +52,10 @@ It's written in Stet, whose pages are experimental. It has been tried only in Ch
 
 **A room of her own is one that she can reach, and it changes nothing else.** "Find a room" takes one of the wing's towers and a whole altitude from −200 to +200, in place of any earlier choice. It refuses the room where she stands, and one that no route leads to, which is every other floor of The Even Cloister. A refusal says why, and changes nothing. Choosing or forgetting a room never moves her. When a flight of her own walk or of a try brings her there, she stops and a notice names the resident. That isn't a call, and her invitations, counts and stars are what the same flights would give with no room chosen. The room isn't saved, and a reload, a change of wing or starting over forgets it.
 
+- Proved: a choice that's taken is that tower's door, at an altitude from −200 to +200 that was read from what she typed, and isn't the place that the form was told she stands in.
+- Checked at every choice, as the page runs: a route from the gate ends at that door at exactly that height. It's proved that no choice is taken without one.
+- Only tested: that no room that she can reach is refused, which is tried for every tower and altitude of every wing. So are reading the altitude, that choosing and forgetting leave her and her counts alone, finding the room, its directions and its ring. The rules above for calls and stars are proved on code that's never told of her room.
+
 **A lap counts, even with side trips.** When she reaches a landing, take her flights since an earlier time that she stood there, and leave out every side trip, which is any stretch that she walked and then came straight back along, however long. If what's left goes round one or more courtyards and passes no landing twice, she has closed that circuit. If several earlier times would do, only the latest counts. So a lap whose side trip goes round another courtyard may be noted a flight later. A new circuit is announced, listed and shown on its sign at that flight, and its buttons repeat none of her side trips. Saved walks are read by the same rule.
 
 - Proved: each circuit in the notebook is an unbroken ring that passes no landing twice, and she has walked all of its flights, on her own walk or in a try. The route for its lap button keeps to the wing's flights, comes back to the same landing, and rises by just the circuit's rise.
@@ -77,11 +81,12 @@ You may also notice these:
 - The map keeps the weather that she saw in a try, but not on a way that she was shown.
 - Beginning a try, or leaving it, puts the focus on the drawing. If it moves her to a door, that counts as stopping there. The first tip never shows in a try.
 - Only the tab that finishes a try shows its welcome. The others go straight back to her own walk.
-- Only a flight that she walks in this tab finds a room of her own. If a try begins or ends there, or she's shown the way there, or another tab walks her there, she has to step away and come back. A change of wing or starting over in another tab forgets it too.
+- Only a flight that she walks in this tab finds a room of her own. If a try begins or ends there, or she's shown the way there, or another tab walks her there, she has to step away and come back. A change of wing in another tab forgets it too, and so does starting over there, if she had walked at all.
 - If her own room is also her host's, the welcome takes the place of the notice.
 - The altitude may have spaces round it, or the page's own "−". While she's on a flight she stands in no room, so she can choose the one that she has just left.
 - Once no laps are needed, "Directions" names the flights to the door, since "Go to the door" leads to her host's. Like the hint, it's off while she's being shown.
-- The map doesn't say who lives in a room of her own until she has been there, unless it's her host.
+- The map doesn't say who lives in a room of her own until she has been there, unless it's her host. The blue ring goes round any other mark that the room has. It isn't named at the map's edge, so it may have to be scrolled to.
+- Choosing a room puts the focus on its words, and forgetting it puts the focus on "Find a room". A key that's held as she finds her room does nothing more until it's pressed again.
 - Each of a wing's towers has its own color of coat, at every height and in portraits.
 - Where the notebook is beside the drawing and the window is at least 900 pixels tall, the invitation, the circuits, the towers' names on the map and her line stay in sight together. The circuits and the map each scroll by themselves, and the map comes back to her when she moves. If the invited room is scrolled out of the map's box, it's named in red at that edge. In other windows the notebook scrolls as one, and the map's box holds all of it.
 - In every window, the invited tower's sign and the courtyards' rises have type of at least 11 pixels, and the other names at least 9. No sign is cut off, or covers another sign or a landing. To keep that so, the lettering shrinks after all if the drawing is under 260 pixels wide.
@@ -104,9 +109,9 @@ It's all in site/src. Start with stairs.stet, which explains the illusion. Claim
 
 | | |
 |-|-|
-| Rules | stairs, walk, wing, plans, footprints, circuits, invitations, solving, visit, retry, tally, climate, rooms, diary, words |
+| Rules | stairs, walk, wing, plans, footprints, circuits, invitations, solving, visit, retry, tally, climate, rooms, seeking, diary, words |
 | Geometry | treads, stride, shapes, masonry, towers, solid, viewing |
 | State | journey, screen, speech |
 | Views | app, and the rest |
 
-From Stet it uses the look, icons, gestures, the zoom buttons, extra/data_table for the guest book, dialog, menus, shortcuts, toasts and tooltips. It leaves out extra/zoomable's frame, which holds a picture to its edges and takes the arrow keys, since here the drawing floats in an open sky and the arrows walk. It leaves out tabs so that the circuits and the map show together, and extra/data_table for the circuits, which are a short list of buttons with no columns to sort.
+From Stet it uses the look, icons, gestures, the zoom buttons, extra/data_table for the guest book, dialog, menus, shortcuts, toasts and tooltips. It leaves out extra/zoomable's frame, which holds a picture to its edges and takes the arrow keys, since here the drawing floats in an open sky and the arrows walk. It leaves out tabs so that the circuits and the map show together, and extra/data_table for the circuits, which are a short list of buttons with no columns to sort. The form for a room picks its tower with a plain select and not from menus, since the names need no markup.

@@ -241,7 +241,10 @@ fn advance(seconds: F64) {
 
 fn stop_at_her_room() {
   // A welcome says the same, and on a phone the notice would cover its button.
-  if @call is none { toasts.show("You found {room_at(@wing, @walk.place()).resident}") }
+  if @call is none {
+    toasts.show("You found {room_at(@wing, @walk.place()).resident}")
+  }
+
   @ahead.clear()
   forget_room()
 }
