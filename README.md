@@ -21,11 +21,15 @@ It's written in Stet, whose pages are experimental. It has been tried only in Ch
 
 ## The rules
 
+"She" is the visitor. Her thread is the red line that she pays out behind her, and a call is her arrival at the room that she's invited to.
+
+The proofs cover the game's sums and records, and not the page round them. So two things are only tested, for every rule below: that a key or a click does what it should, and that the altimeter, the letter, the welcome, the signs and the map show the right answers.
+
 **Altitude is the steps climbed minus the steps descended, and retracing a route undoes it.**
 
 - Proved: that's her altitude at each landing of every walk. A route walked backward leads to its start with the opposite rise, and the thread always leads back to the gate at altitude 0. Partway along a flight the altimeter's numbers still add up, and only the count for that flight's direction grows, by no more steps than the flight has.
 - Checked at every flight, as the page runs: it's one of the wing's, and starts where she stands. It's proved that no flight gets into her walk without that.
-- Only tested: that each step is counted as she comes to its riser, and that the altimeter shows those numbers. The keys and reloads are tested against a plain model in every wing, and clicks and buttons by examples.
+- Only tested: that each step is counted as she comes to its riser. The keys and reloads are tested against a plain model in every wing, and clicks and buttons by examples.
 
 **Flights meet cleanly.**
 
@@ -36,39 +40,40 @@ It's written in Stet, whose pages are experimental. It has been tried only in Ch
 **A destination is only at a height that the loops can produce.**
 
 - Proved: however many calls she has paid, her destination is a tower's door, with a route from the gate, along the wing's own flights, that ends at exactly its height. She meets her host just when a flight brings her to that door at that height.
-- Only tested: that making an invitation succeeds, which one comes next, and that the letter, the sign and the map show it.
+- Only tested: that making an invitation succeeds, and which one comes next.
 
 **The fewest flights earn a star, and a hint leads to her host.**
 
-- Proved: a call counts every flight since the one before, or since the gate. Its "shortest way" is the length of a real route from there, and no route is shorter. It earns a star just when she took that many. The laps that are found for a hint add up to just the rise that's asked for.
-- Proved too: the letter's count is her flights since the invitation or the try began, and its number for a star is the fewest. The route for "Show me" is a real one between the places that it's asked for, and none is shorter.
-- Only tested: that these searches end with an answer, that a hint asks for the right rise and has no more laps than it needs, and the words and stars that the page shows.
+- Proved: a call counts every flight since the one before, or since the gate. Its "shortest way" is the length of a real route from there, and no route is shorter. It earns a star just when she took that many. The letter's count is her flights since the invitation or the try began, and its number for a star is the fewest.
+- Proved too: given two places, the search behind "Show me" finds a real route between them, and none is shorter. Given a rise, the search behind a hint finds laps that add up to it exactly.
+- Only tested: that "Show me" and the hint lead to her host, that a hint has no more laps than it needs, and that the searches always finish.
 
 **No try changes her own walk, and none loses a star.** A try puts her where an answered invitation began, with the altimeter and the thread as they were then, and a count of 0. Only that invitation's room counts as a call. Her best count is the lowest of her first call and her finished tries, and every star follows it. The rooms and circuits that she finds stay in the notebook, even if she gives up, and a try's laps are judged by its own flights and those that led to its start. An unfinished try survives a reload or a change of wing. A way that she's shown earns nothing, and only Stop works until she begins a try or goes back.
 
-- Proved: beginning a try, walking it and leaving it all keep her own walk, its invitation and its count as they were. So does whatever is saved of her tries. A try's walk is her own up to where that invitation began, and then the try's flights, so the rules of altitude and the thread hold in it too. She meets a host on a try just at that invitation's room.
+- Proved: beginning a try, walking it and leaving it all keep her own walk, its invitation and its count as they were. No saved try changes which flights of her own are read back. A try's walk is her own up to where that invitation began, and then the try's flights, so the rules of altitude and the thread hold in it too. She meets a host on a try just at that invitation's room.
 - Proved: finishing a try makes that invitation's best count the lower of the try's and the best so far, and changes no other. A best count is that of her first call, or of a try that went from the invitation's start to its room. It's a star just when no route is shorter. No flight or try takes a star away.
-- Only tested: that the page sends each flight to the right walk, that a way that she's shown earns nothing and takes no other move, that tries and their stars are saved and read back, and that other tabs follow them. Random mixes of walking and tries are compared with a slow model in every wing, and read back after each step.
+- Only tested: that each flight goes to the right walk, her own or the try's, that a way that she's shown earns nothing and can only be stopped, that tries and their stars are saved and read back, and that other tabs follow them. Random mixes of walking and tries are compared with a slow model in every wing, and read back after each step.
 
 **A room of her own is one that she can reach, and it changes nothing else.** "Find a room" takes one of the wing's towers and a whole altitude from −200 to +200, in place of any earlier choice. It refuses the room where she stands, and one that no route leads to, which is every other floor of The Even Cloister. A refusal says why, and changes nothing. Choosing or forgetting a room never moves her. When a flight of her own walk or of a try brings her there, she stops and a notice names the resident. That isn't a call, and her invitations, counts and stars are what the same flights would give with no room chosen. The room isn't saved, and a reload, a change of wing or starting over forgets it.
 
-- Proved: a choice that's taken is that tower's door, at an altitude from −200 to +200 that was read from what she typed, and isn't the place that the form was told she stands in.
-- Checked at every choice, as the page runs: a route from the gate ends at that door at exactly that height. It's proved that no choice is taken without one.
-- Only tested: that no room that she can reach is refused, which is tried for every tower and altitude of every wing. So are reading the altitude, that choosing and forgetting leave her and her counts alone, finding the room, its directions and its ring. The rules above for calls and stars are proved on code that's never told of her room.
+- Proved: a room that's accepted is in the tower that she chose, at an altitude from −200 to +200.
+- Checked at every choice, as the page runs: a route from the gate ends at that door at exactly that height. It's proved that no room is accepted without one.
+- Only tested: that no room that she can reach is refused, which is tried for every tower and altitude of every wing. So is all the rest: that the altitude is the one that she typed, that the room where she stands is refused, that choosing or forgetting a room leaves her, her counts and her stars alone, finding the room, and its directions.
 
 **A lap counts, even with side trips.** When she reaches a landing, take her flights since an earlier time that she stood there, and leave out every side trip, which is any stretch that she walked and then came straight back along, however long. If what's left goes round one or more courtyards and passes no landing twice, she has closed that circuit. If several earlier times would do, only the latest counts. So a lap whose side trip goes round another courtyard may be noted a flight later. A new circuit is announced, listed and shown on its sign at that flight, and its buttons repeat none of her side trips. Saved walks are read by the same rule.
 
 - Proved: each circuit in the notebook is an unbroken ring that passes no landing twice, and she has walked all of its flights, on her own walk or in a try. The route for its lap button keeps to the wing's flights, comes back to the same landing, and rises by just the circuit's rise.
-- Only tested: when a circuit is noted, that it goes round the courtyards that it's named for, which way is clockwise, and that the button walks its route. All but the last are compared with a slow model, on random walks and on every ring of every wing.
+- Only tested: when a circuit is noted, that it goes round the courtyards that it's named for, and which way is clockwise. These are compared with a slow model, on random walks and on every ring of every wing.
 
-**The weather and the residents belong to the altitude.** It's proved that heights from 5 to 55 steps apart have different weather and different kinds of resident. That each courtyard is level or rises or drops by that much, and what's drawn, are only tested.
+**The weather and the residents belong to the altitude.** It's proved that heights from 5 to 55 steps apart have different weather and different kinds of resident. It's only tested that a lap of each courtyard either is level or changes her height by that much.
 
 **She keeps what she has found.**
 
-- Proved: no flight removes a circuit or a room from her notebook, and a room is added just when she comes to its door. A saved walk is read back turn for turn, to its end or to the first turn that the wing doesn't have.
-- Only tested: that the map draws those rooms, that each flight is saved, that the page says so when a save fails, until one succeeds or the notice is dismissed, and that walking in one tab erases nothing that another has saved.
+- Proved: no flight removes a circuit or a room from her notebook, and a room is added just when she walks to its door. A saved walk is read back turn for turn, to its end or to the first turn that the wing doesn't have.
+- Only tested: that each flight is saved, and that a reload brings back the same rooms, circuits and stars. So is that walking in one tab erases nothing that another has saved, and that a failed save shows a notice until one succeeds or it's dismissed.
+- If the save is too damaged to read at all, every wing starts afresh, with no notice.
 
-The signs, the guest book, the coats, the map's edge, the side view, the camera, the layout and closing a speech are only tested too. The musical steps have tests of their pitch, but nobody has listened to them.
+The guest book, the coats, the side view, the camera, the layout and closing a speech are only tested too. The musical steps have tests of their pitch, but nobody has listened to them.
 
 You may also notice these:
 
@@ -100,7 +105,7 @@ You may also notice these:
 - The guest book has 25 rows to a page.
 - A tab that still runs the page from before there were tries erases them when it saves. Her own walks are kept.
 - A browser that's killed may lose the last minute of her walk.
-- When a save fails, the notice is the only safeguard. If another tab then saves, a reload loses the flights that weren't saved.
+- When a save fails, the notice is the only safeguard. If another tab then saves, this one saves nothing more, and a reload loses every flight since the failure.
 - Tabs share one visitor. If two move her at once, the first to reach a landing is kept, and the other tab follows it.
 
 ## The code
