@@ -1,55 +1,12 @@
 // Closing what a resident says and the first tip, and pressing on whatever lies over the drawing.
-import test_tabs { BoundingBox, BrowserTab, css, wait }
-import ./helpers { altimeter, let_her_arrive, open_page, open_touch_screen, resume, walk }
+import test_tabs { BrowserTab, css, wait }
+import ./helpers { altimeter, click_at, let_her_arrive, middle, open_page, open_touch_screen, put_a_landing_at, resume, tap_at, walk }
 
 with test_tabs
 
 const lionel = "Lionel the hare · Tea House +7"
 
 fn speakers(tab: BrowserTab) -> List<Text> { tab.texts(css(".doorstep .eyebrow")) }
-
-fn middle(box: BoundingBox) -> (F64, F64) { (box.x + box.width / 2.0, box.y + box.height / 2.0) }
-
-// This touches a point of the window, whatever is there.
-fn tap_at(tab: BrowserTab, point: (F64, F64)) {
-  tab.finger_down(css(".stage"), point.0, point.1)
-  tab.finger_up()
-}
-
-fn click_at(tab: BrowserTab, point: (F64, F64)) {
-  tab.point_at(css(".stage"), point.0, point.1)
-  tab.pointer_down()
-  tab.pointer_up()
-}
-
-fn distance(a: (F64, F64), b: (F64, F64)) -> F64 { (a.0 - b.0).hypot(a.1 - b.1) }
-
-// Pans until a landing that she isn't on is at this point of the window.
-fn put_a_landing_at(tab: BrowserTab, point: (F64, F64)) {
-  stage = tab.bounding_box(css(".stage"))
-  (x, y) = (stage.width * 0.6, stage.height * 0.35)
-  for drags in 0..=10 {
-    expect drags < 10
-    her = tab.bounding_box(css(".visitor"))
-    others = tab.bounding_boxes(css(".inlay")).filter(it => not it.overlaps(her)).map(middle)
-    nearest = others.min_by(it => distance(it, point)) else panic("a wing has other landings")
-    if distance(nearest, point) < 2.0 { break }
-    tab.point_at(css(".stage"), x, y)
-    tab.pointer_down()
-
-    // A short drag would be taken for a click.
-    tab.point_at(css(".stage"), x + 30.0, y)
-    tab.point_at(
-      css(".stage"),
-      (x + point.0 - nearest.0).clamp(0.0, stage.width - 1.0),
-      (y + point.1 - nearest.1).clamp(0.0, stage.height - 1.0),
-    )
-    tab.pointer_up()
-  }
-
-  // A press that came at once might be ignored as a double press.
-  wait(1s)
-}
 
 test "a tap on Lionel's speech closes it, and doesn't cost her the star" {
   set_time_limit(120s)
