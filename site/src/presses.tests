@@ -1,8 +1,9 @@
 // Double and held presses, which mustn't cost her a flight.
+import random
 import test_tabs { BrowserTab, css, role, wait }
 import ./helpers {
   Hand, altimeter, click_at, count, let_her_arrive, middle, open_page, open_touch_screen, press_at,
-  resume, walk,
+  put_a_landing_at, resume, walk,
 }
 
 with test_tabs
@@ -91,4 +92,131 @@ test "a double tap in the list of wings leaves her at the new wing's gate" {
   tab.tap("Wing")
   press_twice(tab, :finger, role(:option, "The Even Cloister"))
   expect standing(tab) == "0 = 0 up − 0 down, 0 flights taken, 10 for a star"
+}
+
+// She's one flight from her host in a try, so every button that moves her is on the page.
+fn resume_a_try(tab: BrowserTab) {
+  tab.store(
+    :local,
+    "diary",
+    `{"trails":{"The Twin Courts":"NSNWNESWNEN"},"tries":{"The Twin Courts":`
+      + `{"unfinished":{"number":0,"after":11,"trail":"NSNWNESW"}}}}`,
+  )
+  tab.reload()
+}
+
+// The second press comes within half a second, and a hand may have slipped a little by then.
+fn moves_her_again(tab: BrowserTab, hand: Hand, point: (F64, F64), edit rng: random.Rng) -> Bool {
+  press_at(tab, hand, point)
+  saved = tab.stored(:local, "diary")
+  wait(Duration.from_ms(rng.below(500)))
+  press_at(tab, hand, (point.0 + F64(rng.below(13) - 6), point.1 + F64(rng.below(13) - 6)))
+  tab.is_enabled("Stop") or tab.stored(:local, "diary") != saved
+}
+
+// What these open is closed by a press outside it.
+const openers: List<Text> = [
+  "How to play",
+  "See it from the side",
+  "Guest book",
+  "Find a room",
+  "Wing",
+]
+
+test "a double press outside a dialog or the list doesn't move her, whatever it's over" {
+  set_time_limit(240s)
+  (hand, seed) = each((Hand.mouse, 0), (Hand.finger, 1))
+  var rng = random.new(seed), slips = List<Text>()
+
+  // This window is wide enough that no dialog covers the Library.
+  tab = open_window(hand, 1800, 880)
+  for number, target in [
+    "Walk west", "Step back", "Retrace all", "Go to the door", "+7: clockwise round Fig Court",
+    "Start again", "Show me", "Back to my walk", css(".signboard", text: "Library"),
+  ] {
+    resume_a_try(tab)
+    box = tab.bounding_box(target)
+    point = if target.contains("Library") { (middle(box).0, box.y + 120.0) } else { middle(box) }
+    opener = openers[(number + 3 * seed) % openers.size]
+    tab.click(opener)
+    if moves_her_again(tab, hand, point, edit rng) {
+      slips.push("{target} behind {opener}")
+      continue
+    }
+
+    // It was only the wait that spared her.
+    wait(1s)
+    saved = tab.stored(:local, "diary")
+    press_at(tab, hand, point)
+    if tab.is_disabled("Stop") and tab.stored(:local, "diary") == saved {
+      slips.push("{target} is dead after {opener}")
+    }
+  }
+
+  expect slips == []
+}
+
+test "in any window, a double press on a button that goes away doesn't move her" {
+  set_time_limit(360s)
+  (hand, width, height) =
+    each((Hand.mouse, 1280, 720), (Hand.finger, 844, 390), (Hand.finger, 390, 844))
+  var rng = random.new(width), slips = List<Text>()
+  tab = open_window(hand, width, height)
+  for opener in openers + ["Start this wing over", "Walk north", "Ask the way"] {
+    var number = 0, total = 1
+    while number < total {
+      resume_a_try(tab)
+      tab.click(opener)
+      let_her_arrive(tab)
+      labels = if opener == "Ask the way" {
+        ["Start again", "Back to my walk"]
+      } else {
+        tab.texts(css("dialog button, [role=option]"))
+      }
+
+      front = if tab.count(css("dialog")) > 0 { "dialog" } else { "main" }
+      button = css("{front} button", text: labels[number])
+      tab.hover(button)
+      if moves_her_again(tab, hand, middle(tab.bounding_box(button)), edit rng) {
+        slips.push("{labels[number]} after {opener}")
+      }
+
+      total = labels.size
+      number += 1
+    }
+  }
+
+  expect slips == []
+}
+
+test "a double click that dismisses a notice doesn't walk her to the landing beneath" {
+  set_time_limit(120s)
+  var rng = random.new(0)
+  tab = open_window(:mouse, 1400, 900)
+  walk(tab, "NWNES")
+  point = middle(tab.bounding_box("Dismiss"))
+  put_a_landing_at(tab, point)
+  expect not moves_her_again(tab, :mouse, point, edit rng)
+}
+
+test "quick presses on one button, or on two that are side by side, all count" {
+  set_time_limit(120s)
+  hand = each(Hand.mouse, Hand.finger)
+  tab = open_window(hand, 1280, 720)
+  press_twice(tab, hand, "Walk north")
+  (west, south) = (tab.bounding_box("Walk west"), tab.bounding_box("Walk south"))
+  press_at(tab, hand, (middle(west).0, west.y + west.height - 8.0))
+  press_at(tab, hand, (middle(south).0, south.y + 8.0))
+  expect standing(tab) == "−2 = 3 up − 5 down, 4 flights taken, 7 for a star"
+}
+
+test "a click in a dialog starts no wait if a key then closes it" {
+  set_time_limit(120s)
+  tab = open_window(:mouse, 1280, 720)
+  tab.click("Find a room")
+  point = middle(tab.bounding_box("Seek it"))
+  click_at(tab, (point.0 - 80.0, point.1 - 40.0))
+  tab.press("escape")
+  click_at(tab, (point.0 - 80.0, point.1 - 40.0))
+  expect tab.is_enabled("Stop")
 }
