@@ -67,6 +67,10 @@ The proofs cover the game's sums and records, and not the page round them. So tw
 
 **The weather and the residents belong to the altitude.** It's proved that heights from 5 to 55 steps apart have different weather and different kinds of resident. It's only tested that a lap of each courtyard either is level or changes her height by that much.
 
+**A stray press doesn't move her.** When a click or tap closes a dialog, the list of wings or a notice, a second press within half a second and 32 pixels doesn't move her, whether it falls on a landing or a button. The same goes for any button that the first press removed or moved away. Closing by a key starts no such wait, and quick presses on one button all count.
+
+- Only tested: all of it, by mouse and by finger, for every dialog and every button that moves her.
+
 **She keeps what she has found.**
 
 - Proved: no flight removes a circuit or a room from her notebook, and a room is added just when she walks to its door. A saved walk is read back turn for turn, to its end or to the first turn that the wing doesn't have.

@@ -9,6 +9,7 @@ import ./guest_book { GuestBook }
 import ./journey
 import ./letters { Welcome }
 import ./notebook { Notebook }
+import ./presses
 import ./scene { Scene }
 import ./screen { BrowserLayout, Layout }
 import ./side_view { SideView }
@@ -35,7 +36,7 @@ fn press(event: KeyEvent) {
 }
 
 view Page() {
-  <main class="light" class.tall={screen.is_tall} on.keydown={press(event)}>
+  <main class="light" class.tall={screen.is_tall} on.keydown={press(event)} on.pointerdown={presses.look_for_double(event)}>
     <div id="stage" tabindex="-1" class="stage weather-{journey.weather.name}">
       <Sky air={journey.weather.air}/>
       <Scene key={journey.wing.name}/>

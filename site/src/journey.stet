@@ -5,6 +5,7 @@ import ./circuits { Circuit, Turn }
 import ./climate
 import ./diary { Diary, Tries }
 import ./plans { wings }
+import ./presses
 import ./rooms { room_at }
 import ./seeking
 import ./solving
@@ -168,15 +169,19 @@ pub fn route_to(landing: Landing) -> List<Flight> {
 
 pub fn stop() { @ahead.truncate(1) }
 
-// Every move that she's asked to make comes through here. A press that was held as she finished a
-// try can ask for one from behind its welcome.
-fn set_out(route: [Flight]) {
+// A press that was held as she finished a try can ask for a move from behind its welcome.
+fn can_be_steered() -> Bool {
   has_finished_try = @is_trying and @visit.unfinished() is none
-  if not @is_shown and not has_finished_try { @ahead.extend(route) }
+  not @is_shown and not has_finished_try and not presses.is_stray
+}
+
+// Every move that she's asked to make comes through here.
+fn set_out(route: [Flight]) {
+  if can_be_steered() { @ahead.extend(route) }
 }
 
 pub fn go_to(landing: Landing) {
-  if @is_shown { return }
+  if not can_be_steered() { return }
   stop()
   go_on_to(landing)
 }
@@ -197,7 +202,7 @@ pub fn step_back() {
 }
 
 pub fn retrace_all() {
-  if @is_shown { return }
+  if not can_be_steered() { return }
   stop()
   set_out(retraced(@walk_at_end.thread))
 }

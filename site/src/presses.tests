@@ -128,7 +128,7 @@ test "a double press outside a dialog or the list doesn't move her, whatever it'
   (hand, seed) = each((Hand.mouse, 0), (Hand.finger, 1))
   var rng = random.new(seed), slips = List<Text>()
 
-  // This window is wide enough that no dialog covers the Library.
+  // The side view would cover the Library even in this window, so those two are never paired.
   tab = open_window(hand, 1800, 880)
   for number, target in [
     "Walk west", "Step back", "Retrace all", "Go to the door", "+7: clockwise round Fig Court",
@@ -137,7 +137,7 @@ test "a double press outside a dialog or the list doesn't move her, whatever it'
     resume_a_try(tab)
     box = tab.bounding_box(target)
     point = if target.contains("Library") { (middle(box).0, box.y + 120.0) } else { middle(box) }
-    opener = openers[(number + 3 * seed) % openers.size]
+    opener = openers[(number + 2 * seed) % openers.size]
     tab.click(opener)
     if moves_her_again(tab, hand, point, edit rng) {
       slips.push("{target} behind {opener}")

@@ -4,8 +4,7 @@ import page
 import ./help { FirstTip }
 import ./journey
 import ./letters { Doorstep }
-
-const double_click_ms = 500.0
+import ./presses { double_click_ms }
 
 // Where a panel and its button were when a tap or a click closed them.
 data Closing { boxes: List<page.Rect>, time_stamp: F64 }

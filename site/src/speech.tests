@@ -1,6 +1,9 @@
 // Closing what a resident says and the first tip, and pressing on whatever lies over the drawing.
 import test_tabs { BrowserTab, css, wait }
-import ./helpers { altimeter, click_at, let_her_arrive, middle, open_page, open_touch_screen, put_a_landing_at, resume, tap_at, walk }
+import ./helpers {
+  altimeter, click_at, let_her_arrive, middle, open_page, open_touch_screen, put_a_landing_at,
+  resume, tap_at, walk,
+}
 
 with test_tabs
 

@@ -1,6 +1,7 @@
 // The buttons that begin a second try, show its way, or leave it.
 import ./guest_book
 import ./journey
+import ./presses
 
 // The button may be about to go, and on a phone the drawing may have been scrolled away.
 action focus_drawing() {
@@ -11,12 +12,14 @@ action focus_drawing() {
 }
 
 fn begin(number: Size) {
+  if presses.is_stray { return }
   guest_book.close()
   journey.begin_try(number)
   focus_drawing()
 }
 
 fn show_the_way() {
+  if presses.is_stray { return }
   journey.show_the_way()
   focus_drawing()
 }
@@ -36,7 +39,7 @@ pub view TryButtons(number: Size) {
       "Start again"
     </button>
     <button class="small" disabled={journey.is_walking} on.click={show_the_way()}>"Show me"</button>
-    <button class="small" disabled={journey.is_walking} on.click={go_back()}>
+    <button class="small" disabled={journey.is_walking} on.click={if not presses.is_stray { go_back() }}>
       "Back to my walk"
     </button>
   </div>

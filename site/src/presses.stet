@@ -1,0 +1,74 @@
+// Tells a press that asks her to move from a stray one. It listens at the window, and so needs to
+// know nothing of the dialogs, lists and notices that come and go.
+import browser
+import ./screen { Layout }
+
+pub const double_click_ms = 500.0
+
+// How far a hand may slip between the halves of a double click or tap, in pixels.
+const slip = 32.0
+
+// What a press fell on, and where in the window.
+data Spot { control: Element, x: F64, y: F64 }
+
+data Press { spot: Spot?, is_stray: Bool = false }
+data Click { spot: Spot, time_stamp: F64 }
+
+// The pointers that are down, by their ids, and those that were lifted lately.
+var held = Map<Int, Press>()
+var clicks: List<Click> = []
+
+// Whether the press that the page is now acting on mustn't move her.
+pub var is_stray = false
+
+// These hear each event before any control does.
+task listen {
+  window.on_pointerdown(it => @held[it.pointer_id] = Press { spot: spot_of(it) }, capture: true)
+  window.on_pointerup(it => lift(it.pointer_id), capture: true)
+  window.on_pointercancel(it => _ = @held.swap_remove(it.pointer_id), capture: true)
+  window.on_keydown(_ => hear_key(), capture: true)
+
+  // A key or a screen reader makes a click too, but counts none.
+  window.on_click(it => if it.detail == 0 { hear_key() }, capture: true)
+  await sleep(forever)
+}
+
+fn spot_of(event: browser.PointerEvent) -> Spot? {
+  if not Layout.can_be_measured() { return none }
+  target = try event.target?.as<Element>()
+  control = target.closest("button, .drawing") else target
+  Spot { control, x: event.client_x, y: event.client_y }
+}
+
+// Whether what was pressed has since closed, or moved away.
+fn Spot.is_uncovered(self) -> Bool {
+  box = @control.get_bounding_client_rect()
+  not (box.left <= @x <= box.right and box.top <= @y <= box.bottom)
+}
+
+// A press is stray if it falls on something that a click has only just uncovered. The page passes
+// each one on, since its events are timed by the same clock as a Click, in a test too.
+pub fn look_for_double(event: PointerEvent) {
+  spot = @held.get(event.id)?.spot else return
+  @clicks.retain(it => event.time_stamp - it.time_stamp < double_click_ms)
+  @held[event.id].is_stray = @clicks.any(
+    it => (spot.x - it.spot.x).hypot(spot.y - it.spot.y) <= slip
+      and not spot.control.is_same_node(it.spot.control)
+      and it.spot.is_uncovered()
+  )
+}
+
+fn lift(id: Int) {
+  press = @held.swap_remove(id) else return
+  @is_stray = press.is_stray
+  if press.spot is some(spot) {
+    @clicks.push(Click { spot, time_stamp: window.performance.now() })
+  }
+}
+
+fn hear_key() {
+  @is_stray = false
+
+  // If this key closes a dialog, an earlier click in it mustn't be taken to have done that.
+  @clicks.retain(it => it.spot.is_uncovered())
+}
