@@ -2,8 +2,8 @@
 import random
 import test_tabs { BrowserTab, css, role, wait }
 import ./helpers {
-  Hand, altimeter, click_at, count, let_her_arrive, middle, open_page, open_touch_screen, press_at,
-  put_a_landing_at, resume, walk,
+  Hand, altimeter, click_at, count, hold_at, let_go, let_her_arrive, middle, open_page,
+  open_touch_screen, press_at, put_a_landing_at, seek, walk,
 }
 
 with test_tabs
@@ -219,4 +219,35 @@ test "a click in a dialog starts no wait if a key then closes it" {
   tab.press("escape")
   click_at(tab, (point.0 - 80.0, point.1 - 40.0))
   expect tab.is_enabled("Stop")
+}
+
+// In The Twin Courts, the gate is the lowest landing in the drawing.
+fn gate(tab: BrowserTab) -> (F64, F64) {
+  middle(tab.bounding_boxes(css(".inlay")).max_by(it => it.y) else panic("a wing has landings"))
+}
+
+fn hold_through_a_flight_north(tab: BrowserTab, hand: Hand, point: (F64, F64)) {
+  hold_at(tab, hand, point)
+  walk(tab, "N")
+  let_go(tab, hand)
+}
+
+test "a press that's held as she reaches her host or her own room doesn't walk her on" {
+  set_time_limit(240s)
+  (hand, width, height) = each((Hand.mouse, 1280, 720), (Hand.finger, 390, 844))
+  tab = open_window(hand, width, height)
+  if each(true, false) {
+    walk(tab, "NWNESW")
+    hold_through_a_flight_north(tab, hand, gate(tab))
+    expect standing(tab) == at_delphines and tab.count(css(".welcome")) == 1
+  } else {
+    walk(tab, "NW")
+    seek(tab, "Tea House", "7")
+    wait(1s)
+    hold_through_a_flight_north(tab, hand, gate(tab))
+    expect tab.is_visible("You found Lionel the hare")
+    expect standing(tab) == "+7 = 7 up − 0 down, 3 flights taken, 7 for a star"
+    press_at(tab, hand, gate(tab))
+    expect standing(tab) == "0 = 7 up − 7 down, 6 flights taken, 7 for a star"
+  }
 }
