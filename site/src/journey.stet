@@ -44,6 +44,9 @@ pub var faces_left = false
 // The call that she's paying, until she takes her leave.
 pub var call: Call? = none
 
+// Nothing walks her while a welcome is open.
+tested claim if @call is not none { @ahead.is_empty() }
+
 // The room that she has picked for herself. It's kept out of her visit, so it's never saved, and
 // can't change a call or a count.
 pub var sought: Place? = none

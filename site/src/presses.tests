@@ -3,7 +3,7 @@ import random
 import test_tabs { BrowserTab, css, role, wait }
 import ./helpers {
   Hand, altimeter, click_at, count, hold_at, let_go, let_her_arrive, middle, open_page,
-  open_touch_screen, press_at, put_a_landing_at, seek, walk,
+  open_touch_screen, press_at, put_a_landing_at, resume, seek, walk,
 }
 
 with test_tabs
@@ -248,6 +248,96 @@ test "a press that's held as she reaches her host or her own room doesn't walk h
     expect tab.is_visible("You found Lionel the hare")
     expect standing(tab) == "+7 = 7 up − 0 down, 3 flights taken, 7 for a star"
     press_at(tab, hand, gate(tab))
-    expect standing(tab) == "0 = 7 up − 7 down, 6 flights taken, 7 for a star"
+    expect standing(tab) == "+7 = 10 up − 3 down, 6 flights taken, 7 for a star"
   }
+}
+
+type Arrival = host | host_of_a_try | own_room
+
+// Puts her one flight away, and returns that flight's key.
+fn approach(tab: BrowserTab, arrival: Arrival) -> Str {
+  if arrival == :host { resume(tab, "The Twin Courts", "NWNESW") } else { resume_a_try(tab) }
+  if arrival != :own_room { return "up" }
+  seek(tab, "Library", "16")
+  wait(1s)
+  "left"
+}
+
+test "wherever she arrives, no press from before moves her, though the welcome may have closed" {
+  set_time_limit(360s)
+  (hand, arrival, closes_welcome) = each(
+    (Hand.mouse, Arrival.own_room, false),
+    (Hand.finger, Arrival.own_room, false),
+    (Hand.mouse, Arrival.host, true),
+    (Hand.finger, Arrival.host, false),
+    (Hand.mouse, Arrival.host_of_a_try, true),
+  )
+  var slips = List<Text>()
+  tab = open_window(hand, 1280, 880)
+  for_tries: List<Text> = if arrival == :own_room {
+    ["Start again", "Show me", "Back to my walk"]
+  } else {
+    []
+  }
+
+  for target in [
+    "gate",
+    "Walk east",
+    "Step back",
+    "Retrace all",
+    "Go to the door",
+    "+7: clockwise round Fig Court",
+  ] + for_tries {
+    key = approach(tab, arrival)
+    hold_at(tab, hand, if target == "gate" { gate(tab) } else { middle(tab.bounding_box(target)) })
+    tab.press(key)
+    let_her_arrive(tab)
+    if closes_welcome { tab.press("escape") }
+    saved = tab.stored(:local, "diary")
+    let_go(tab, hand)
+    if tab.is_enabled("Stop") or tab.stored(:local, "diary") != saved { slips.push(target) }
+  }
+
+  expect slips == []
+}
+
+test "wherever she arrives, a key that's held from before does nothing until it's pressed again" {
+  set_time_limit(240s)
+  arrival = Arrival.all[each(0..3)]
+  var slips = List<Text>()
+  tab = open_window(:mouse, 1280, 880)
+  for held in ["z", "r", "space"] {
+    key = approach(tab, arrival)
+    tab.press_in("Step back", key)
+    tab.key_down(held)
+    let_her_arrive(tab)
+    if arrival != :own_room { tab.click(css(".welcome .primary")) }
+    tab.focus("Step back")
+    tab.key_repeat(held)
+    tab.key_up(held)
+    if tab.is_enabled("Stop") { slips.push(held) }
+    tab.press(held)
+    expect tab.is_enabled("Stop")
+  }
+
+  expect slips == []
+}
+
+test "a press that's held as another tab brings her to her host doesn't walk her on" {
+  set_time_limit(120s)
+  (tab, other) = (open_window(:mouse, 1280, 720), open_page())
+  resume(tab, "The Twin Courts", "NWNESW")
+  other.reload()
+  hold_at(tab, :mouse, gate(tab))
+  walk(other, "N")
+  let_go(tab, :mouse)
+  expect standing(tab) == at_delphines
+}
+
+test "a press that's held as she passes other landings and doors still walks her" {
+  set_time_limit(120s)
+  tab = open_window(:mouse, 1280, 720)
+  walk(tab, "NW")
+  hold_through_a_flight_north(tab, :mouse, gate(tab))
+  expect standing(tab) == "+7 = 10 up − 3 down, 6 flights taken, 7 for a star"
 }
