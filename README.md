@@ -67,9 +67,9 @@ The proofs cover the game's sums and records, and not the page round them. So tw
 
 **The weather and the residents belong to the altitude.** It's proved that heights from 5 to 55 steps apart have different weather and different kinds of resident. It's only tested that a lap of each courtyard either is level or changes her height by that much.
 
-**A stray press doesn't move her.** When a click or tap closes a dialog, the list of wings or a notice, a second press within half a second and 32 pixels doesn't move her, whether it falls on a landing or a button. The same goes for any button that the first press removed or moved away. Closing by a key starts no such wait, and quick presses on one button all count.
+**A stray press doesn't move her.** When a click or tap closes a dialog, the list of wings or a notice, a second press within half a second and 32 pixels doesn't move her, whether it falls on a landing or a button. The same goes for any button that the first press removed or moved away. Closing by a key starts no such wait, and quick presses on one button all count. A press that began before she reached her host or her own room doesn't move her when it ends, and a key that's held then does nothing more until it's pressed again. Nothing walks her while a welcome is open.
 
-- Only tested: all of it, by mouse and by finger, for every dialog and every button that moves her.
+- Only tested: all of it, by mouse and by finger, for every dialog and every button that moves her. That she stands still under a welcome is tested after each event of every page test.
 
 **She keeps what she has found.**
 
@@ -95,7 +95,7 @@ You may also notice these:
 - The altitude may have spaces round it, or the page's own "−". While she's on a flight she stands in no room, so she can choose the one that she has just left.
 - Once no laps are needed, "Directions" names the flights to the door, since "Go to the door" leads to her host's. Like the hint, it's off while she's being shown.
 - The map doesn't say who lives in a room of her own until she has been there, unless it's her host. The blue ring goes round any other mark that the room has. It isn't named at the map's edge, so it may have to be scrolled to.
-- Choosing a room puts the focus on its words, and forgetting it puts the focus on "Find a room". A key that's held as she finds her room does nothing more until it's pressed again.
+- Choosing a room puts the focus on its words, and forgetting it puts the focus on "Find a room".
 - Each of a wing's towers has its own color of coat, at every height and in portraits.
 - Where the notebook is beside the drawing and the window is at least 900 pixels tall, the invitation, the circuits, the towers' names on the map and her line stay in sight together. The circuits and the map each scroll by themselves, and the map comes back to her when she moves. If the invited room is scrolled out of the map's box, it's named in red at that edge. In other windows the notebook scrolls as one, and the map's box holds all of it.
 - In every window, the invited tower's sign and the courtyards' rises have type of at least 11 pixels, and the other names at least 9. No sign is cut off, or covers another sign or a landing. To keep that so, the lettering shrinks after all if the drawing is under 260 pixels wide.

@@ -15,20 +15,15 @@ import ./screen { BrowserLayout, Layout }
 import ./side_view { SideView }
 import ./sky { Drift, Sky }
 import ./speech { Speech }
-import ./stairs { Place }
 
 with Layout = BrowserLayout {}
 
 var listener = shortcuts.Listener()
 var shows_side_view = false
-var sought_as_key_went_down: Place? = none
 
 fn press(event: KeyEvent) {
   order = @listener.press(event, controls.commands) else return
-
-  // A key that's still held when she finds her own room mustn't walk her on from it.
-  if not event.repeat { @sought_as_key_went_down = journey.sought }
-  if journey.sought != @sought_as_key_went_down { return }
+  if presses.is_stray { return }
 
   // A key that's held repeats faster than she walks, and mustn't pile up flights. Nor may the
   // Escape that stopped her go on to close what's said when she arrives.

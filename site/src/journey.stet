@@ -91,6 +91,9 @@ fn resume() {
   // Another tab may have changed the wing, or started it over.
   is_back_to_nothing = newest.walk.history.is_empty() and not @visit.walk.history.is_empty()
   if newest.wing.name != @wing.name or is_back_to_nothing { forget_room() }
+
+  // Or it may have brought her to her host.
+  if newest.errand().number != @errand.number { presses.spoil_all() }
   @visit = newest
   @ahead.clear()
   @gone = 0.0
@@ -172,11 +175,7 @@ pub fn route_to(landing: Landing) -> List<Flight> {
 
 pub fn stop() { @ahead.truncate(1) }
 
-// A press that was held as she finished a try can ask for a move from behind its welcome.
-fn can_be_steered() -> Bool {
-  has_finished_try = @is_trying and @visit.unfinished() is none
-  not @is_shown and not has_finished_try and not presses.is_stray
-}
+fn can_be_steered() -> Bool { not @is_shown and @call is none and not presses.is_stray }
 
 // Every move that she's asked to make comes through here.
 fn set_out(route: [Flight]) {
@@ -253,15 +252,21 @@ fn stop_at_her_room() {
     toasts.show("You found {room_at(@wing, @walk.place()).resident}")
   }
 
-  @ahead.clear()
+  halt()
   forget_room()
+}
+
+// Nothing that was asked of her before she arrived, or half asked, takes her further.
+fn halt() {
+  @ahead.clear()
+  presses.spoil_all()
 }
 
 fn announce(discovery: Discovery) {
   match discovery {
     :host(it) => {
       @call = it
-      @ahead.clear()
+      halt()
     }
     :circuit(it) => toasts.show("New circuit: {it.name}, {words.each_way(it.rise(:clockwise))}.")
   }

@@ -18,6 +18,9 @@ data Click { spot: Spot, time_stamp: F64 }
 var held = Map<Int, Press>()
 var clicks: List<Click> = []
 
+// Whether the latest key to go down did so before she arrived.
+var is_key_stray = false
+
 // Whether the press that the page is now acting on mustn't move her.
 pub var is_stray = false
 
@@ -26,10 +29,13 @@ task listen {
   window.on_pointerdown(it => @held[it.pointer_id] = Press { spot: spot_of(it) }, capture: true)
   window.on_pointerup(it => lift(it.pointer_id), capture: true)
   window.on_pointercancel(it => _ = @held.swap_remove(it.pointer_id), capture: true)
-  window.on_keydown(_ => hear_key(), capture: true)
+  window.on_keydown(it => hear_key(it.repeat), capture: true)
+
+  // Space presses a button as it's let go.
+  window.on_keyup(it => if @is_key_stray { it.prevent_default() }, capture: true)
 
   // A key or a screen reader makes a click too, but counts none.
-  window.on_click(it => if it.detail == 0 { hear_key() }, capture: true)
+  window.on_click(it => if it.detail == 0 { @is_stray = false }, capture: true)
   await sleep(forever)
 }
 
@@ -58,6 +64,14 @@ pub fn look_for_double(event: PointerEvent) {
   )
 }
 
+// She has arrived, so every press that has begun is stray. That includes the latest, since a tap's
+// click comes a moment after the finger is lifted.
+pub fn spoil_all() {
+  for _, edit press in @held { press.is_stray = true }
+  @is_key_stray = true
+  @is_stray = true
+}
+
 fn lift(id: Int) {
   press = @held.swap_remove(id) else return
   @is_stray = press.is_stray
@@ -66,8 +80,9 @@ fn lift(id: Int) {
   }
 }
 
-fn hear_key() {
-  @is_stray = false
+fn hear_key(is_repeat: Bool) {
+  if not is_repeat { @is_key_stray = false }
+  @is_stray = @is_key_stray
 
   // If this key closes a dialog, an earlier click in it mustn't be taken to have done that.
   @clicks.retain(it => it.spot.is_uncovered())

@@ -247,6 +247,13 @@ test "a press that's held as she reaches her host or her own room doesn't walk h
     hold_through_a_flight_north(tab, hand, gate(tab))
     expect tab.is_visible("You found Lionel the hare")
     expect standing(tab) == "+7 = 7 up − 0 down, 3 flights taken, 7 for a star"
+
+    // On a phone Lionel's speech covers the gate, and has its own wait if the finger closed it.
+    if hand == :finger {
+      tab.press("escape")
+      wait(1s)
+    }
+
     press_at(tab, hand, gate(tab))
     expect standing(tab) == "+7 = 10 up − 3 down, 6 flights taken, 7 for a star"
   }

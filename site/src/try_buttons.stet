@@ -39,7 +39,11 @@ pub view TryButtons(number: Size) {
       "Start again"
     </button>
     <button class="small" disabled={journey.is_walking} on.click={show_the_way()}>"Show me"</button>
-    <button class="small" disabled={journey.is_walking} on.click={if not presses.is_stray { go_back() }}>
+    <button
+      class="small"
+      disabled={journey.is_walking}
+      on.click={if not presses.is_stray { go_back() }}
+    >
       "Back to my walk"
     </button>
   </div>
