@@ -1,8 +1,8 @@
 import json
 import random
-import test_tabs { BrowserTab, css, wait }
+import test_tabs { BoundingBox, BrowserTab, css, wait }
 import ./diary { Diary }
-import ./helpers { NoLayout, altimeter, open_page, resume, walk, wander }
+import ./helpers { NoLayout, altimeter, count, is_within, open_page, resume, walk, wander }
 import ./plans { wings }
 import ./screen { Layout }
 
@@ -203,4 +203,56 @@ test "whichever save fails, the page says so until one succeeds or the notice is
   expect warns(tab)
   if each(true, false) { tab.click("Dismiss") } else { walk(tab, "NW") }
   expect not warns(tab)
+}
+
+fn says_unsaved(tab: BrowserTab) -> Bool {
+  tab.is_visible("Your walk isn't being saved. A reload goes back to the last saved one.")
+}
+
+test "a tab that can't save without erasing another's walk says so, until it's reloaded" {
+  set_time_limit(120s)
+  tab = open_page()
+  walk(tab, "NWN")
+  other = open_page()
+  tab.set_storage_full(true)
+  walk(tab, "ESWN")
+  tab.click("Open the next invitation")
+  tab.set_storage_full(false)
+  expect not says_unsaved(other)
+  walk(other, "E")
+  expect not says_unsaved(other)
+  other.close()
+  tab.click(css("[role=alert] button", text: "Dismiss"))
+  for heading in ["S", "E", "N"] {
+    walk(tab, heading)
+    expect says_unsaved(tab) and not warns(tab)
+  }
+
+  make(tab, :other_wing)
+  walk(tab, "W")
+  expect says_unsaved(tab)
+  tab.reload()
+  expect altimeter(tab) == "+9 = 9 up − 0 down" and count(tab) == "4 flights taken, 7 for a star"
+  expect not says_unsaved(tab)
+  walk(tab, "S")
+  expect saved_diary(tab).trails["The Twin Courts"] == "NWNES"
+}
+
+test "the line that says so is in sight by the invitation, and goes when a save succeeds" {
+  set_time_limit(120s)
+  (width, height) = each((1280, 720), (390, 844))
+  tab = open_page()
+  tab.resize(width, height)
+  tab.set_storage_full(true)
+  walk(tab, "NW")
+  tab.click("Dismiss")
+  expect says_unsaved(tab)
+  (line, letter) = (tab.bounding_box(css(".unsaved")), tab.bounding_box(css(".invitation")))
+  expect is_within(line, BoundingBox { x: 0.0, y: 0.0, width: F64(width), height: F64(height) })
+  expect 0.0 <= letter.y - line.y - line.height < 20.0
+  tab.set_storage_full(false)
+  walk(tab, "N")
+  expect not says_unsaved(tab)
+  tab.reload()
+  expect altimeter(tab) == "+7 = 7 up − 0 down"
 }
