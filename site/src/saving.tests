@@ -2,7 +2,9 @@ import json
 import random
 import test_tabs { BoundingBox, BrowserTab, css, wait }
 import ./diary { Diary }
-import ./helpers { NoLayout, altimeter, count, is_within, open_page, resume, walk, wander }
+import ./helpers {
+  NoLayout, altimeter, count, is_within, open_page, resume, try_again, walk, wander,
+}
 import ./plans { wings }
 import ./screen { Layout }
 
@@ -255,4 +257,57 @@ test "the line that says so is in sight by the invitation, and goes when a save 
   expect not says_unsaved(tab)
   tab.reload()
   expect altimeter(tab) == "+7 = 7 up − 0 down"
+}
+
+fn place_shown(tab: BrowserTab) -> List<Text> {
+  tab.texts(css(".wing-name, .tally, .count, .invitation .eyebrow"))
+}
+
+// Each of these saves something, or tries to.
+fn play_a_little(tab: BrowserTab, edit rng: random.Rng) {
+  match rng.below(8) {
+    0 => make(tab, :fresh_start)
+    1 => {
+      is_in_first = tab.has_text(css(".wing-name"), wings[0].name)
+      for control in ["Wing", wings[if is_in_first { 1 } else { 0 }].name] { tab.click(control) }
+    }
+    2 | 3 if tab.count(css(".try-buttons")) > 0 => tab.click("Back to my walk")
+    2 | 3 if tab.count(css(".mark.met")) > 0 => try_again(tab, 1)
+    else => walk(tab, "NESW")
+  }
+
+  if tab.count(css(".welcome")) > 0 { tab.press("escape") }
+}
+
+test "whatever goes wrong with saving, the page says so whenever a reload would lose something" {
+  set_time_limit(240s)
+  var rng = random.new(each(0..4)), has_failed = false, is_shut_out = false
+  (tab, fresh) = (open_page(), open_page())
+  resume(tab, wings[0].name, "NSNWNESWN")
+  for _ in 0..16 {
+    if rng.below(6) == 0 {
+      var others = saved_diary(tab)
+      others.trails["The Three Bells"] = (others.trails.get("The Three Bells") else "") + "WE"
+      tab.store(:local, "diary", json.encode(others))
+      is_shut_out = is_shut_out or has_failed
+    }
+
+    is_full = rng.below(3) == 0
+    before = tab.stored(:local, "diary")
+    tab.set_storage_full(is_full)
+    play_a_little(tab, edit rng)
+    tab.set_storage_full(false)
+    if warns(tab) { tab.click(css("[role=alert] button", text: "Dismiss")) }
+    has_failed = says_unsaved(tab)
+    fresh.reload()
+    expect has_failed or place_shown(fresh) == place_shown(tab)
+    if not is_full { expect has_failed == is_shut_out }
+    if is_shut_out { expect tab.stored(:local, "diary") == before }
+    expect not says_unsaved(fresh)
+    if is_shut_out and rng.below(3) == 0 {
+      tab.reload()
+      has_failed = false
+      is_shut_out = false
+    }
+  }
 }
