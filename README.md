@@ -75,6 +75,7 @@ The proofs cover the game's sums and records, and not the page round them. So tw
 
 - Proved: no flight removes a circuit or a room from her notebook, and a room is added just when she walks to its door. A saved walk is read back turn for turn, to its end or to the first turn that the wing doesn't have.
 - Only tested: that each flight is saved, and that a reload brings back the same rooms, circuits and stars. So is that walking in one tab erases nothing that another has saved, and that a failed save shows a notice until one succeeds or it's dismissed.
+- Only tested too: for as long as a tab's latest save has failed, a line above the invitation says that her walk isn't being saved, and that a reload goes back to the last saved one. It can't be dismissed.
 - If the save is too damaged to read at all, every wing starts afresh, with no notice.
 
 The guest book, the coats, the side view, the camera, the layout and closing a speech are only tested too. The musical steps have tests of their pitch, but nobody has listened to them.
@@ -109,7 +110,7 @@ You may also notice these:
 - The guest book has 25 rows to a page.
 - A tab that still runs the page from before there were tries erases them when it saves. Her own walks are kept.
 - A browser that's killed may lose the last minute of her walk.
-- When a save fails, the notice is the only safeguard. If another tab then saves, this one saves nothing more, and a reload loses every flight since the failure.
+- If a save fails and another tab then saves, the two walks aren't merged. This tab saves nothing more, and says so, until a reload takes it to the other's walk.
 - Tabs share one visitor. If two move her at once, the first to reach a landing is kept, and the other tab follows it.
 
 ## The code

@@ -289,7 +289,9 @@ test "with a try, its hint and the directions to a far room all open, all stays 
   tab = open_page()
   tab.resize(1400, 900)
   resume(tab, wings[3].name, shortest_ways(wings[3], 5).join(""))
+  if each(false, true) { tab.set_storage_full(true) }
   try_again(tab, 4)
+  if tab.count(css(".unsaved")) > 0 { tab.click("Dismiss") }
   seek(tab, "Lookout", "-196")
   for control in ["Ask the way", "Directions"] { tab.click(control) }
   wait(1s)

@@ -25,6 +25,9 @@ const top_speed = 640.0
 
 live saved = storage.slot("diary", Diary {}, on.outside_change: resume())
 
+// Whether this tab's latest save failed, for any reason.
+pub live is_unsaved = @saved.has_failed
+
 pub var visit = @saved.value.visit_to(saved_wing())
 pub live wing = @visit.wing
 

@@ -16,6 +16,9 @@ pub view Notebook() {
       <SoundButton/>
       <HelpButton/>
     </div>
+    if journey.is_unsaved {
+      <p class="unsaved" role="status">"Your walk isn't being saved. A reload goes back to the last saved one."</p>
+    }
     <Invitation errand={journey.errand} key="{journey.wing.name} {journey.errand.number}"/>
     <section class="circuits"><h2 class="eyebrow">"Circuits"</h2><CircuitList/></section>
     <section class="map">
