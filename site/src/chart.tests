@@ -301,3 +301,26 @@ test "with a try, its hint and the directions to a far room all open, all stays 
   expect tab.bounding_box(css("ul:has(.circuit)")).height
     >= tab.bounding_boxes(css(".circuit"))[0].height
 }
+
+// The text of a room's mark, if all of it is inside the map.
+fn whole_height(tab: BrowserTab, mark: Str) -> Text {
+  label = css("{mark} text")
+  is_whole = is_within(tab.bounding_box(label), tab.bounding_box(css(".heights")))
+  if is_whole { tab.texts(label).join("") } else { "cut off" }
+}
+
+test "the Attic's heights are whole, at the map's right edge" {
+  set_time_limit(240s)
+  (across, down) = each((1280, 720), (1400, 900), (390, 844))
+  tab = open_page()
+  tab.resize(across, down)
+  resume(tab, wings[3].name, "")
+  for (typed, shown) in [("-120", "−120"), ("+200", "+200"), ("+40", "+40")] {
+    seek(tab, "Attic", typed)
+    expect whole_height(tab, ".sought") == shown
+  }
+
+  resume(tab, wings[3].name, "NWNEESWWNEESWWWSW" + "SENW".repeat(6))
+  expect tab.texts(css(".altitude")) == ["+100"]
+  expect whole_height(tab, "[aria-label='Attic +100']") == "+100"
+}
