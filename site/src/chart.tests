@@ -1,15 +1,16 @@
 import random
-import test_tabs { BrowserTab, css, role, wait }
+import test_tabs { BoundingBox, BrowserTab, css, role, wait }
 import ./diary
 import ./helpers {
-  NoLayout, is_within, let_her_arrive, open_page, resume, seek, shortest_ways, try_again, walk,
-  wander,
+  NoLayout, is_within, let_her_arrive, open_page, resume, seek, shortest_way, shortest_ways,
+  try_again, walk, wander,
 }
 import ./invitations
 import ./plans { wings }
 import ./rooms { room_at }
 import ./screen { Layout }
-import ./stairs { Place }
+import ./stairs { Place, retraced, total_rise }
+import ./wing { Wing }
 import ./words { signed }
 
 with test_tabs
@@ -323,4 +324,50 @@ test "the Attic's heights are whole, at the map's right edge" {
   resume(tab, wings[3].name, "NWNEESWWNEESWWWSW" + "SENW".repeat(6))
   expect tab.texts(css(".altitude")) == ["+100"]
   expect whole_height(tab, "[aria-label='Attic +100']") == "+100"
+}
+
+// A walk that laps to about this height, and there calls at every room on four floors in a row.
+fn round_of_calls(wing: Wing, height: Int) -> Text {
+  court = wing.courtyards[0]
+  lap = if (court.rise() > 0) == (height > 0) { court.lap() } else { retraced(court.lap()) }
+  var route = wing.route(wing.gate, lap[0].from)
+  for _ in 0..(height / court.rise()).abs() { route += lap }
+  var trail = diary.spell(route), at = Place { landing: lap[0].from, altitude: total_rise(route) }
+  skips_floors = wing.courtyards.all(it => it.rise() % 2 == 0)
+  for tower in wing.towers {
+    for altitude in height - 1..=height + 2 {
+      gap = altitude - total_rise(wing.route(wing.gate, tower.landing))
+      if skips_floors and gap % 2 != 0 { continue }
+      room = Place { landing: tower.landing, altitude }
+      trail += shortest_way(wing, at, room)
+      at = room
+    }
+  }
+
+  trail
+}
+
+// A line of type has room above and below its figures, which may overlap.
+fn figures(line: BoundingBox) -> BoundingBox {
+  BoundingBox { ..line, y: line.y + line.height * 0.25, height: line.height * 0.5 }
+}
+
+test "in every wing and tower, each height on the map is whole, and nothing is written over it" {
+  set_time_limit(360s)
+  number = each(0..wings.size)
+  tab = open_page()
+
+  // Each of these has the weather with the longest name.
+  for i, height in [25, -155, 1045, -1055, -10_055] {
+    (across, down) = [(320, 568), (1280, 720), (844, 390), (1400, 900)][(number + i) % 4]
+    tab.resize(across, down)
+    resume(tab, wings[number].name, round_of_calls(wings[number], height))
+    map = tab.bounding_box(css(".heights"))
+    heights = tab.bounding_boxes(css(".mark text, .scale")).map(figures)
+    expect heights.filter(it => not is_within(it, map)) == []
+
+    dots = tab.bounding_boxes(css(".mark > :is(.star, circle)"))
+    others = heights + tab.bounding_boxes(css(".chart .label")).map(figures) + dots
+    expect heights.filter(it => others.count(other => other.overlaps(it)) > 1) == []
+  }
 }
