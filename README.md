@@ -78,6 +78,8 @@ The proofs cover the game's sums and records, and not the page round them. So tw
 - Only tested too: for as long as a tab's latest save has failed, a line above the invitation says that her walk isn't being saved, and that a reload goes back to the last saved one. It can't be dismissed.
 - If the save is too damaged to read at all, every wing starts afresh, with no notice.
 
+**The map never shows a room's height as some other number.** Every height is whole, in every tower, wing and window, and rooms one step apart can both be read. A height of five digits or more is squeezed to the width of four. That's only tested, in each wing at heights of two to five digits.
+
 The guest book, the coats, the side view, the camera, the layout and closing a speech are only tested too. The musical steps have tests of their pitch, but nobody has listened to them.
 
 You may also notice these:

@@ -9,23 +9,33 @@ import ./shapes
 import ./stairs { Landing, Place }
 import ./words { signed }
 
-const width = 330
-const step_height = 7
 const heading_height = 18
 
 // The weather is named to the left of this, and the towers stand to its right.
 const towers_left = 112
 
-fn level(altitude: Int) -> Int { -altitude * step_height }
+// No height is written wider than this, and the outer towers have room for one on their outer side.
+const widest_height = 26
+const mark_margin = 9
+const tower_reach = mark_margin + widest_height + 2
+
+// More than three towers need a wider map. Even then two neighbors' heights share the gap between
+// them, so the floors are drawn far enough apart for one to be read above the other.
+live gaps = journey.wing.towers.size - 1
+live width = if @gaps > 2 { towers_left + 2 * tower_reach + 54 * @gaps } else { 330 }
+live step_height = if @gaps > 2 { 9 } else { 7 }
+
+fn level(altitude: Int) -> Int { -altitude * @step_height }
 
 fn column(door: Landing) -> Int {
   towers = journey.wing.towers
   index = towers.find_where(it => it.landing == door) else panic("a door is in a tower")
-  towers_left + (width - towers_left) * (2 * index + 1) / (2 * towers.size)
+  (first, last) = (towers_left + tower_reach, @width - tower_reach)
+  first + (last - first) * index / @gaps
 }
 
 fn ceiling(number: Int) -> Int {
-  level(number * layer_height) - layer_height * step_height / 2
+  level(number * layer_height) - layer_height * @step_height / 2
 }
 
 // This scrolls only the map's own box, and so does nothing where the map is laid out in full.
@@ -86,14 +96,14 @@ pub view Chart() {
 
   <div id="chart" class="chart" role="group" aria-label="Map of the rooms">
     <div class="top">
-      <svg class="heading" viewBox="0 0 {width} {heading_height}">
+      <svg class="heading" viewBox="0 0 {@width} {heading_height}">
         for tower in journey.wing.towers {
           <text class="tower" x={column(tower.landing)} y={heading_height - 6}>{tower.name}</text>
         }
       </svg>
       if @hiding == :top { <Beyond edge={:top} place={@wanted}/> }
     </div>
-    <svg class="heights" viewBox="0 {@top} {width} {@bottom - @top}">
+    <svg class="heights" viewBox="0 {@top} {@width} {@bottom - @top}">
       for number in @lowest..=@highest {
         <Layer number={number} is_seen={layer(@reached.0) <= number <= layer(@reached.1)}/>
       }
@@ -102,7 +112,7 @@ pub view Chart() {
       }
       <path
         class="you"
-        d="M0 -4l6 4l-6 4zM{towers_left} 0H{width}"
+        d="M0 -4l6 4l-6 4zM{towers_left} 0H{@width}"
         transform="translate(0 {level(journey.altitude)})"
       />
       for place in journey.visit.rooms key (column(place.landing), place.altitude) {
@@ -131,13 +141,27 @@ view Beyond(edge: Edge, place: Place) {
   </p>
 }
 
+// A height of three digits or more is fitted to a width of our own, so it's whole in any typeface.
+view Height(altitude: Int, ...text) {
+  label = signed(altitude)
+  length = label.char_count()
+
+  <text
+    textLength={if length > 3 { min(23 * length / 4, widest_height) } else { none }}
+    lengthAdjust="spacingAndGlyphs"
+    ...
+  >
+    {label}
+  </text>
+}
+
 view Layer(number: Int, is_seen: Bool) {
   middle = number * layer_height
   weather = climate.weather_at(middle)
 
   <g class="layer weather-{weather.name}" class.seen={is_seen}>
-    <rect y={ceiling(number)} width={width} height={layer_height * step_height - 1}/>
-    <text class="scale" x="29" y={level(middle) + 4}>{signed(middle)}</text>
+    <rect y={ceiling(number)} width={@width} height={layer_height * @step_height - 1}/>
+    <Height altitude={middle} class="scale" x={widest_height + 3} y={level(middle) + 4}/>
     if is_seen {
       <text class="label" x="35" y={level(middle) + 4}>{weather.label}</text>
     }
@@ -155,7 +179,7 @@ view Mark(place: Place) {
 
   // Rooms that are one step apart have their heights on opposite sides, so both can be read.
   is_odd = place.altitude % 2 != 0
-  margin = if is_sought { 13 } else { 9 }
+  margin = if is_sought { mark_margin + 4 } else { mark_margin }
 
   <g
     class="mark"
@@ -177,12 +201,11 @@ view Mark(place: Place) {
       <circle r="4"/>
     }
     if is_sought { <circle class="ring" r="9.5"/> }
-    <text
+    <Height
+      altitude={place.altitude}
       x={if is_odd { -margin } else { margin }}
       y="4"
       text-anchor={if is_odd { "end" } else { "start" }}
-    >
-      {signed(place.altitude)}
-    </text>
+    />
   </g>
 }

@@ -349,7 +349,7 @@ fn round_of_calls(wing: Wing, height: Int) -> Text {
 
 // A line of type has room above and below its figures, which may overlap.
 fn figures(line: BoundingBox) -> BoundingBox {
-  BoundingBox { ..line, y: line.y + line.height * 0.25, height: line.height * 0.5 }
+  BoundingBox { ..line, y: line.y + line.height * 0.15, height: line.height * 0.7 }
 }
 
 test "in every wing and tower, each height on the map is whole, and nothing is written over it" {
