@@ -1,5 +1,5 @@
-import test_tabs { BrowserTab, css }
-import ./helpers { altimeter, let_her_arrive, open_page, resume, walk }
+import test_tabs { BoundingBox, BrowserTab, css, wait }
+import ./helpers { altimeter, count, is_within, let_her_arrive, middle, open_page, resume, walk }
 
 with test_tabs
 
@@ -112,4 +112,34 @@ test "another wing is shown whole, however the last was zoomed" {
   tab.click("Wing")
   tab.click("The Even Cloister")
   expect tab.attribute(css(".camera"), "transform") == "translate(0 0) scale(1.000)"
+}
+
+// In The Twin Courts, that's the gate.
+fn lowest(landings: [BoundingBox]) -> BoundingBox {
+  landings.max_by(it => it.y) else panic("a wing has landings")
+}
+
+test "walking while zoomed in, in a window with no room for the drawing, doesn't spoil it" {
+  set_time_limit(120s)
+  tab = open_page()
+  walk(tab, "N")
+  tab.resize(320, 180)
+  tab.press_in("Zoom in", "enter")
+  walk(tab, "W")
+  tab.resize(1280, 720)
+  wait(1s)
+  before = tab.bounding_boxes(css(".inlay"))
+  expect (tab.attribute(css(".camera"), "transform") else "").ends_with("scale(2.000)")
+  expect is_within(lowest(before), tab.bounding_box(css(".stage")))
+
+  tab.point_at(css(".stage"), 600.0, 400.0)
+  tab.pointer_down()
+  tab.point_at(css(".stage"), 650.0, 300.0)
+  tab.pointer_up()
+  after = tab.bounding_boxes(css(".inlay"))
+  expect (after[0].x - before[0].x - 50.0).abs() < 1.0
+
+  helpers.click_at(tab, middle(lowest(after)))
+  let_her_arrive(tab)
+  expect altimeter(tab) == "0 = 5 up − 5 down" and count(tab) == "4 flights taken, 7 for a star"
 }
