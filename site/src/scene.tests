@@ -1,5 +1,8 @@
+import random
 import test_tabs { BoundingBox, BrowserTab, css, wait }
+import ./diary
 import ./helpers { altimeter, count, is_within, let_her_arrive, middle, open_page, resume, walk }
+import ./plans { wings }
 
 with test_tabs
 
@@ -142,4 +145,47 @@ test "walking while zoomed in, in a window with no room for the drawing, doesn't
   helpers.click_at(tab, middle(lowest(after)))
   let_her_arrive(tab)
   expect altimeter(tab) == "0 = 5 up − 5 down" and count(tab) == "4 flights taken, 7 for a star"
+}
+
+test "whatever size the window has had, she's in sight afterward, and her landing can be pointed at" {
+  set_time_limit(240s)
+  seed = each(0..wings.size)
+  var rng = random.new(seed), spoiled = List<Text>()
+  wing = wings[seed]
+  tab = open_page()
+  tab.set_reduced_motion(true)
+
+  // In a narrow window the drawing has no height up to 195 pixels, and then only a sliver.
+  for (width, height) in [
+    (40 + rng.below(480), 1 + rng.below(195)),
+    (320, 196 + seed),
+    (40 + rng.below(480), 200 + rng.below(100)),
+    (528 + rng.below(1000), 1 + rng.below(200)),
+  ] {
+    resume(tab, wing.name, "")
+    for _ in 0..=rng.below(2) { tab.press_in("Zoom in", "enter") }
+
+    // A drag may be under way as the window shrinks.
+    tab.point_at(css(".stage"), 400.0, 60.0)
+    tab.pointer_down()
+    tab.resize(width, height)
+    tab.point_at(css(".stage"), 20.0, 0.5)
+    tab.pointer_up()
+    door = wing.towers[rng.below(wing.towers.size)].landing
+    walk(tab, diary.spell(wing.route(wing.gate, door)))
+    wait(3s)
+    tab.resize(1280, 720)
+    tab.press("escape")
+    wait(1s)
+
+    her = tab.bounding_box(css(".visitor"))
+    is_in_sight = is_within(her, tab.bounding_box(css(".stage")))
+    if is_in_sight {
+      tab.point_at(css(".stage"), middle(her).0, her.y + her.height - 10.0)
+    }
+
+    if not is_in_sight or tab.count(css(".chosen")) == 0 { spoiled.push("{width} by {height}") }
+  }
+
+  expect spoiled == []
 }
