@@ -102,6 +102,7 @@ You may also notice these:
 - Each of a wing's towers has its own color of coat, at every height and in portraits.
 - Where the notebook is beside the drawing and the window is at least 900 pixels tall, the invitation, the circuits, the towers' names on the map and her line stay in sight together. The circuits and the map each scroll by themselves, and the map comes back to her when she moves. If the invited room is scrolled out of the map's box, it's named in red at that edge. In other windows the notebook scrolls as one, and the map's box holds all of it.
 - In every window, the invited tower's sign and the courtyards' rises have type of at least 11 pixels, and the other names at least 9. No sign is cut off, or covers another sign or a landing. To keep that so, the lettering shrinks after all if the drawing is under 260 pixels wide.
+- No size that the window has had spoils the drawing afterward.
 - A wing's name that's too long for its picker ends in an ellipsis, and the list gives it whole.
 - Until you pan or zoom, the altimeter and the buttons cover no landing and no sign. After that, the camera keeps her out from behind them as she walks. What a resident says can cover the nearest landings, until you close it.
 - The first tip may overlap her or the altimeter in windows of 360 by 360 or less. It can also overlap her in others that are no more than about 400 pixels tall.

@@ -31,7 +31,12 @@ fn press(event: KeyEvent) {
 }
 
 view Page() {
-  <main class="light" class.tall={screen.is_tall} on.keydown={press(event)} on.pointerdown={presses.look_for_double(event)}>
+  <main
+    class="light"
+    class.tall={screen.is_tall}
+    on.keydown={press(event)}
+    on.pointerdown={presses.look_for_double(event)}
+  >
     <div id="stage" tabindex="-1" class="stage weather-{journey.weather.name}">
       <Sky air={journey.weather.air}/>
       <Scene key={journey.wing.name}/>

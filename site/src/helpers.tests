@@ -130,7 +130,9 @@ pub fn seek(tab: BrowserTab, tower: Str, altitude: Str) {
 
 pub fn sought(tab: BrowserTab) -> Text { tab.texts(css(".seeking .words > *")).join(", ") }
 
-pub fn middle(box: BoundingBox) -> (F64, F64) { (box.x + box.width / 2.0, box.y + box.height / 2.0) }
+pub fn middle(box: BoundingBox) -> (F64, F64) {
+  (box.x + box.width / 2.0, box.y + box.height / 2.0)
+}
 
 pub type Hand = mouse | finger
 

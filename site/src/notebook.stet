@@ -17,7 +17,9 @@ pub view Notebook() {
       <HelpButton/>
     </div>
     if journey.is_unsaved {
-      <p class="unsaved" role="status">"Your walk isn't being saved. A reload goes back to the last saved one."</p>
+      <p class="unsaved" role="status">
+        "Your walk isn't being saved. A reload goes back to the last saved one."
+      </p>
     }
     <Invitation errand={journey.errand} key="{journey.wing.name} {journey.errand.number}"/>
     <section class="circuits"><h2 class="eyebrow">"Circuits"</h2><CircuitList/></section>

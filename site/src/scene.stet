@@ -40,13 +40,13 @@ pub view Scene() {
   var hovered: Landing? = none
   var box: page.Rect? = none
   live sight = match @box {
-    some(box) if box.width * box.height > 0.0 => viewing.sight(@frame, box.width, box.height)
-    else => Sight { frame: @frame }
+    some(box) => viewing.sight(@frame, box.width, box.height) else Sight { frame: @frame }
+    none => Sight { frame: @frame }
   }
 
   fn drag(motion: Motion, event: PointerEvent) {
     @hovered = none
-    move_camera(viewing.in_frame(motion, @frame, event.width, event.height))
+    move_camera(viewing.in_frame(motion, @frame, event.width, event.height) else return)
   }
 
   // The buttons zoom about the visitor, so that she stays in sight.
@@ -63,7 +63,7 @@ pub view Scene() {
 
   fn landing_under(event: PointerEvent) -> Landing? {
     if journey.is_shown { return none }
-    at = viewing.in_frame(Motion { x: event.x, y: event.y }, @frame, event.width, event.height)
+    at = try viewing.in_frame(Motion { x: event.x, y: event.y }, @frame, event.width, event.height)
     (x, y) = @camera.point_under(at.x, at.y)
     viewing.landing_at(journey.wing, x, y)
   }

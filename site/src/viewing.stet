@@ -29,9 +29,9 @@ const narrowest_drawing = 260.0
 pub data Sight { frame: Frame, pixel: F64 = 0.0 }
 
 // For a frame that's fitted in an element of this size.
-pub fn sight(frame: Frame, width: F64, height: F64) -> Sight {
-  unit = units_per_pixel(frame, width, height)
-  corner = in_frame(Motion { x: 0.0, y: 0.0 }, frame, width, height)
+pub fn sight(frame: Frame, width: F64, height: F64) -> Sight? {
+  unit = try units_per_pixel(frame, width, height)
+  corner = try in_frame(Motion { x: 0.0, y: 0.0 }, frame, width, height)
   Sight {
     frame: Frame {
       left: rounded(corner.x),
@@ -43,14 +43,16 @@ pub fn sight(frame: Frame, width: F64, height: F64) -> Sight {
   }
 }
 
-fn units_per_pixel(frame: Frame, width: F64, height: F64) -> F64 {
+// A very low window leaves the drawing no height. Then this is none, as is all that depends on it.
+fn units_per_pixel(frame: Frame, width: F64, height: F64) -> F64? {
+  if width <= 0.0 or height <= 0.0 { return none }
   max(F64(frame.width) / width, F64(frame.height) / height)
 }
 
 // Turns a motion in the pixels of an element into one in the units of the frame that's fitted in
 // it.
-pub fn in_frame(motion: Motion, frame: Frame, width: F64, height: F64) -> Motion {
-  unit = units_per_pixel(frame, width, height)
+pub fn in_frame(motion: Motion, frame: Frame, width: F64, height: F64) -> Motion? {
+  unit = try units_per_pixel(frame, width, height)
   (x, y) = middle(frame)
   Motion {
     ..motion,
@@ -101,11 +103,15 @@ pub fn clear_of(
     frame,
     drawing.width,
     drawing.height,
-  )
+  ) else return placement
   x = placement.x + feet.0 * placement.scale
   margin = elbow_room * placement.scale
   if x + margin < top_edge.x or x - margin > top_edge.x + top_edge.dx { return placement }
-  Placement { ..placement, y: min(placement.y, top_edge.y - margin - feet.1 * placement.scale) }
+
+  // In a very low window the panel covers the whole frame, and her head mustn't be lifted out of
+  // it.
+  feet_y = max(top_edge.y - margin, F64(frame.top) + 2.0 * waist_height * placement.scale)
+  Placement { ..placement, y: min(placement.y, feet_y - feet.1 * placement.scale) }
 }
 
 pub fn inside(at: F64, start: Int, length: Int, margin: F64) -> F64 {
