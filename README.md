@@ -76,7 +76,6 @@ The proofs cover the game's sums and records, and not the page round them. So tw
 - Proved: no flight removes a circuit or a room from her notebook, and a room is added just when she walks to its door. A saved walk is read back turn for turn, to its end or to the first turn that the wing doesn't have.
 - Only tested: that each flight is saved, and that a reload brings back the same rooms, circuits and stars. So is that walking in one tab erases nothing that another has saved, and that a failed save shows a notice until one succeeds or it's dismissed.
 - Only tested too: for as long as a tab's latest save has failed, a line above the invitation says that her walk isn't being saved, and that a reload goes back to the last saved one. It can't be dismissed.
-- If the save is too damaged to read at all, every wing starts afresh, with no notice.
 
 **The map never shows a room's height as some other number.** Every height is whole, in every tower, wing and window, and rooms one step apart can both be read. A height of five digits or more is squeezed to the width of four. That's only tested, in each wing at heights of two to five digits.
 
@@ -100,7 +99,7 @@ You may also notice these:
 - The map doesn't say who lives in a room of her own until she has been there, unless it's her host. The blue ring goes round any other mark that the room has. It isn't named at the map's edge, so it may have to be scrolled to.
 - Choosing a room puts the focus on its words, and forgetting it puts the focus on "Find a room".
 - Each of a wing's towers has its own color of coat, at every height and in portraits.
-- Where the notebook is beside the drawing and the window is at least 900 pixels tall, the invitation, the circuits, the towers' names on the map and her line stay in sight together. The circuits and the map each scroll by themselves, and the map comes back to her when she moves. If the invited room is scrolled out of the map's box, it's named in red at that edge. In other windows the notebook scrolls as one, and the map's box holds all of it.
+- Where the notebook is beside the drawing and the window is at least 900 pixels tall, the invitation, the circuits, the towers' names on the map and her line stay in sight together. The circuits and the map each scroll by themselves, and the map comes back to her when she moves. If the invited room is scrolled out of the map's box, it's named in red at that edge, over whatever is there. In other windows the notebook scrolls as one, and the map's box holds all of it.
 - In every window, the invited tower's sign and the courtyards' rises have type of at least 11 pixels, and the other names at least 9. No sign is cut off, or covers another sign or a landing. To keep that so, the lettering shrinks after all if the drawing is under 260 pixels wide.
 - No size that the window has had spoils the drawing afterward.
 - A wing's name that's too long for its picker ends in an ellipsis, and the list gives it whole.
@@ -112,9 +111,15 @@ You may also notice these:
 - The browser keeps only the turns that she took, in her own walk and in each try, and the rest is worked out from them. The four plans and their invitations are fixed, so no old text of a saved walk is kept, and changing one would change what a saved walk leads to.
 - The guest book has 25 rows to a page.
 - A tab that still runs the page from before there were tries erases them when it saves. Her own walks are kept.
-- A browser that's killed may lose the last minute of her walk.
 - If a save fails and another tab then saves, the two walks aren't merged. This tab saves nothing more, and says so, until a reload takes it to the other's walk.
 - Tabs share one visitor. If two move her at once, the first to reach a landing is kept, and the other tab follows it.
+
+## Limits
+
+- A browser that's killed may lose the last minute of her walk.
+- A damaged save is dropped, with no notice. If it can't be read at all, every wing starts afresh, and otherwise a walk is kept up to its first bad turn.
+- The lap buttons may shift while a hint is open, so a second click can miss.
+- At a browser zoom of 400%, the drawing is tiny or gone.
 
 ## The code
 
@@ -124,7 +129,7 @@ It's all in site/src. Start with stairs.stet, which explains the illusion. Claim
 |-|-|
 | Rules | stairs, walk, wing, plans, footprints, circuits, invitations, solving, visit, retry, tally, climate, rooms, seeking, diary, words |
 | Geometry | treads, stride, shapes, masonry, towers, solid, viewing |
-| State | journey, screen, speech |
+| State | journey, presses, screen, speech |
 | Views | app, and the rest |
 
 From Stet it uses the look, icons, gestures, the zoom buttons, extra/data_table for the guest book, dialog, menus, shortcuts, toasts and tooltips. It leaves out extra/zoomable's frame, which holds a picture to its edges and takes the arrow keys, since here the drawing floats in an open sky and the arrows walk. It leaves out tabs so that the circuits and the map show together, and extra/data_table for the circuits, which are a short list of buttons with no columns to sort. The form for a room picks its tower with a plain select and not from menus, since the names need no markup.
