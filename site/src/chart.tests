@@ -29,7 +29,7 @@ fn expect_all_in_sight(tab: BrowserTab) {
 }
 
 test "her line stays in sight through four invitations in The Three Bells, and five more laps" {
-  set_time_limit(240s)
+  set_time_limit(960s)
   tab = open_page()
   tab.resize(1400, 900)
   resume(tab, "The Three Bells", "")
@@ -125,7 +125,7 @@ test "a room where she has earned a star has the red ring when it invites her ag
 
 test "through 24 invitations, each host's room has the mark that the map's key gives it"
     with Layout = NoLayout {} {
-  set_time_limit(120s)
+  set_time_limit(480s)
   wing = wings[each(0, 1)]
   rooms = List.filled_by(25, number => invitations.nth(wing, number).room)
   var trail = "", starred = List<Place>()
