@@ -1,7 +1,7 @@
 import test_tabs { BrowserTab, css, open_tab, role, wait }
 import ./helpers {
-  altimeter, is_within, let_her_arrive, open_page, open_touch_screen, resume, seek, shortest_ways,
-  sought, try_again, walk,
+  altimeter, is_within, let_her_arrive, open_page, open_window, resume, seek, shortest_ways, sought,
+  try_again, walk,
 }
 import ./plans { wings }
 
@@ -70,8 +70,7 @@ fn shows_title(tab: BrowserTab) -> Bool {
 }
 
 test "on a phone, the help opens at its beginning" {
-  tab = open_page()
-  tab.resize(375, 600)
+  tab = open_window(:mouse, 375, 600)
   tab.click("How to play")
   expect shows_title(tab)
 }
@@ -80,8 +79,7 @@ test "in a small window, every dialog opens with its title in sight" {
   set_time_limit(120s)
   (width, height) = each((320, 568), (667, 331))
   tour = shortest_ways(wings[0], 5).join("")
-  tab = open_page()
-  tab.resize(width, height)
+  tab = open_window(:mouse, width, height)
   resume(tab, wings[0].name, tour[..tour.size - 1])
   for control in [
     "See it from the side",
@@ -137,8 +135,7 @@ test "on a phone, the book and a try's buttons fit, and a try brings her into si
   set_time_limit(240s)
   (width, height) = each((320, 568), (667, 331))
   window = test_tabs.BoundingBox { x: 0.0, y: 0.0, width: F64(width), height: F64(height) }
-  tab = open_touch_screen()
-  tab.resize(width, height)
+  tab = open_window(:finger, width, height)
   resume(tab, wings[0].name, "NSNWNESWNEN")
   for _ in 0..2 { tab.tap("Zoom in") }
   tab.tap("Guest book")
@@ -198,8 +195,7 @@ test "on a phone, the form and the words for her own room fit, and come into sig
   set_time_limit(240s)
   (width, height) = each((320, 568), (667, 331))
   window = test_tabs.BoundingBox { x: 0.0, y: 0.0, width: F64(width), height: F64(height) }
-  tab = open_touch_screen()
-  tab.resize(width, height)
+  tab = open_window(:finger, width, height)
   tab.tap("Find a room")
   tab.tap("Seek it")
   for part in tab.bounding_boxes(css("dialog :is(select, input, .problem, button)")) {

@@ -2,8 +2,8 @@ import random
 import test_tabs { BoundingBox, BrowserTab, css, role, wait }
 import ./diary
 import ./helpers {
-  NoLayout, is_within, let_her_arrive, open_page, resume, seek, shortest_way, shortest_ways,
-  try_again, walk, wander,
+  NoLayout, is_within, let_her_arrive, open_page, open_window, resume, seek, shortest_way,
+  shortest_ways, try_again, walk, wander,
 }
 import ./invitations
 import ./plans { wings }
@@ -30,8 +30,7 @@ fn expect_all_in_sight(tab: BrowserTab) {
 
 test "her line stays in sight through four invitations in The Three Bells, and five more laps" {
   set_time_limit(960s)
-  tab = open_page()
-  tab.resize(1400, 900)
+  tab = open_window(:mouse, 1400, 900)
   resume(tab, "The Three Bells", "")
   for trail in ["WWNEENESWNE", "WSWNESWNESENWSENWSWW", "EENWSEENWW", "ESWNESWNESWNEE"] {
     walk(tab, trail)
@@ -58,8 +57,7 @@ test "in every wing and tall window, her line is in sight whatever is pressed" {
   set_time_limit(240s)
   number = each(0..wings.size)
   var rng = random.new(number)
-  tab = open_page()
-  tab.resize(1400, 900)
+  tab = open_window(:mouse, 1400, 900)
   resume(tab, wings[number].name, wander(wings[number], 1500, number))
   for _ in 0..14 {
     expect_all_in_sight(tab)
@@ -81,8 +79,7 @@ test "in every wing and tall window, her line is in sight whatever is pressed" {
 
 test "both ends of the map and of the circuits can be scrolled to, and the rest stays put" {
   set_time_limit(120s)
-  tab = open_page()
-  tab.resize(1400, 900)
+  tab = open_window(:mouse, 1400, 900)
   resume(tab, wings[3].name, wander(wings[3], 3000, 0))
   tab.click("Ask the way")
   fixed = css(".invitation, .chart .tower")
@@ -100,16 +97,14 @@ test "both ends of the map and of the circuits can be scrolled to, and the rest 
 }
 
 test "the news of a circuit doesn't cover the map" {
-  tab = open_page()
-  tab.resize(1400, 900)
+  tab = open_window(:mouse, 1400, 900)
   walk(tab, "NWNES")
   expect not tab.bounding_box(css(".toast")).overlaps(tab.bounding_box(css(".notebook")))
 }
 
 test "in a small window, walking doesn't scroll the page to the map" {
-  tab = open_page()
   (across, down) = each((390, 800), (1400, 600))
-  tab.resize(across, down)
+  tab = open_window(:mouse, across, down)
   resume(tab, wings[0].name, "N" + "NESW".repeat(20))
   before = tab.bounding_box(css("h1"))
   walk(tab, "N")
@@ -179,8 +174,7 @@ fn at_edge(tab: BrowserTab) -> Text {
 
 test "the invited room is named at the map's top edge, until it's scrolled to" {
   set_time_limit(240s)
-  tab = open_page()
-  tab.resize(1400, 900)
+  tab = open_window(:mouse, 1400, 900)
   expect at_edge(tab) == ""
   walk(tab, "N" + "NESW".repeat(10))
   expect tab.texts(css(".altitude")) == ["−47"] and at_edge(tab) == "top: Tea House +14"
@@ -195,8 +189,7 @@ test "the invited room is named at the map's top edge, until it's scrolled to" {
 
 test "the words at the map's edge follow the window, the wing and a try" {
   set_time_limit(120s)
-  tab = open_page()
-  tab.resize(1400, 900)
+  tab = open_window(:mouse, 1400, 900)
   resume(tab, wings[0].name, "NWNESWN" + "ESWN".repeat(6))
   expect at_edge(tab) == "bottom: Belfry +3"
   for (across, down, words) in [
@@ -216,8 +209,7 @@ test "the words at the map's edge follow the window, the wing and a try" {
 
 test "in a try with the hint open, and while she's shown the way, all stays in sight" {
   set_time_limit(120s)
-  tab = open_page()
-  tab.resize(1400, 900)
+  tab = open_window(:mouse, 1400, 900)
   resume(tab, wings[3].name, shortest_ways(wings[3], 5).join(""))
   try_again(tab, 3)
   for control in ["Ask the way", "Show me"] {
@@ -271,8 +263,7 @@ test "the blue ring goes round a room's dot, star or red ring, and leaves it the
 
 test "her line stays in sight as the map grows and shrinks, and its edge still names her host's room" {
   set_time_limit(120s)
-  tab = open_page()
-  tab.resize(1400, 900)
+  tab = open_window(:mouse, 1400, 900)
   resume(tab, wings[0].name, "NWNESWN" + "ESWN".repeat(6))
   for altitude in ["200", "-200", "3"] {
     seek(tab, "Belfry", altitude)
@@ -287,8 +278,7 @@ test "her line stays in sight as the map grows and shrinks, and its edge still n
 
 test "with a try, its hint and the directions to a far room all open, all stays in sight" {
   set_time_limit(120s)
-  tab = open_page()
-  tab.resize(1400, 900)
+  tab = open_window(:mouse, 1400, 900)
   resume(tab, wings[3].name, shortest_ways(wings[3], 5).join(""))
   if each(false, true) { tab.set_storage_full(true) }
   try_again(tab, 4)
@@ -313,8 +303,7 @@ fn whole_height(tab: BrowserTab, mark: Str) -> Text {
 test "the Attic's heights are whole, at the map's right edge" {
   set_time_limit(240s)
   (across, down) = each((1280, 720), (1400, 900), (390, 844))
-  tab = open_page()
-  tab.resize(across, down)
+  tab = open_window(:mouse, across, down)
   resume(tab, wings[3].name, "")
   for (typed, shown) in [("-120", "−120"), ("+200", "+200"), ("+40", "+40")] {
     seek(tab, "Attic", typed)

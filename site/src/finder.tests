@@ -2,8 +2,8 @@
 import test_tabs { BrowserTab, css, wait }
 import ./diary
 import ./helpers {
-  NoLayout, altimeter, count, guest_book, let_her_arrive, open_page, resume, seek, sought,
-  shortest_ways, try_again, walk,
+  NoLayout, altimeter, count, guest_book, let_her_arrive, open_page, resume, seek, shortest_ways,
+  sought, try_again, walk,
 }
 import ./plans { wings }
 import ./rooms { room_at }

@@ -1,6 +1,9 @@
+// What the tests share: opening the page, playing it and reading it back. The pointer is in
+// hands.tests.
 import random
-import test_tabs { BoundingBox, BrowserTab, becomes_true, css, open_blank_tab, open_tab, wait }
+import test_tabs { BoundingBox, BrowserTab, becomes_true, css, open_blank_tab }
 import ./diary
+import ./hands { Hand }
 import ./invitations
 import ./plans { wings }
 import ./screen { Layout }
@@ -14,17 +17,24 @@ pub NoLayout is Layout {
   fn can_be_measured(self) -> Bool { false }
 }
 
-pub fn open_page() -> BrowserTab {
-  tab = open_tab("/")
+pub fn open_page(hand: Hand = :mouse) -> BrowserTab {
+  tab = open_blank_tab()
+  if hand == :finger { tab.add_touch_screen() }
+  tab.visit("/")
   tab.set_frame_rate(10)
   tab
 }
 
-pub fn open_touch_screen() -> BrowserTab {
-  tab = open_blank_tab()
-  tab.add_touch_screen()
-  tab.visit("/")
-  tab.set_frame_rate(10)
+pub fn open_window(hand: Hand, width: Int, height: Int) -> BrowserTab {
+  tab = open_page(hand: hand)
+  tab.resize(width, height)
+  tab
+}
+
+// A still sky is quicker to draw.
+pub fn open_still_window(hand: Hand, width: Int, height: Int) -> BrowserTab {
+  tab = open_window(hand, width, height)
+  tab.set_reduced_motion(true)
   tab
 }
 
@@ -129,62 +139,3 @@ pub fn seek(tab: BrowserTab, tower: Str, altitude: Str) {
 }
 
 pub fn sought(tab: BrowserTab) -> Text { tab.texts(css(".seeking .words > *")).join(", ") }
-
-pub fn middle(box: BoundingBox) -> (F64, F64) {
-  (box.x + box.width / 2.0, box.y + box.height / 2.0)
-}
-
-pub type Hand = mouse | finger
-
-// This presses a point of the window, whatever is there.
-pub fn hold_at(tab: BrowserTab, hand: Hand, point: (F64, F64)) {
-  front = css(if tab.count(css("dialog")) > 0 { "dialog" } else { "html" })
-  box = tab.bounding_box(front)
-  if hand == :finger {
-    tab.finger_down(front, point.0 - box.x, point.1 - box.y)
-  } else {
-    tab.point_at(front, point.0 - box.x, point.1 - box.y)
-    tab.pointer_down()
-  }
-}
-
-pub fn let_go(tab: BrowserTab, hand: Hand) {
-  if hand == :finger { tab.finger_up() } else { tab.pointer_up() }
-}
-
-pub fn press_at(tab: BrowserTab, hand: Hand, point: (F64, F64)) {
-  hold_at(tab, hand, point)
-  let_go(tab, hand)
-}
-
-pub fn tap_at(tab: BrowserTab, point: (F64, F64)) { press_at(tab, :finger, point) }
-pub fn click_at(tab: BrowserTab, point: (F64, F64)) { press_at(tab, :mouse, point) }
-
-fn distance(a: (F64, F64), b: (F64, F64)) -> F64 { (a.0 - b.0).hypot(a.1 - b.1) }
-
-// Pans until a landing that she isn't on is at this point of the window.
-pub fn put_a_landing_at(tab: BrowserTab, point: (F64, F64)) {
-  stage = tab.bounding_box(css(".stage"))
-  (x, y) = (stage.width * 0.6, stage.height * 0.35)
-  for drags in 0..=10 {
-    expect drags < 10
-    her = tab.bounding_box(css(".visitor"))
-    others = tab.bounding_boxes(css(".inlay")).filter(it => not it.overlaps(her)).map(middle)
-    nearest = others.min_by(it => distance(it, point)) else panic("a wing has other landings")
-    if distance(nearest, point) < 2.0 { break }
-    tab.point_at(css(".stage"), x, y)
-    tab.pointer_down()
-
-    // A short drag would be taken for a click.
-    tab.point_at(css(".stage"), x + 30.0, y)
-    tab.point_at(
-      css(".stage"),
-      (x + point.0 - nearest.0).clamp(0.0, stage.width - 1.0),
-      (y + point.1 - nearest.1).clamp(0.0, stage.height - 1.0),
-    )
-    tab.pointer_up()
-  }
-
-  // A press that came at once might be ignored as a double press.
-  wait(1s)
-}

@@ -1,7 +1,7 @@
 // What floats over the drawing mustn't hide what she needs to see in it.
 import test_tabs { BrowserTab, css, wait }
 import ./diary
-import ./helpers { is_within, open_touch_screen, resume, walk }
+import ./helpers { is_within, open_page, open_window, resume, walk }
 import ./plans { wings }
 
 with test_tabs
@@ -12,23 +12,20 @@ fn covers(tab: BrowserTab, panels: Str, parts: Str) -> Bool {
 }
 
 test "on a phone that's held sideways, she can be seen at the Archive's door" {
-  tab = open_touch_screen()
-  tab.resize(667, 331)
+  tab = open_window(:finger, 667, 331)
   resume(tab, "The Architect's Apology", "WSWW")
   expect not covers(tab, ".instruments", ".visitor")
 }
 
 test "in The Three Bells, the altimeter leaves the whole of the gate's landing in sight" {
-  tab = open_touch_screen()
-  tab.resize(1200, 800)
+  tab = open_window(:finger, 1200, 800)
   resume(tab, "The Three Bells", "")
   expect not covers(tab, ".altimeter", ".floor:has(+ .inlay)")
 }
 
 test "when the camera is zoomed in and follows her back to the gate, she can be seen there" {
   set_time_limit(120s)
-  tab = open_touch_screen()
-  tab.resize(1200, 800)
+  tab = open_window(:finger, 1200, 800)
   resume(tab, "The Twin Courts", "NNN")
   tab.click("Zoom in")
   walk(tab, "SSS")
@@ -44,7 +41,7 @@ const windows = [
 
 test "in every wing and window, the buttons and the altimeter leave the whole plan in sight" {
   set_time_limit(240s)
-  tab = open_touch_screen()
+  tab = open_page(hand: :finger)
   resume(tab, wings[each(0..wings.size)].name, "")
   var hidden = List<Text>()
   for (width, height) in windows {
@@ -65,8 +62,7 @@ test "zoomed in, the camera leaves her in plain sight at every door and at the g
   (number, width, height, zooms) =
     each((0, 1280, 600, 2), (1, 667, 331, 1), (2, 390, 700, 2), (3, 1280, 720, 1))
   wing = wings[number]
-  tab = open_touch_screen()
-  tab.resize(width, height)
+  tab = open_window(:finger, width, height)
   resume(tab, wing.name, "")
   for _ in 0..zooms { tab.click("Zoom in") }
   var here = wing.gate

@@ -1,24 +1,15 @@
 // Double and held presses, which mustn't cost her a flight.
 import random
 import test_tabs { BrowserTab, css, role, wait }
+import ./hands { Hand, click_on, gate_box, hold_at, let_go, middle, press_at, put_a_landing_at }
 import ./helpers {
-  Hand, altimeter, click_at, count, hold_at, let_go, let_her_arrive, middle, open_page,
-  open_touch_screen, press_at, put_a_landing_at, resume, seek, walk,
+  altimeter, count, let_her_arrive, open_page, open_still_window, resume, seek, walk,
 }
 
 with test_tabs
 
 const at_the_gate = "0 = 0 up − 0 down, 0 flights taken, 7 for a star"
 const at_delphines = "+14 = 14 up − 0 down, 0 flights taken, 12 for a star"
-
-fn open_window(hand: Hand, width: Int, height: Int) -> BrowserTab {
-  tab = if hand == :finger { open_touch_screen() } else { open_page() }
-  tab.resize(width, height)
-
-  // A still sky is quicker to draw.
-  tab.set_reduced_motion(true)
-  tab
-}
 
 // The altimeter and the letter's count, once she has stopped.
 fn standing(tab: BrowserTab) -> Text {
@@ -33,38 +24,31 @@ fn press_twice(tab: BrowserTab, hand: Hand, target: Str, gap: Duration = 150ms) 
   press_at(tab, hand, point)
 }
 
-// In The Twin Courts, this is the landing east of the Tea House.
-fn click_east_landing(tab: BrowserTab) {
-  tab.point_at(css(".drawing"), 576.0, 360.0)
-  tab.pointer_down()
-  tab.pointer_up()
-}
-
 test "a double click opens the next invitation and no more, and a click a second later walks her" {
   set_time_limit(120s)
-  tab = open_window(:mouse, 1280, 720)
+  tab = open_still_window(:mouse, 1280, 720)
   walk(tab, "NWNESWN")
   press_twice(tab, :mouse, "Open the next invitation", gap: each(50ms, 300ms))
   expect standing(tab) == at_delphines
   if each(true, false) { tab.reload() }
   wait(1s)
   expect standing(tab) == at_delphines
-  click_east_landing(tab)
+  click_on(tab, :east_of_tea_house)
   expect standing(tab) == "+16 = 16 up − 0 down, 1 flight taken, 12 for a star"
 }
 
 test "a click walks her at once if Enter has closed the welcome" {
   set_time_limit(120s)
-  tab = open_window(:mouse, 1280, 720)
+  tab = open_still_window(:mouse, 1280, 720)
   walk(tab, "NWNESWN")
   tab.press("enter")
-  click_east_landing(tab)
+  click_on(tab, :east_of_tea_house)
   expect standing(tab) == "+16 = 16 up − 0 down, 1 flight taken, 12 for a star"
 }
 
 test "double clicks in the welcome begin a try and leave it, with no flights taken" {
   set_time_limit(120s)
-  tab = open_window(:mouse, 1280, 720)
+  tab = open_still_window(:mouse, 1280, 720)
   walk(tab, "NSNWNESWN")
   press_twice(tab, :mouse, "Try again")
   expect standing(tab) == at_the_gate
@@ -75,7 +59,7 @@ test "double clicks in the welcome begin a try and leave it, with no flights tak
 
 test "a double click on Cancel or on Start over leaves her at the gate" {
   set_time_limit(120s)
-  tab = open_window(:mouse, 1280, 720)
+  tab = open_still_window(:mouse, 1280, 720)
   tab.click("Find a room")
   press_twice(tab, :mouse, "Cancel")
   expect standing(tab) == at_the_gate
@@ -87,7 +71,7 @@ test "a double click on Cancel or on Start over leaves her at the gate" {
 
 test "a double tap in the list of wings leaves her at the new wing's gate" {
   set_time_limit(120s)
-  tab = open_window(:finger, 844, 390)
+  tab = open_still_window(:finger, 844, 390)
   tab.scroll_by(css("h1"), 0.0, 60.0)
   tab.tap("Wing")
   press_twice(tab, :finger, role(:option, "The Even Cloister"))
@@ -129,7 +113,7 @@ test "a double press outside a dialog or the list doesn't move her, whatever it'
   var rng = random.new(seed), slips = List<Text>()
 
   // The side view would cover the Library even in this window, so those two are never paired.
-  tab = open_window(hand, 1800, 880)
+  tab = open_still_window(hand, 1800, 880)
   for number, target in [
     "Walk west", "Step back", "Retrace all", "Go to the door", "+7: clockwise round Fig Court",
     "Start again", "Show me", "Back to my walk", css(".signboard", text: "Library"),
@@ -161,7 +145,7 @@ test "in any window, a double press on a button that goes away doesn't move her"
   (hand, width, height) =
     each((Hand.mouse, 1280, 720), (Hand.finger, 844, 390), (Hand.finger, 390, 844))
   var rng = random.new(width), slips = List<Text>()
-  tab = open_window(hand, width, height)
+  tab = open_still_window(hand, width, height)
   for opener in openers + ["Start this wing over", "Walk north", "Ask the way"] {
     var number = 0, total = 1
     while number < total {
@@ -192,7 +176,7 @@ test "in any window, a double press on a button that goes away doesn't move her"
 test "a double click that dismisses a notice doesn't walk her to the landing beneath" {
   set_time_limit(120s)
   var rng = random.new(0)
-  tab = open_window(:mouse, 1400, 900)
+  tab = open_still_window(:mouse, 1400, 900)
   walk(tab, "NWNES")
   point = middle(tab.bounding_box("Dismiss"))
   put_a_landing_at(tab, point)
@@ -202,7 +186,7 @@ test "a double click that dismisses a notice doesn't walk her to the landing ben
 test "quick presses on one button, or on two that are side by side, all count" {
   set_time_limit(120s)
   hand = each(Hand.mouse, Hand.finger)
-  tab = open_window(hand, 1280, 720)
+  tab = open_still_window(hand, 1280, 720)
   press_twice(tab, hand, "Walk north")
   (west, south) = (tab.bounding_box("Walk west"), tab.bounding_box("Walk south"))
   press_at(tab, hand, (middle(west).0, west.y + west.height - 8.0))
@@ -212,18 +196,13 @@ test "quick presses on one button, or on two that are side by side, all count" {
 
 test "a click in a dialog starts no wait if a key then closes it" {
   set_time_limit(120s)
-  tab = open_window(:mouse, 1280, 720)
+  tab = open_still_window(:mouse, 1280, 720)
   tab.click("Find a room")
   point = middle(tab.bounding_box("Seek it"))
-  click_at(tab, (point.0 - 80.0, point.1 - 40.0))
+  press_at(tab, :mouse, (point.0 - 80.0, point.1 - 40.0))
   tab.press("escape")
-  click_at(tab, (point.0 - 80.0, point.1 - 40.0))
+  press_at(tab, :mouse, (point.0 - 80.0, point.1 - 40.0))
   expect tab.is_enabled("Stop")
-}
-
-// In The Twin Courts, the gate is the lowest landing in the drawing.
-fn gate(tab: BrowserTab) -> (F64, F64) {
-  middle(tab.bounding_boxes(css(".inlay")).max_by(it => it.y) else panic("a wing has landings"))
 }
 
 fn hold_through_a_flight_north(tab: BrowserTab, hand: Hand, point: (F64, F64)) {
@@ -235,16 +214,16 @@ fn hold_through_a_flight_north(tab: BrowserTab, hand: Hand, point: (F64, F64)) {
 test "a press that's held as she reaches her host or her own room doesn't walk her on" {
   set_time_limit(240s)
   (hand, width, height) = each((Hand.mouse, 1280, 720), (Hand.finger, 390, 844))
-  tab = open_window(hand, width, height)
+  tab = open_still_window(hand, width, height)
   if each(true, false) {
     walk(tab, "NWNESW")
-    hold_through_a_flight_north(tab, hand, gate(tab))
+    hold_through_a_flight_north(tab, hand, middle(gate_box(tab)))
     expect standing(tab) == at_delphines and tab.count(css(".welcome")) == 1
   } else {
     walk(tab, "NW")
     seek(tab, "Tea House", "7")
     wait(1s)
-    hold_through_a_flight_north(tab, hand, gate(tab))
+    hold_through_a_flight_north(tab, hand, middle(gate_box(tab)))
     expect tab.is_visible("You found Lionel the hare")
     expect standing(tab) == "+7 = 7 up − 0 down, 3 flights taken, 7 for a star"
 
@@ -254,7 +233,7 @@ test "a press that's held as she reaches her host or her own room doesn't walk h
       wait(1s)
     }
 
-    press_at(tab, hand, gate(tab))
+    press_at(tab, hand, middle(gate_box(tab)))
     expect standing(tab) == "+7 = 10 up − 3 down, 6 flights taken, 7 for a star"
   }
 }
@@ -280,7 +259,7 @@ test "wherever she arrives, no press from before moves her, though the welcome m
     (Hand.mouse, Arrival.host_of_a_try, true),
   )
   var slips = List<Text>()
-  tab = open_window(hand, 1280, 880)
+  tab = open_still_window(hand, 1280, 880)
   for_tries: List<Text> = if arrival == :own_room {
     ["Start again", "Show me", "Back to my walk"]
   } else {
@@ -296,7 +275,11 @@ test "wherever she arrives, no press from before moves her, though the welcome m
     "+7: clockwise round Fig Court",
   ] + for_tries {
     key = approach(tab, arrival)
-    hold_at(tab, hand, if target == "gate" { gate(tab) } else { middle(tab.bounding_box(target)) })
+    hold_at(
+      tab,
+      hand,
+      middle(if target == "gate" { gate_box(tab) } else { tab.bounding_box(target) }),
+    )
     tab.press(key)
     let_her_arrive(tab)
     if closes_welcome { tab.press("escape") }
@@ -312,7 +295,7 @@ test "wherever she arrives, a key that's held from before does nothing until it'
   set_time_limit(240s)
   arrival = Arrival.all[each(0..3)]
   var slips = List<Text>()
-  tab = open_window(:mouse, 1280, 880)
+  tab = open_still_window(:mouse, 1280, 880)
   for held in ["z", "r", "space"] {
     key = approach(tab, arrival)
     tab.press_in("Step back", key)
@@ -332,10 +315,10 @@ test "wherever she arrives, a key that's held from before does nothing until it'
 
 test "a press that's held as another tab brings her to her host doesn't walk her on" {
   set_time_limit(120s)
-  (tab, other) = (open_window(:mouse, 1280, 720), open_page())
+  (tab, other) = (open_still_window(:mouse, 1280, 720), open_page())
   resume(tab, "The Twin Courts", "NWNESW")
   other.reload()
-  hold_at(tab, :mouse, gate(tab))
+  hold_at(tab, :mouse, middle(gate_box(tab)))
   walk(other, "N")
   let_go(tab, :mouse)
   expect standing(tab) == at_delphines
@@ -343,8 +326,8 @@ test "a press that's held as another tab brings her to her host doesn't walk her
 
 test "a press that's held as she passes other landings and doors still walks her" {
   set_time_limit(120s)
-  tab = open_window(:mouse, 1280, 720)
+  tab = open_still_window(:mouse, 1280, 720)
   walk(tab, "NW")
-  hold_through_a_flight_north(tab, :mouse, gate(tab))
+  hold_through_a_flight_north(tab, :mouse, middle(gate_box(tab)))
   expect standing(tab) == "+7 = 10 up − 3 down, 6 flights taken, 7 for a star"
 }

@@ -3,7 +3,7 @@ import random
 import test_tabs { BoundingBox, BrowserTab, css, wait }
 import ./diary { Diary }
 import ./helpers {
-  NoLayout, altimeter, count, is_within, open_page, resume, try_again, walk, wander,
+  NoLayout, altimeter, count, is_within, open_page, open_window, resume, try_again, walk, wander,
 }
 import ./plans { wings }
 import ./screen { Layout }
@@ -243,8 +243,7 @@ test "a tab that can't save without erasing another's walk says so, until it's r
 test "the line that says so is in sight by the invitation, and goes when a save succeeds" {
   set_time_limit(120s)
   (width, height) = each((1280, 720), (390, 844))
-  tab = open_page()
-  tab.resize(width, height)
+  tab = open_window(:mouse, width, height)
   tab.set_storage_full(true)
   walk(tab, "NW")
   tab.click("Dismiss")

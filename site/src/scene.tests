@@ -1,37 +1,32 @@
 import random
-import test_tabs { BoundingBox, BrowserTab, css, wait }
+import test_tabs { BrowserTab, css, wait }
 import ./diary
-import ./helpers { altimeter, count, is_within, let_her_arrive, middle, open_page, resume, walk }
+import ./hands { click_on, gate_box, middle, point_to, press_at }
+import ./helpers { altimeter, count, is_within, let_her_arrive, open_page, resume, walk }
 import ./plans { wings }
 
 with test_tabs
 
-fn click_at(tab: BrowserTab, x: F64, y: F64) {
-  tab.point_at(css(".drawing"), x, y)
-  tab.pointer_down()
-  tab.pointer_up()
-}
-
 fn drag_by(tab: BrowserTab, across: F64) {
-  tab.point_at(css(".drawing"), 36.0, 672.0)
+  point_to(tab, :north_of_gate)
   tab.pointer_down()
-  tab.point_at(css(".drawing"), 36.0 + across, 672.0)
+  point_to(tab, :north_of_gate, across: across)
   tab.pointer_up()
 }
 
 test "clicking a tower walks to its door, and clicking the sky does nothing" {
   tab = open_page()
-  click_at(tab, 400.0, -500.0)
+  click_on(tab, :sky)
   expect tab.is_disabled("Stop")
-  click_at(tab, 1008.0, -450.0)
+  click_on(tab, :belfry)
   let_her_arrive(tab)
   expect altimeter(tab) == "+6 = 7 up − 1 down"
 }
 
 test "a second click changes her mind at the next landing" {
   tab = open_page()
-  click_at(tab, 1008.0, -450.0)
-  click_at(tab, -252.0, 1008.0)
+  click_on(tab, :belfry)
+  click_on(tab, :gate)
   let_her_arrive(tab)
   expect altimeter(tab) == "0 = 3 up − 3 down"
 }
@@ -40,7 +35,7 @@ test "a drag pans without walking, and a click then finds the landing where it n
   tab = open_page()
   drag_by(tab, 500.0)
   expect tab.is_disabled("Stop")
-  click_at(tab, 536.0, 672.0)
+  click_on(tab, :north_of_gate, across: 500.0)
   let_her_arrive(tab)
   expect altimeter(tab) == "+3 = 3 up − 0 down"
 }
@@ -68,7 +63,7 @@ test "pointing at a landing shows the way there from where she is" {
   tab = open_page()
   walk(tab, "N")
   expect tab.attribute(css(".planned"), "d") == ""
-  tab.point_at(css(".drawing"), -252.0, 1008.0)
+  point_to(tab, :gate)
   expect tab.attribute(css(".planned"), "d") == tab.attribute(css(".thread"), "d")
 }
 
@@ -117,11 +112,6 @@ test "another wing is shown whole, however the last was zoomed" {
   expect tab.attribute(css(".camera"), "transform") == "translate(0 0) scale(1.000)"
 }
 
-// In The Twin Courts, that's the gate.
-fn lowest(landings: [BoundingBox]) -> BoundingBox {
-  landings.max_by(it => it.y) else panic("a wing has landings")
-}
-
 test "walking while zoomed in, in a window with no room for the drawing, doesn't spoil it" {
   set_time_limit(120s)
   tab = open_page()
@@ -133,7 +123,7 @@ test "walking while zoomed in, in a window with no room for the drawing, doesn't
   wait(1s)
   before = tab.bounding_boxes(css(".inlay"))
   expect (tab.attribute(css(".camera"), "transform") else "").ends_with("scale(2.000)")
-  expect is_within(lowest(before), tab.bounding_box(css(".stage")))
+  expect is_within(gate_box(tab), tab.bounding_box(css(".stage")))
 
   tab.point_at(css(".stage"), 600.0, 400.0)
   tab.pointer_down()
@@ -142,7 +132,7 @@ test "walking while zoomed in, in a window with no room for the drawing, doesn't
   after = tab.bounding_boxes(css(".inlay"))
   expect (after[0].x - before[0].x - 50.0).abs() < 1.0
 
-  helpers.click_at(tab, middle(lowest(after)))
+  press_at(tab, :mouse, middle(gate_box(tab)))
   let_her_arrive(tab)
   expect altimeter(tab) == "0 = 5 up − 5 down" and count(tab) == "4 flights taken, 7 for a star"
 }

@@ -1,8 +1,8 @@
 import random
-import test_tabs { BoundingBox, BrowserTab, css, open_blank_tab }
+import test_tabs { BoundingBox, BrowserTab, css }
 import ./circuits { Circuit }
 import ./diary
-import ./helpers { is_within, open_page, open_touch_screen, resume }
+import ./helpers { is_within, open_page, open_window, resume }
 import ./invitations
 import ./masonry
 import ./plans { wings }
@@ -11,8 +11,7 @@ import ./stairs { retraced }
 with test_tabs
 
 test "on a phone, the red sign in the largest wing can be read, and all nine are whole and apart" {
-  tab = open_page()
-  tab.resize(390, 800)
+  tab = open_window(:mouse, 390, 800)
   resume(tab, "The Architect's Apology", "")
   expect tab.bounding_box(css(".wanted text", text: "Studio +17")).height >= 11.0
   signs = tab.bounding_boxes(css(".signboard, .medallion"))
@@ -101,9 +100,7 @@ test "beside the notebook, the largest wing's nine signs can be read, and are wh
 test "on phones, every wing's signs can be read and cover nothing, whichever tower invites her" {
   set_time_limit(120s)
   wing = wings[each(0..wings.size)]
-  tab = open_blank_tab()
-  tab.add_touch_screen()
-  tab.visit("/")
+  tab = open_page(hand: :finger)
   var route = wing.courtyards.flat_map(
     it => circuits.round_trip(wing, Circuit { name: "", lap: it.lap() }, :clockwise, wing.gate)
   )
@@ -142,7 +139,7 @@ test "in windows of every shape, every wing's signs can be read, and are whole a
   wing = wings[number]
   var rng = random.new(number), windows = widths.flat_map(width => heights.map(it => (width, it)))
   for _ in 0..24 { windows.push((320 + rng.below(1700), 320 + rng.below(900))) }
-  tab = open_touch_screen()
+  tab = open_page(hand: :finger)
   tab.set_reduced_motion(true)
   resume(tab, wing.name, "")
   for (width, height) in windows {

@@ -1,8 +1,8 @@
 // Closing what a resident says and the first tip, and pressing on whatever lies over the drawing.
 import test_tabs { BrowserTab, css, wait }
+import ./hands { Hand, middle, press_at, put_a_landing_at }
 import ./helpers {
-  altimeter, click_at, let_her_arrive, middle, open_page, open_touch_screen, put_a_landing_at,
-  resume, tap_at, walk,
+  altimeter, let_her_arrive, open_page, open_still_window, open_window, resume, walk,
 }
 
 with test_tabs
@@ -13,11 +13,10 @@ fn speakers(tab: BrowserTab) -> List<Text> { tab.texts(css(".doorstep .eyebrow")
 
 test "a tap on Lionel's speech closes it, and doesn't cost her the star" {
   set_time_limit(120s)
-  tab = open_touch_screen()
-  tab.resize(667, 331)
+  tab = open_window(:finger, 667, 331)
   walk(tab, "NWN")
   expect speakers(tab) == [lionel]
-  tap_at(tab, middle(tab.bounding_box(css(".doorstep"))))
+  press_at(tab, :finger, middle(tab.bounding_box(css(".doorstep"))))
   let_her_arrive(tab)
   expect altimeter(tab) == "+7 = 7 up − 0 down"
   expect speakers(tab) == []
@@ -28,8 +27,7 @@ test "a tap on Lionel's speech closes it, and doesn't cost her the star" {
 
 test "Escape or its button closes the speech until she next stops, and the arrows still walk" {
   set_time_limit(120s)
-  tab = open_page()
-  tab.resize(1400, 900)
+  tab = open_window(:mouse, 1400, 900)
   walk(tab, "NWN")
   tab.press("escape")
   expect speakers(tab) == []
@@ -64,9 +62,8 @@ test "Escape on the way to a door closes nothing, and a reload brings back a clo
 
 test "a tap closes the first tip, and a tap on the altimeter doesn't reach the landing behind it" {
   set_time_limit(120s)
-  tab = open_touch_screen()
-  tab.resize(390, 664)
-  tap_at(tab, middle(tab.bounding_box(css(".first-tip"))))
+  tab = open_window(:finger, 390, 664)
+  press_at(tab, :finger, middle(tab.bounding_box(css(".first-tip"))))
   expect tab.is_disabled("Stop") and altimeter(tab) == "0 = 0 up − 0 down"
   expect tab.count(css(".first-tip")) == 0
 
@@ -74,18 +71,15 @@ test "a tap closes the first tip, and a tap on the altimeter doesn't reach the l
   box = tab.bounding_box(css(".altimeter"))
   point = (box.x + box.width - 10.0, box.y + 10.0)
   put_a_landing_at(tab, point)
-  tap_at(tab, point)
+  press_at(tab, :finger, point)
   expect tab.is_disabled("Stop") and altimeter(tab) == "0 = 0 up − 0 down"
 }
 
 test "no tap or click on a panel moves her, at its middle or its edges, whatever is behind it" {
   set_time_limit(240s)
-  (width, height, is_touch) = each((667, 331, true), (375, 553, true), (1400, 900, false))
-  tab = if is_touch { open_touch_screen() } else { open_page() }
-  tab.resize(width, height)
-
-  // A still sky is quicker to draw.
-  tab.set_reduced_motion(true)
+  (hand, width, height) =
+    each((Hand.finger, 667, 331), (Hand.finger, 375, 553), (Hand.mouse, 1400, 900))
+  tab = open_still_window(hand, width, height)
   panels = css(".instruments > :not(.controls), .speech > *")
   var slips = List<Text>()
   for trail in ["", "NWN"] {
@@ -101,7 +95,7 @@ test "no tap or click on a panel moves her, at its middle or its edges, whatever
         resume(tab, "The Twin Courts", trail)
         tab.click("Zoom in")
         put_a_landing_at(tab, point)
-        if is_touch { tap_at(tab, point) } else { click_at(tab, point) }
+        press_at(tab, hand, point)
         let_her_arrive(tab)
         if altimeter(tab) != reading or tab.stored(:local, "diary") != saved {
           slips.push("{point.0.round()}, {point.1.round()} after \"{trail}\"")
@@ -175,16 +169,15 @@ test "each tab closes its own speech, and has it again when the other walks her 
 
 test "a double tap on Lionel's speech only closes it, and a tap a second later walks her" {
   set_time_limit(120s)
-  tab = open_touch_screen()
-  tab.resize(667, 331)
+  tab = open_window(:finger, 667, 331)
   walk(tab, "NWN")
   point = middle(tab.bounding_box(css(".doorstep")))
-  tap_at(tab, point)
+  press_at(tab, :finger, point)
   wait(250ms)
-  tap_at(tab, point)
+  press_at(tab, :finger, point)
   expect speakers(tab) == [] and tab.is_disabled("Stop") and altimeter(tab) == "+7 = 7 up − 0 down"
   wait(1s)
-  tap_at(tab, point)
+  press_at(tab, :finger, point)
   let_her_arrive(tab)
   expect tab.texts(css(".altitude")) == ["+11"]
 }
@@ -201,9 +194,7 @@ test "the drawing ignores a press only for half a second, where a click has clos
     ("NWN", "enter", 100ms, "panel", true),
     ("NWN", "escape", 100ms, "panel", true),
   )
-  tab = open_page()
-  tab.resize(1400, 900)
-  tab.set_reduced_motion(true)
+  tab = open_still_window(:mouse, 1400, 900)
   resume(tab, "The Twin Courts", trail)
   (panel, button) = (tab.bounding_box(css(".speech > *")), tab.bounding_box(css(".speech .close")))
   on_button = (middle(button).0, button.y + 4.0)
@@ -215,21 +206,20 @@ test "the drawing ignores a press only for half a second, where a click has clos
 
   put_a_landing_at(tab, point)
   match first {
-    "panel" => click_at(tab, (panel.x + 10.0, panel.y + 10.0))
-    "button" => click_at(tab, on_button)
+    "panel" => press_at(tab, :mouse, (panel.x + 10.0, panel.y + 10.0))
+    "button" => press_at(tab, :mouse, on_button)
     else => tab.press_in(css(".speech .close"), first)
   }
 
   expect tab.count(css(".speech > *")) == 0
   wait(delay)
-  click_at(tab, point)
+  press_at(tab, :mouse, point)
   expect tab.is_enabled("Stop") == does_walk
 }
 
 test "a double tap that chooses a room doesn't walk her to a landing behind the form" {
   set_time_limit(120s)
-  tab = open_touch_screen()
-  tab.resize(1400, 900)
+  tab = open_window(:finger, 1400, 900)
   tab.tap("Find a room")
   point = middle(tab.bounding_box("Seek it"))
   tab.press("escape")
@@ -238,9 +228,9 @@ test "a double tap that chooses a room doesn't walk her to a landing behind the 
   tab.type("Altitude", "40")
   tab.tap("Seek it")
   wait(250ms)
-  tap_at(tab, point)
+  press_at(tab, :finger, point)
   expect tab.is_visible("Seeking Tea House +40") and tab.is_disabled("Stop")
   wait(1s)
-  tap_at(tab, point)
+  press_at(tab, :finger, point)
   expect tab.is_enabled("Stop")
 }

@@ -1,5 +1,6 @@
 // Second tries, as the page shows them.
 import test_tabs { BrowserTab, css, wait }
+import ./hands { click_on, point_to }
 import ./helpers {
   NoLayout, altimeter, count, guest_book, let_her_arrive, open_page, resume, shortest_ways,
   try_again, walk, wings_stars,
@@ -228,13 +229,6 @@ test "two tabs that try and steer at once end up with one visitor, and her own w
   for tab in [first, second] { expect_own_walk(tab) }
 }
 
-// The middle of the landing north of the gate.
-fn click_a_landing(tab: BrowserTab) {
-  tab.point_at(css(".drawing"), 36.0, 672.0)
-  tab.pointer_down()
-  tab.pointer_up()
-}
-
 test "a way that she's shown earns nothing, and walking it by hand earns the star" {
   set_time_limit(120s)
   tab = open_page()
@@ -249,7 +243,7 @@ test "a way that she's shown earns nothing, and walking it by hand earns the sta
   expect ["+12", "+14", "+7"].map(it => has_room(tab, "Tea House {it}")) == [true, true, false]
 
   for key in ["down", "z", "r"] { tab.press(key) }
-  click_a_landing(tab)
+  click_on(tab, :north_of_gate)
   expect tab.is_disabled("Stop") and altimeter(tab) == "+14 = 14 up − 0 down"
   expect tab.count(css(".controls button:enabled, .circuit button:enabled")) == 0
 
@@ -257,7 +251,7 @@ test "a way that she's shown earns nothing, and walking it by hand earns the sta
   expect altimeter(tab) == "0 = 0 up − 0 down" and asked(tab) == trying_first
   expect count(tab) == "0 flights taken, 7 for a star"
   expect not tab.has_text(css(".invitation"), "only for watching")
-  click_a_landing(tab)
+  click_on(tab, :north_of_gate)
   walk(tab, "WNESWN")
   expect tab.texts(css(".score")) == ["★ You took 7 flights, and there's no shorter way."]
   expect has_room(tab, "Tea House +7")
@@ -284,7 +278,7 @@ test "only Stop changes a way that she's shown, and another tab has her at the t
   tab.click("Show me")
   expect tab.is_disabled("Show me") and tab.is_disabled("Go to the door")
   for key in ["right", "z", "r"] { tab.press(key) }
-  click_a_landing(tab)
+  click_on(tab, :north_of_gate)
   let_her_arrive(tab)
   expect altimeter(tab) == "+14 = 14 up − 0 down" and has_room(tab, "Tea House 0")
   expect altimeter(other) == "0 = 0 up − 0 down" and asked(other) == trying_first
@@ -307,7 +301,7 @@ test "a press that's held while she finishes a try doesn't walk her on behind it
   try_again(tab, 1)
   walk(tab, "NWNESW")
   tab.press("up")
-  tab.point_at(css(".drawing"), 36.0, 672.0)
+  point_to(tab, :north_of_gate)
   tab.pointer_down()
   let_her_arrive(tab)
   tab.pointer_up()

@@ -1,5 +1,6 @@
 import test_tabs { BoundingBox, BrowserTab, css, role }
-import ./helpers { is_within, open_page, open_touch_screen, resume }
+import ./hands { Hand }
+import ./helpers { is_within, open_page, open_window, resume }
 import ./plans { wings }
 
 with test_tabs
@@ -18,8 +19,7 @@ fn expect_name_fits(tab: BrowserTab) {
 test "on a phone and a tablet, each wing's name stays inside the picker, and the list has it whole" {
   set_time_limit(120s)
   (width, height) = each((320, 568), (1024, 768))
-  tab = open_touch_screen()
-  tab.resize(width, height)
+  tab = open_window(:finger, width, height)
   for wing in wings {
     tab.click("Wing")
     expect tab.has_text(role(:option, wing.name), wing.name)
@@ -33,7 +33,7 @@ test "on a phone and a tablet, each wing's name stays inside the picker, and the
 
 test "in every wing and window, no button's words spill out, and the name is clear of the arrow" {
   set_time_limit(240s)
-  tab = if each(true, false) { open_touch_screen() } else { open_page() }
+  tab = open_page(hand: each(Hand.finger, Hand.mouse))
   tab.set_reduced_motion(true)
   for wing in wings {
     resume(tab, wing.name, "")
