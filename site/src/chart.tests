@@ -2,8 +2,8 @@ import random
 import test_tabs { BoundingBox, BrowserTab, css, role, wait }
 import ./diary
 import ./helpers {
-  NoLayout, is_within, let_her_arrive, open_page, open_window, resume, seek, shortest_way,
-  shortest_ways, try_again, walk, wander,
+  NoLayout, change_wing, is_within, let_her_arrive, open_page, open_window, resume, seek,
+  shortest_way, shortest_ways, try_again, walk, wander,
 }
 import ./invitations
 import ./plans { wings }
@@ -203,7 +203,7 @@ test "the words at the map's edge follow the window, the wing and a try" {
   try_again(tab, 1)
   tab.scroll_by(css(".chart"), 0.0, -1000.0)
   expect at_edge(tab) == "bottom: Tea House +14"
-  for control in ["Wing", "The Even Cloister"] { tab.click(control) }
+  change_wing(tab, "The Even Cloister")
   expect at_edge(tab) == ""
 }
 

@@ -2,8 +2,8 @@
 import test_tabs { BrowserTab, css, wait }
 import ./diary
 import ./helpers {
-  NoLayout, altimeter, count, guest_book, let_her_arrive, open_page, resume, seek, shortest_ways,
-  sought, try_again, walk,
+  NoLayout, altimeter, change_wing, count, guest_book, let_her_arrive, open_page, resume, seek,
+  shortest_ways, sought, start_over, try_again, walk,
 }
 import ./plans { wings }
 import ./rooms { room_at }
@@ -78,18 +78,20 @@ test "a reload, a change of wing or starting over forgets her room, here or in a
 
   // She has no walk to lose yet.
   seek(tab, "Carillon", "40")
-  for control in ["Start this wing over", "Start over"] { tab.click(control) }
+  start_over(tab)
   expect sought(tab) == ""
 
   for presser in [tab, other] {
-    for controls in [
-      ["Wing", "The Twin Courts", "Wing", "The Three Bells"][..],
-      ["Start this wing over", "Start over"][..],
-    ] {
+    for starts_over in [false, true] {
       seek(tab, "Carillon", "40")
       walk(other, "N")
       expect sought(tab).starts_with("Seeking Carillon +40") and sought(other) == ""
-      for control in controls { presser.click(control) }
+      if starts_over {
+        start_over(presser)
+      } else {
+        for wing in ["The Twin Courts", "The Three Bells"] { change_wing(presser, wing) }
+      }
+
       expect sought(tab) == ""
     }
   }
@@ -101,7 +103,8 @@ test "her room stays chosen as she begins and leaves a try, and picks the wing t
   seek(tab, "Library", "0")
   try_again(tab, 1)
   expect sought(tab) == "Seeking Library 0, level with you"
-  for control in ["Back to my walk", "Wing", "The Twin Courts"] { tab.click(control) }
+  tab.click("Back to my walk")
+  change_wing(tab, "The Twin Courts")
   expect sought(tab) == "Seeking Library 0, 20 steps below you"
 }
 
@@ -109,7 +112,7 @@ test "the form closes if another tab takes her to another wing, and then lists t
   (tab, other) = (open_page(), open_page())
   tab.click("Find a room")
   expect tab.texts(css("option")) == ["Tea House", "Belfry", "Library"]
-  for control in ["Wing", "The Architect's Apology"] { other.click(control) }
+  change_wing(other, "The Architect's Apology")
   expect tab.count(css("dialog")) == 0
   tab.click("Find a room")
   expect tab.texts(css("option")) == ["Studio", "Archive", "Lookout", "Attic"]

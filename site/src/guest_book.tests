@@ -1,5 +1,7 @@
 import test_tabs { css }
-import ./helpers { NoLayout, guest_book, open_page, resume, shortest_ways, walk, wings_stars }
+import ./helpers {
+  NoLayout, change_wing, guest_book, open_page, resume, shortest_ways, walk, wings_stars,
+}
 import ./plans { wings }
 import ./screen { Layout }
 
@@ -20,8 +22,7 @@ test "each wing has its own book, oldest first, and the list has the stars of th
   resume(tab, wings[0].name, "NSNWNESWN" + "SENESWNESWNN")
   expect guest_book(tab)
     == ["1, Delphine the heron, Tea House +14, 9, 7, ", "2, Ferris the hare, Belfry +3, 12, 12, ★"]
-  tab.click("Wing")
-  tab.click("The Even Cloister")
+  change_wing(tab, "The Even Cloister")
   expect guest_book(tab) == [] and wings_stars(tab) == ["★ 1 of 2", "", "", ""]
 }
 

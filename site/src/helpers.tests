@@ -1,7 +1,7 @@
 // What the tests share: opening the page, playing it and reading it back. The pointer is in
 // hands.tests.
 import random
-import test_tabs { BoundingBox, BrowserTab, becomes_true, css, open_blank_tab }
+import test_tabs { BoundingBox, BrowserTab, becomes_true, css, open_blank_tab, role }
 import ./diary
 import ./hands { Hand }
 import ./invitations
@@ -71,6 +71,16 @@ pub fn guest_book(tab: BrowserTab) -> List<Text> {
 pub fn try_again(tab: BrowserTab, number: Int) {
   tab.click("Guest book")
   tab.click("Try again: invitation {number}")
+}
+
+pub fn change_wing(tab: BrowserTab, wing: Str) {
+  tab.click("Wing")
+  tab.click(role(:option, wing))
+}
+
+pub fn start_over(tab: BrowserTab) {
+  tab.click("Start this wing over")
+  tab.click("Start over")
 }
 
 // What the list says beside each wing's name.

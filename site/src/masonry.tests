@@ -1,6 +1,6 @@
 // These read the shapes back from their paths, and ask which one is painted last at a point.
-import test_tabs { css, role }
-import ./helpers { open_page }
+import test_tabs { css }
+import ./helpers { change_wing, open_page }
 import ./plans { wings }
 import ./shapes { Paint }
 
@@ -136,8 +136,7 @@ test "the page paints just those shapes, in that order" with test_tabs {
   set_time_limit(120s)
   wing = wings[each(0..wings.size)]
   tab = open_page()
-  tab.click("Wing")
-  tab.click(role(:option, wing.name))
+  change_wing(tab, wing.name)
   stones = draw(wing)
   expect tab.count(css(".building path")) == stones.size
   for i, shape in stones {

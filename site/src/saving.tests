@@ -3,7 +3,8 @@ import random
 import test_tabs { BoundingBox, BrowserTab, css, wait }
 import ./diary { Diary }
 import ./helpers {
-  NoLayout, altimeter, count, is_within, open_page, open_window, resume, try_again, walk, wander,
+  NoLayout, altimeter, change_wing, count, is_within, open_page, open_window, resume, start_over,
+  try_again, walk, wander,
 }
 import ./plans { wings }
 import ./screen { Layout }
@@ -24,13 +25,11 @@ test "each wing has its own walk, even if she leaves in the middle of a flight" 
   walk(tab, "N")
   tab.press("left")
   wait(300ms)
-  tab.click("Wing")
-  tab.click("The Even Cloister")
+  change_wing(tab, "The Even Cloister")
   wait(2s)
   expect altimeter(tab) == "0 = 0 up − 0 down"
   expect tab.texts(css(".medallion .name")) == ["Lime", "Echo", "Yew"]
-  tab.click("Wing")
-  tab.click("The Twin Courts")
+  change_wing(tab, "The Twin Courts")
   expect altimeter(tab) == "+3 = 3 up − 0 down" and tab.is_focused(css(".stage"))
   tab.press("left")
   expect tab.attribute(css(".visitor"), "transform") == "translate(36 672)"
@@ -42,8 +41,7 @@ test "starting over asks first" {
   tab.click("Start this wing over")
   tab.click("Cancel")
   expect altimeter(tab) == "+10 = 10 up − 0 down"
-  tab.click("Start this wing over")
-  tab.click("Start over")
+  start_over(tab)
   expect altimeter(tab) == "0 = 0 up − 0 down"
   tab.reload()
   expect altimeter(tab) == "0 = 0 up − 0 down" and tab.count(css(".circuit")) == 0
@@ -128,22 +126,18 @@ test "a diary that can't be read starts her at the gate" {
 test "starting one wing over keeps the others" {
   tab = open_page()
   walk(tab, "N")
-  tab.click("Wing")
-  tab.click("The Even Cloister")
+  change_wing(tab, "The Even Cloister")
   walk(tab, "W")
-  tab.click("Start this wing over")
-  tab.click("Start over")
+  start_over(tab)
   expect altimeter(tab) == "0 = 0 up − 0 down"
-  tab.click("Wing")
-  tab.click("The Twin Courts")
+  change_wing(tab, "The Twin Courts")
   expect altimeter(tab) == "+3 = 3 up − 0 down"
 }
 
 test "a yes to starting over erases nothing if another tab has taken her to another wing" {
   (first, second) = (open_page(), open_page())
   first.click("Start this wing over")
-  second.click("Wing")
-  second.click("The Even Cloister")
+  change_wing(second, "The Even Cloister")
   walk(second, "W")
   first.click("Start over")
   expect altimeter(first) == "+2 = 2 up − 0 down" and altimeter(second) == altimeter(first)
@@ -153,12 +147,10 @@ test "she can walk and change wings while the storage is full, and it's saved on
   tab = open_page()
   tab.set_storage_full(true)
   walk(tab, "NW")
-  tab.click("Wing")
-  tab.click("The Even Cloister")
+  change_wing(tab, "The Even Cloister")
   expect tab.texts(css(".wanted")) == ["Dovecote −12"]
   tab.set_storage_full(false)
-  tab.click("Wing")
-  tab.click("The Twin Courts")
+  change_wing(tab, "The Twin Courts")
   tab.reload()
   expect altimeter(tab) == "+5 = 5 up − 0 down"
 }
@@ -184,8 +176,8 @@ type Change = flight | other_wing | fresh_start
 fn make(tab: BrowserTab, change: Change) {
   match change {
     :flight => walk(tab, "E")
-    :other_wing => for control in ["Wing", "The Even Cloister"] { tab.click(control) }
-    :fresh_start => for control in ["Start this wing over", "Start over"] { tab.click(control) }
+    :other_wing => change_wing(tab, "The Even Cloister")
+    :fresh_start => start_over(tab)
   }
 }
 
@@ -268,7 +260,7 @@ fn play_a_little(tab: BrowserTab, edit rng: random.Rng) {
     0 => make(tab, :fresh_start)
     1 => {
       is_in_first = tab.has_text(css(".wing-name"), wings[0].name)
-      for control in ["Wing", wings[if is_in_first { 1 } else { 0 }].name] { tab.click(control) }
+      change_wing(tab, wings[if is_in_first { 1 } else { 0 }].name)
     }
     2 | 3 if tab.count(css(".try-buttons")) > 0 => tab.click("Back to my walk")
     2 | 3 if tab.count(css(".mark.met")) > 0 => try_again(tab, 1)

@@ -2,7 +2,9 @@ import random
 import test_tabs { BrowserTab, css, wait }
 import ./diary
 import ./hands { click_on, gate_box, middle, point_to, press_at }
-import ./helpers { altimeter, count, is_within, let_her_arrive, open_page, resume, walk }
+import ./helpers {
+  altimeter, change_wing, count, is_within, let_her_arrive, open_page, resume, walk,
+}
 import ./plans { wings }
 
 with test_tabs
@@ -107,8 +109,7 @@ test "at the closest zoom, the keyboard can bring every landing into the middle 
 test "another wing is shown whole, however the last was zoomed" {
   tab = open_page()
   tab.click("Zoom in")
-  tab.click("Wing")
-  tab.click("The Even Cloister")
+  change_wing(tab, "The Even Cloister")
   expect tab.attribute(css(".camera"), "transform") == "translate(0 0) scale(1.000)"
 }
 

@@ -2,7 +2,8 @@
 import test_tabs { BrowserTab, css, wait }
 import ./hands { Hand, middle, press_at, put_a_landing_at }
 import ./helpers {
-  altimeter, let_her_arrive, open_page, open_still_window, open_window, resume, walk,
+  altimeter, change_wing, let_her_arrive, open_page, open_still_window, open_window, resume,
+  start_over, walk,
 }
 
 with test_tabs
@@ -115,11 +116,9 @@ test "a closed tip stays closed in another wing and after starting over, until a
   tab.click("Close the tip")
   walk(tab, "N")
   expect altimeter(tab) == "+3 = 3 up − 0 down"
-  tab.click("Start this wing over")
-  tab.click("Start over")
+  start_over(tab)
   expect tab.count(css(".first-tip")) == 0
-  tab.click("Wing")
-  tab.click("The Even Cloister")
+  change_wing(tab, "The Even Cloister")
   expect tab.count(css(".first-tip")) == 0
   tab.reload()
   expect tab.count(css(".first-tip")) == 1
@@ -131,8 +130,7 @@ test "closing a speech doesn't close the tip that a new wing would show" {
   tab.press("escape")
   walk(tab, "N")
   tab.press("escape")
-  tab.click("Wing")
-  tab.click("The Even Cloister")
+  change_wing(tab, "The Even Cloister")
   expect tab.count(css(".first-tip")) == 1
 }
 

@@ -2,8 +2,8 @@
 import test_tabs { BrowserTab, css, wait }
 import ./hands { click_on, point_to }
 import ./helpers {
-  NoLayout, altimeter, count, guest_book, let_her_arrive, open_page, resume, shortest_ways,
-  try_again, walk, wings_stars,
+  NoLayout, altimeter, change_wing, count, guest_book, let_her_arrive, open_page, resume,
+  shortest_ways, start_over, try_again, walk, wings_stars,
 }
 import ./plans { wings }
 import ./screen { Layout }
@@ -122,12 +122,10 @@ test "another tab follows a try, which survives a change of wing until the wing 
       expect count(tab) == "2 flights taken, 7 for a star"
     }
 
-    for control in ["Wing", "The Even Cloister", "Wing", "The Twin Courts"] {
-      tabs[0].click(control)
-    }
+    for wing in ["The Even Cloister", "The Twin Courts"] { change_wing(tabs[0], wing) }
   }
 
-  for control in ["Start this wing over", "Start over"] { tabs[0].click(control) }
+  start_over(tabs[0])
   for tab in tabs {
     expect altimeter(tab) == "0 = 0 up − 0 down" and guest_book(tab) == []
     expect asked(tab) == "Tea House +14, Invitation 1 of 5, Tea House, +14, +14"
@@ -148,7 +146,7 @@ test "starting over erases a star that a try earned, even if she then walks as s
   try_again(tab, 1)
   walk(tab, "NWNESWN")
   tab.press("escape")
-  for control in ["Start this wing over", "Start over"] { tab.click(control) }
+  start_over(tab)
   walk(tab, "NSNWNESWN")
   tab.reload()
   expect guest_book(tab) == ["1, Delphine the heron, Tea House +14, 9, 7, "]
@@ -319,10 +317,7 @@ test "another tab can take her away from under a welcome or the guest book" {
     for control in ["Open the next invitation", "Guest book"] { tab.click(control) }
   }
 
-  for control in each(["Start this wing over", "Start over"], ["Wing", "The Even Cloister"]) {
-    other.click(control)
-  }
-
+  if each(true, false) { start_over(other) } else { change_wing(other, "The Even Cloister") }
   expect tab.count(css(".welcome, .guest-book td button")) == 0
   expect altimeter(tab) == "0 = 0 up − 0 down"
 }

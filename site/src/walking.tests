@@ -1,5 +1,5 @@
-import test_tabs { css, role, wait }
-import ./helpers { NoLayout, altimeter, let_her_arrive, open_page, walk }
+import test_tabs { css, wait }
+import ./helpers { NoLayout, altimeter, change_wing, let_her_arrive, open_page, walk }
 import ./screen { Layout }
 
 with test_tabs, Layout = NoLayout {}
@@ -117,8 +117,7 @@ test "choosing the wing that she's in doesn't snatch her back from the middle of
   tab.press("up")
   tab.press("left")
   wait(300ms)
-  tab.click("Wing")
-  tab.click(role(:option, "The Twin Courts"))
+  change_wing(tab, "The Twin Courts")
   let_her_arrive(tab)
   expect altimeter(tab) == "+5 = 5 up − 0 down"
 }
