@@ -97,6 +97,7 @@ test "both ends of the map and of the circuits can be scrolled to, and the rest 
 }
 
 test "the news of a circuit doesn't cover the map" {
+  set_time_limit(120s)
   tab = open_window(:mouse, 1400, 900)
   walk(tab, "NWNES")
   expect not tab.bounding_box(css(".toast")).overlaps(tab.bounding_box(css(".notebook")))

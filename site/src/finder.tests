@@ -2,12 +2,13 @@
 import test_tabs { BrowserTab, css, wait }
 import ./diary
 import ./helpers {
-  NoLayout, altimeter, change_wing, count, guest_book, let_her_arrive, open_page, resume, seek,
-  shortest_ways, sought, start_over, try_again, walk,
+  NoLayout, altimeter, change_wing, count, found_notices, guest_book, is_within, let_her_arrive,
+  open_page, open_window, press_by_keys, resume, seek, shortest_ways, sought, start_over, try_again,
+  walk,
 }
 import ./plans { wings }
 import ./rooms { room_at }
-import ./screen { Layout }
+import ./screen { BrowserLayout, Layout }
 import ./stairs { Place }
 
 with test_tabs, Layout = NoLayout {}
@@ -125,11 +126,6 @@ fn ringed(tab: BrowserTab) -> List<Text> {
   [tab.name_of(css(".mark:has(.ring)"))]
 }
 
-// The notices of rooms that she has found, newest first, without their buttons.
-fn found(tab: BrowserTab) -> List<Text> {
-  tab.texts(css(".toast")).filter(it => it.starts_with("You found")).map(it => it.replace(" ×", ""))
-}
-
 test "finding her room brings a notice, and isn't a call" {
   tab = open_page()
   seek(tab, "Belfry", "1")
@@ -139,7 +135,9 @@ test "finding her room brings a notice, and isn't a call" {
   expect directions_given(tab)
     == "Going straight to the door leaves you at +6, so you need −5. That's 1 lap clockwise round Well Court."
   walk(tab, "NNESWNN")
-  expect found(tab) == ["You found Anselm the cat"] and sought(tab) == "" and ringed(tab) == []
+  expect found_notices(tab) == ["You found Anselm the cat"]
+    and sought(tab) == ""
+    and ringed(tab) == []
   expect tab.count(css(".welcome")) == 0 and guest_book(tab) == []
   expect count(tab) == "7 flights taken, 7 for a star"
 }
@@ -151,7 +149,7 @@ test "she stops at the latest room that she chose, and can still earn the star f
   expect ringed(tab) == ["Tea House +7"] and tab.texts(css(".mark")) == ["+7", "+14"]
   walk(tab, "NWNE")
   expect altimeter(tab) == "+7 = 7 up − 0 down" and count(tab) == "3 flights taken, 7 for a star"
-  expect found(tab) == ["You found Lionel the hare"]
+  expect found_notices(tab) == ["You found Lionel the hare"]
   walk(tab, "ESWN")
   expect tab.texts(css(".welcome h2, .score"))
     == ["You found Delphine the heron", "★ You took 7 flights, and there's no shorter way."]
@@ -164,7 +162,7 @@ test "she passes her room's door at another height, and is welcomed if it's her 
   expect tab.texts(css(".welcome h2, .score"))
     == ["You found Delphine the heron", "★ You took 7 flights, and there's no shorter way."]
   tab.click("Open the next invitation")
-  expect found(tab) == [] and sought(tab) == ""
+  expect found_notices(tab) == [] and sought(tab) == ""
   expect guest_book(tab) == ["1, Delphine the heron, Tea House +14, 7, 7, ★"]
 }
 
@@ -176,12 +174,12 @@ test "a way that she's shown doesn't find her room, and a try that she walks doe
   seek(tab, "Tea House", "+7")
   tab.click("Show me")
   let_her_arrive(tab)
-  expect altimeter(tab) == "+14 = 14 up − 0 down" and found(tab) == []
+  expect altimeter(tab) == "+14 = 14 up − 0 down" and found_notices(tab) == []
   expect sought(tab) == "Seeking Tea House +7, 7 steps below you"
   expect refusal(tab, "Tea House", "14") == "You're standing at that room already."
   tab.click("Start again")
   walk(tab, "NWN")
-  expect found(tab) == ["You found Lionel the hare"] and sought(tab) == ""
+  expect found_notices(tab) == ["You found Lionel the hare"] and sought(tab) == ""
   expect tab.texts(css(".invitation .eyebrow")) == ["Trying invitation 1 again"]
   expect count(tab) == "3 flights taken, 7 for a star"
 }
@@ -194,7 +192,7 @@ test "a second tab neither seeks her room nor hears that she found it" {
   expect sought(other) == "" and ringed(other) == []
   expect sought(tab) == "Seeking Foundry −1, 1 step below you"
   walk(tab, "NNE")
-  expect found(tab) == ["You found Mei the cat"] and found(other) == []
+  expect found_notices(tab) == ["You found Mei the cat"] and found_notices(other) == []
   expect altimeter(other) == altimeter(tab)
 }
 
@@ -204,27 +202,9 @@ test "a flight that loses to another tab's finds nothing, and she goes on seekin
   walk(tab, "NW")
   tab.store(:local, "diary", `{"trails":{"The Twin Courts":"NWE"}}`, is_heard: false)
   walk(tab, "N")
-  expect found(tab) == [] and sought(tab) == "Seeking Tea House +7, 4 steps above you"
+  expect found_notices(tab) == [] and sought(tab) == "Seeking Tea House +7, 4 steps above you"
   walk(tab, "WN")
-  expect found(tab) == ["You found Lionel the hare"]
-}
-
-test "she stops at her room in the middle of Retrace all, or while a key is held" {
-  tab = open_page()
-  resume(tab, wings[0].name, "NWNE")
-  seek(tab, "Tea House", "7")
-  key = each("r", "z")
-  tab.key_down(key)
-  for _ in 0..10 {
-    wait(200ms)
-    tab.key_repeat(key)
-  }
-
-  tab.key_up(key)
-  expect altimeter(tab) == "+7 = 9 up − 2 down" and found(tab) == ["You found Lionel the hare"]
-  tab.press("z")
-  let_her_arrive(tab)
-  expect altimeter(tab) == "+5 = 9 up − 4 down"
+  expect found_notices(tab) == ["You found Lionel the hare"]
 }
 
 test "in every wing, seeking rooms on her way leaves all as the same flights do without" {
@@ -251,7 +231,7 @@ test "in every wing, seeking rooms on her way leaves all as the same flights do 
     // She's sent the whole way, and has to stop at this room.
     walk(tab, trail[done..])
     done = at
-    news = tab.texts(css(".welcome h2")) + found(tab)
+    news = tab.texts(css(".welcome h2")) + found_notices(tab)
     expect news.first() == "You found {room_at(wing, place).resident}" and sought(tab) == ""
     if tab.count(css(".welcome")) > 0 { tab.click("Open the next invitation") }
   }
@@ -276,7 +256,7 @@ test "the directions follow her, while the letter's buttons keep to her invitati
   for _ in 0..2 { tab.press("up") }
   expect directions_given(tab) == "No more laps. You're on your way there."
   let_her_arrive(tab)
-  expect found(tab) == ["You found Anselm the cat"] and directions_given(tab) == ""
+  expect found_notices(tab) == ["You found Anselm the cat"] and directions_given(tab) == ""
 }
 
 test "if a try, a shown way or another tab puts her at her room, she has to walk back to find it" {
@@ -291,12 +271,70 @@ test "if a try, a shown way or another tab puts her at her room, she has to walk
   expect tab.is_disabled("Directions") and directions_given(tab) == ""
   try_again(tab, 2)
   for _ in 0..2 {
-    expect sought(tab) == "Seeking Tea House +14, level with you" and found(tab) == []
+    expect sought(tab) == "Seeking Tea House +14, level with you" and found_notices(tab) == []
     expect directions_given(tab)
       == "You're at its door, but you have to walk there to find it. Step away and come back."
     walk(other, "SN")
   }
 
   walk(tab, "SN")
-  expect found(tab) == ["You found Delphine the heron"] and tab.count(css(".welcome")) == 0
+  expect found_notices(tab) == ["You found Delphine the heron"] and tab.count(css(".welcome")) == 0
+}
+
+test "a room can be chosen, forgotten and found by keyboard, and keys in its form don't walk her"
+    with Layout = BrowserLayout {} {
+  set_time_limit(120s)
+  tab = open_page()
+  resume(tab, wings[0].name, "N")
+  for is_forgotten in [true, false] {
+    press_by_keys(tab, "Find a room")
+    for key in ["down", "tab", "z", "r", "left", "up", "enter"] { tab.press(key) }
+    expect tab.count(css(".problem")) == 1
+    tab.type("Altitude", "6")
+    tab.press("enter")
+    expect sought(tab) == "Seeking Belfry +6, 3 steps above you" and tab.is_focused(css(".seeking"))
+    press_by_keys(tab, if is_forgotten { "Forget it" } else { "Directions" })
+    expect tab.is_focused(if is_forgotten { "Find a room" } else { "Directions" })
+    expect tab.is_disabled("Stop") and altimeter(tab) == "+3 = 3 up − 0 down"
+  }
+
+  walk(tab, "NN")
+  expect sought(tab) == ""
+
+  // The button that had the focus has gone, and the keys still work.
+  walk(tab, "S")
+  expect altimeter(tab) == "+2 = 7 up − 5 down"
+}
+
+test "on a phone, the form and the words for her own room fit, and come into sight"
+    with Layout = BrowserLayout {} {
+  set_time_limit(240s)
+  (width, height) = each((320, 568), (667, 331))
+  window = test_tabs.BoundingBox { x: 0.0, y: 0.0, width: F64(width), height: F64(height) }
+  tab = open_window(:finger, width, height)
+  tab.tap("Find a room")
+  tab.tap("Seek it")
+  for part in tab.bounding_boxes(css("dialog :is(select, input, .problem, button)")) {
+    expect is_within(part, window)
+  }
+
+  tab.type("Altitude", "-200")
+  tab.tap("Seek it")
+  wait(1s)
+  words = tab.bounding_box(css(".seeking .words"))
+  expect is_within(words, window) and not words.overlaps(tab.bounding_box(css(".stage")))
+  tab.tap("Directions")
+  expect tab.count(css(".directions")) == 1
+  expect not tab.overflows_horizontally(css("html, .seeking, button"))
+  tab.tap("Forget it")
+  expect sought(tab) == "" and tab.is_disabled("Stop") and altimeter(tab) == "0 = 0 up − 0 down"
+}
+
+test "no run of clicks breaks a room of her own" with Layout = BrowserLayout {} {
+  set_time_limit(120s)
+  tab = open_page()
+  resume(tab, wings[1].name, shortest_ways(wings[1], 1).join(""))
+  seek(tab, "Dovecote", "-200")
+  tab.click("Directions")
+  tab.run_random_steps(60)
 }

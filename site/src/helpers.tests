@@ -58,6 +58,25 @@ pub fn altimeter(tab: BrowserTab) -> Text { tab.texts(css(".altitude, .tally")).
 
 pub fn count(tab: BrowserTab) -> Text { tab.texts(css(".count")).join("") }
 
+pub fn speakers(tab: BrowserTab) -> List<Text> { tab.texts(css(".doorstep .eyebrow")) }
+
+// The notices of rooms that she has found, newest first, without their buttons.
+pub fn found_notices(tab: BrowserTab) -> List<Text> {
+  tab.texts(css(".toast")).filter(it => it.starts_with("You found")).map(it => it.replace(" ×", ""))
+}
+
+// The letter's heading and room, the red sign, and the map's red ring.
+pub fn asked(tab: BrowserTab) -> Text {
+  tab.texts(css(".wanted, .invitation .eyebrow, .request b, .mark.invited")).join(", ")
+}
+
+// Her own walk is NSNWNESWNEN in The Twin Courts, which misses the first star, and she's on it.
+pub fn expect_own_walk(tab: BrowserTab) {
+  expect altimeter(tab) == "+20 = 23 up − 3 down" and count(tab) == "2 flights taken, 12 for a star"
+  expect asked(tab) == "Belfry +3, Invitation 2 of 5, Belfry, +3, +3"
+  expect tab.count(css(".welcome, .try-buttons")) == 0
+}
+
 // The cells of each row of the guest book.
 pub fn guest_book(tab: BrowserTab) -> List<Text> {
   tab.click("Guest book")
@@ -149,3 +168,18 @@ pub fn seek(tab: BrowserTab, tower: Str, altitude: Str) {
 }
 
 pub fn sought(tab: BrowserTab) -> Text { tab.texts(css(".seeking .words > *")).join(", ") }
+
+// Tabs to a button, and presses Enter there.
+pub fn press_by_keys(tab: BrowserTab, button: Str, most_tabs: Int = 40) {
+  for presses in 0..=most_tabs {
+    expect presses < most_tabs
+    if tab.is_focused(button) { break }
+    tab.press("tab")
+  }
+
+  tab.press("enter")
+}
+
+pub fn shows_title(tab: BrowserTab) -> Bool {
+  is_within(tab.bounding_box(css("dialog h2")), tab.bounding_box(css("dialog")))
+}

@@ -74,3 +74,14 @@ test "zoomed in, the camera leaves her in plain sight at every door and at the g
     expect not covers(tab, ".stage button, .altimeter, .doorstep", ".visitor")
   }
 }
+
+test "the page fits, and the instruments are clear of the visitor, on screens of each shape" {
+  set_time_limit(120s)
+  tab = open_page()
+  for (width, height) in [(360, 700), (844, 390), (1024, 768), (1440, 860)] {
+    tab.resize(width, height)
+    expect not tab.overflows_horizontally(css("html"))
+    (her, panel) = (tab.bounding_box(css(".visitor")), tab.bounding_box(css(".instruments")))
+    expect her.x > panel.x + panel.width or her.y + her.height < panel.y
+  }
+}

@@ -1,10 +1,14 @@
 // Double and held presses, which mustn't cost her a flight.
 import random
 import test_tabs { BrowserTab, css, role, wait }
-import ./hands { Hand, click_on, gate_box, hold_at, let_go, middle, press_at, put_a_landing_at }
-import ./helpers {
-  altimeter, count, let_her_arrive, open_page, open_still_window, resume, seek, walk,
+import ./hands {
+  Hand, click_on, gate_box, hold_at, let_go, middle, point_to, press_at, put_a_landing_at,
 }
+import ./helpers {
+  NoLayout, altimeter, count, expect_own_walk, found_notices, let_her_arrive, open_page,
+  open_still_window, open_window, resume, seek, speakers, try_again, walk,
+}
+import ./screen { Layout }
 
 with test_tabs
 
@@ -205,6 +209,74 @@ test "a click in a dialog starts no wait if a key then closes it" {
   expect tab.is_enabled("Stop")
 }
 
+test "a double tap on Lionel's speech only closes it, and a tap a second later walks her" {
+  set_time_limit(120s)
+  tab = open_window(:finger, 667, 331)
+  walk(tab, "NWN")
+  point = middle(tab.bounding_box(css(".doorstep")))
+  press_at(tab, :finger, point)
+  wait(250ms)
+  press_at(tab, :finger, point)
+  expect speakers(tab) == [] and tab.is_disabled("Stop") and altimeter(tab) == "+7 = 7 up − 0 down"
+  wait(1s)
+  press_at(tab, :finger, point)
+  let_her_arrive(tab)
+  expect tab.texts(css(".altitude")) == ["+11"]
+}
+
+// The first press is on the panel's corner or its button, or is a key. Then one comes on a landing.
+test "the drawing ignores a press only for half a second, where a click has closed a panel" {
+  set_time_limit(240s)
+  (trail, first, delay, landing, does_walk) = each(
+    ("", "panel", 450ms, "panel", false),
+    ("NWN", "panel", 550ms, "panel", true),
+    ("NWN", "button", 100ms, "button", false),
+    ("NWN", "button", 100ms, "panel", false),
+    ("NWN", "panel", 100ms, "outside", true),
+    ("NWN", "enter", 100ms, "panel", true),
+    ("NWN", "escape", 100ms, "panel", true),
+  )
+  tab = open_still_window(:mouse, 1400, 900)
+  resume(tab, "The Twin Courts", trail)
+  (panel, button) = (tab.bounding_box(css(".speech > *")), tab.bounding_box(css(".speech .close")))
+  on_button = (middle(button).0, button.y + 4.0)
+  point = match landing {
+    "panel" => middle(panel)
+    "button" => on_button
+    else => (middle(panel).0, panel.y - 6.0)
+  }
+
+  put_a_landing_at(tab, point)
+  match first {
+    "panel" => press_at(tab, :mouse, (panel.x + 10.0, panel.y + 10.0))
+    "button" => press_at(tab, :mouse, on_button)
+    else => tab.press_in(css(".speech .close"), first)
+  }
+
+  expect tab.count(css(".speech > *")) == 0
+  wait(delay)
+  press_at(tab, :mouse, point)
+  expect tab.is_enabled("Stop") == does_walk
+}
+
+test "a double tap that chooses a room doesn't walk her to a landing behind the form" {
+  set_time_limit(120s)
+  tab = open_window(:finger, 1400, 900)
+  tab.tap("Find a room")
+  point = middle(tab.bounding_box("Seek it"))
+  tab.press("escape")
+  put_a_landing_at(tab, point)
+  tab.tap("Find a room")
+  tab.type("Altitude", "40")
+  tab.tap("Seek it")
+  wait(250ms)
+  press_at(tab, :finger, point)
+  expect tab.is_visible("Seeking Tea House +40") and tab.is_disabled("Stop")
+  wait(1s)
+  press_at(tab, :finger, point)
+  expect tab.is_enabled("Stop")
+}
+
 fn hold_through_a_flight_north(tab: BrowserTab, hand: Hand, point: (F64, F64)) {
   hold_at(tab, hand, point)
   walk(tab, "N")
@@ -330,4 +402,61 @@ test "a press that's held as she passes other landings and doors still walks her
   walk(tab, "NW")
   hold_through_a_flight_north(tab, :mouse, middle(gate_box(tab)))
   expect standing(tab) == "+7 = 10 up − 3 down, 6 flights taken, 7 for a star"
+}
+
+test "a press that's held while she finishes a try doesn't walk her on behind its welcome"
+    with Layout = NoLayout {} {
+  set_time_limit(120s)
+  tab = open_page()
+  resume(tab, "The Twin Courts", "NSNWNESWNEN")
+  try_again(tab, 1)
+  walk(tab, "NWNESW")
+  tab.press("up")
+  point_to(tab, :north_of_gate)
+  tab.pointer_down()
+  let_her_arrive(tab)
+  tab.pointer_up()
+  wait(2s)
+  expect tab.is_disabled("Stop") and altimeter(tab) == "+14 = 14 up − 0 down"
+  tab.press("escape")
+  expect_own_walk(tab)
+}
+
+test "a held key doesn't pile up flights" with Layout = NoLayout {} {
+  tab = open_page()
+  tab.key_down("up")
+  for _ in 0..5 { tab.key_repeat("up") }
+  tab.key_up("up")
+  let_her_arrive(tab)
+  expect altimeter(tab) == "+3 = 3 up − 0 down"
+}
+
+test "an Escape that's held from the last flight doesn't close the speech" {
+  tab = open_page()
+  walk(tab, "NW")
+  tab.press("up")
+  tab.key_down("escape")
+  let_her_arrive(tab)
+  tab.key_repeat("escape")
+  expect speakers(tab) == ["Lionel the hare · Tea House +7"]
+}
+
+test "she stops at her room in the middle of Retrace all, or while a key is held"
+    with Layout = NoLayout {} {
+  tab = open_page()
+  resume(tab, "The Twin Courts", "NWNE")
+  seek(tab, "Tea House", "7")
+  key = each("r", "z")
+  tab.key_down(key)
+  for _ in 0..10 {
+    wait(200ms)
+    tab.key_repeat(key)
+  }
+
+  tab.key_up(key)
+  expect altimeter(tab) == "+7 = 9 up − 2 down"
+    and found_notices(tab) == ["You found Lionel the hare"]
+  tab.press("z")
+  let_her_arrive(tab)
+  expect altimeter(tab) == "+5 = 9 up − 4 down"
 }

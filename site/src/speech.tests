@@ -1,16 +1,22 @@
 // Closing what a resident says and the first tip, and pressing on whatever lies over the drawing.
-import test_tabs { BrowserTab, css, wait }
+// Double and held presses are in presses.tests.
+import test_tabs { css, wait }
 import ./hands { Hand, middle, press_at, put_a_landing_at }
 import ./helpers {
-  altimeter, change_wing, let_her_arrive, open_page, open_still_window, open_window, resume,
-  start_over, walk,
+  altimeter, change_wing, let_her_arrive, open_page, open_still_window, open_window, press_by_keys,
+  resume, speakers, start_over, walk,
 }
 
 with test_tabs
 
 const lionel = "Lionel the hare · Tea House +7"
 
-fn speakers(tab: BrowserTab) -> List<Text> { tab.texts(css(".doorstep .eyebrow")) }
+test "the first screen says what to do, until she does it" {
+  tab = open_page()
+  expect tab.is_visible("Click a landing to walk there.")
+  walk(tab, "N")
+  expect not tab.is_visible("Click a landing to walk there.")
+}
 
 test "a tap on Lionel's speech closes it, and doesn't cost her the star" {
   set_time_limit(120s)
@@ -34,13 +40,7 @@ test "Escape or its button closes the speech until she next stops, and the arrow
   expect speakers(tab) == []
   walk(tab, "SN")
   expect altimeter(tab) == "+7 = 9 up − 2 down" and speakers(tab) == [lionel]
-  for presses in 0..=20 {
-    expect presses < 20
-    if tab.is_focused("Close the speech") { break }
-    tab.press("tab")
-  }
-
-  tab.press("enter")
+  press_by_keys(tab, "Close the speech", most_tabs: 20)
   expect speakers(tab) == []
   walk(tab, "S")
   expect altimeter(tab) == "+5 = 9 up − 4 down"
@@ -146,16 +146,6 @@ test "Escape closes a dialog or the list first, and then the speech, and the arr
   expect altimeter(tab) == "+5 = 7 up − 2 down"
 }
 
-test "an Escape that's held from the last flight doesn't close the speech" {
-  tab = open_page()
-  walk(tab, "NW")
-  tab.press("up")
-  tab.key_down("escape")
-  let_her_arrive(tab)
-  tab.key_repeat("escape")
-  expect speakers(tab) == [lionel]
-}
-
 test "each tab closes its own speech, and has it again when the other walks her to a door" {
   (first, second) = (open_page(), open_page())
   walk(first, "NWN")
@@ -163,72 +153,4 @@ test "each tab closes its own speech, and has it again when the other walks her 
   expect speakers(first) == [] and speakers(second) == [lionel]
   walk(second, "SN")
   expect speakers(first) == [lionel]
-}
-
-test "a double tap on Lionel's speech only closes it, and a tap a second later walks her" {
-  set_time_limit(120s)
-  tab = open_window(:finger, 667, 331)
-  walk(tab, "NWN")
-  point = middle(tab.bounding_box(css(".doorstep")))
-  press_at(tab, :finger, point)
-  wait(250ms)
-  press_at(tab, :finger, point)
-  expect speakers(tab) == [] and tab.is_disabled("Stop") and altimeter(tab) == "+7 = 7 up − 0 down"
-  wait(1s)
-  press_at(tab, :finger, point)
-  let_her_arrive(tab)
-  expect tab.texts(css(".altitude")) == ["+11"]
-}
-
-// The first press is on the panel's corner or its button, or is a key. Then one comes on a landing.
-test "the drawing ignores a press only for half a second, where a click has closed a panel" {
-  set_time_limit(240s)
-  (trail, first, delay, landing, does_walk) = each(
-    ("", "panel", 450ms, "panel", false),
-    ("NWN", "panel", 550ms, "panel", true),
-    ("NWN", "button", 100ms, "button", false),
-    ("NWN", "button", 100ms, "panel", false),
-    ("NWN", "panel", 100ms, "outside", true),
-    ("NWN", "enter", 100ms, "panel", true),
-    ("NWN", "escape", 100ms, "panel", true),
-  )
-  tab = open_still_window(:mouse, 1400, 900)
-  resume(tab, "The Twin Courts", trail)
-  (panel, button) = (tab.bounding_box(css(".speech > *")), tab.bounding_box(css(".speech .close")))
-  on_button = (middle(button).0, button.y + 4.0)
-  point = match landing {
-    "panel" => middle(panel)
-    "button" => on_button
-    else => (middle(panel).0, panel.y - 6.0)
-  }
-
-  put_a_landing_at(tab, point)
-  match first {
-    "panel" => press_at(tab, :mouse, (panel.x + 10.0, panel.y + 10.0))
-    "button" => press_at(tab, :mouse, on_button)
-    else => tab.press_in(css(".speech .close"), first)
-  }
-
-  expect tab.count(css(".speech > *")) == 0
-  wait(delay)
-  press_at(tab, :mouse, point)
-  expect tab.is_enabled("Stop") == does_walk
-}
-
-test "a double tap that chooses a room doesn't walk her to a landing behind the form" {
-  set_time_limit(120s)
-  tab = open_window(:finger, 1400, 900)
-  tab.tap("Find a room")
-  point = middle(tab.bounding_box("Seek it"))
-  tab.press("escape")
-  put_a_landing_at(tab, point)
-  tab.tap("Find a room")
-  tab.type("Altitude", "40")
-  tab.tap("Seek it")
-  wait(250ms)
-  press_at(tab, :finger, point)
-  expect tab.is_visible("Seeking Tea House +40") and tab.is_disabled("Stop")
-  wait(1s)
-  press_at(tab, :finger, point)
-  expect tab.is_enabled("Stop")
 }

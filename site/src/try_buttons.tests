@@ -1,12 +1,13 @@
 // Second tries, as the page shows them.
 import test_tabs { BrowserTab, css, wait }
-import ./hands { click_on, point_to }
+import ./hands { click_on }
 import ./helpers {
-  NoLayout, altimeter, change_wing, count, guest_book, let_her_arrive, open_page, resume,
-  shortest_ways, start_over, try_again, walk, wings_stars,
+  NoLayout, altimeter, asked, change_wing, count, expect_own_walk, guest_book, is_within,
+  let_her_arrive, open_page, open_window, press_by_keys, resume, shortest_ways, start_over,
+  try_again, walk, wings_stars,
 }
 import ./plans { wings }
-import ./screen { Layout }
+import ./screen { BrowserLayout, Layout }
 
 with test_tabs, Layout = NoLayout {}
 
@@ -20,18 +21,7 @@ fn after_a_missed_star() -> BrowserTab {
   tab
 }
 
-// The letter's heading and room, the red sign, and the map's red ring.
-fn asked(tab: BrowserTab) -> Text {
-  tab.texts(css(".wanted, .invitation .eyebrow, .request b, .mark.invited")).join(", ")
-}
-
 const trying_first = "Tea House +14, Trying invitation 1 again, Tea House, +14, +14"
-
-fn expect_own_walk(tab: BrowserTab) {
-  expect altimeter(tab) == "+20 = 23 up − 3 down" and count(tab) == "2 flights taken, 12 for a star"
-  expect asked(tab) == "Belfry +3, Invitation 2 of 5, Belfry, +3, +3"
-  expect tab.count(css(".welcome, .try-buttons")) == 0
-}
 
 fn has_room(tab: BrowserTab, room: Str) -> Bool {
   tab.count(css(".mark[aria-label='{room}']")) == 1
@@ -292,23 +282,6 @@ test "only Stop changes a way that she's shown, and another tab has her at the t
   expect altimeter(tab) == "+16 = 23 up − 7 down"
 }
 
-test "a press that's held while she finishes a try doesn't walk her on behind its welcome" {
-  set_time_limit(120s)
-  tab = open_page()
-  resume(tab, wings[0].name, "NSNWNESWNEN")
-  try_again(tab, 1)
-  walk(tab, "NWNESW")
-  tab.press("up")
-  point_to(tab, :north_of_gate)
-  tab.pointer_down()
-  let_her_arrive(tab)
-  tab.pointer_up()
-  wait(2s)
-  expect tab.is_disabled("Stop") and altimeter(tab) == "+14 = 14 up − 0 down"
-  tab.press("escape")
-  expect_own_walk(tab)
-}
-
 test "another tab can take her away from under a welcome or the guest book" {
   (tab, other) = (open_page(), open_page())
   resume(tab, wings[0].name, "NSNWNESW")
@@ -320,4 +293,50 @@ test "another tab can take her away from under a welcome or the guest book" {
   if each(true, false) { start_over(other) } else { change_wing(other, "The Even Cloister") }
   expect tab.count(css(".welcome, .guest-book td button")) == 0
   expect altimeter(tab) == "0 = 0 up − 0 down"
+}
+
+test "a try can be begun, shown, started again, walked and left by keyboard"
+    with Layout = BrowserLayout {} {
+  set_time_limit(120s)
+  tab = open_page()
+  resume(tab, wings[0].name, "NSNWNESWNEN")
+  for button in ["Guest book", "Try again: invitation 1", "Show me"] { press_by_keys(tab, button) }
+  tab.press("escape")
+  let_her_arrive(tab)
+  expect altimeter(tab) == "+3 = 3 up − 0 down"
+  press_by_keys(tab, "Start again")
+  walk(tab, "NW")
+  expect altimeter(tab) == "+5 = 5 up − 0 down"
+  press_by_keys(tab, "Back to my walk")
+  walk(tab, "S")
+  expect altimeter(tab) == "+16 = 23 up − 7 down"
+}
+
+test "on a phone, the book and a try's buttons fit, and a try brings her into sight"
+    with Layout = BrowserLayout {} {
+  set_time_limit(240s)
+  (width, height) = each((320, 568), (667, 331))
+  window = test_tabs.BoundingBox { x: 0.0, y: 0.0, width: F64(width), height: F64(height) }
+  tab = open_window(:finger, width, height)
+  resume(tab, wings[0].name, "NSNWNESWNEN")
+  for _ in 0..2 { tab.tap("Zoom in") }
+  tab.tap("Guest book")
+  expect not tab.overflows_horizontally(css("dialog, dialog *:has(> table), dialog button"))
+  for button in ["Try again: invitation 1", "Show me", "Start again", "Back to my walk"] {
+    tab.tap(button)
+    let_her_arrive(tab)
+    wait(2s)
+    expect not tab.overflows_horizontally(css("html, .invitation, button"))
+    expect is_within(tab.bounding_box(css(".visitor")), window)
+  }
+
+  expect altimeter(tab) == "+20 = 23 up − 3 down"
+}
+
+test "no run of clicks and reloads breaks a try" with Layout = BrowserLayout {} {
+  set_time_limit(120s)
+  tab = open_page()
+  resume(tab, wings[0].name, "NSNWNESWNEN")
+  try_again(tab, 1)
+  tab.run_random_steps(80)
 }

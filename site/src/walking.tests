@@ -103,15 +103,6 @@ test "after a lap the stones are the same, and the weather and the residents are
   expect tab.count(css(".weather-autumn .resident .fox")) == 3 and tab.count(css(".leaves")) == 1
 }
 
-test "a held key doesn't pile up flights" {
-  tab = open_page()
-  tab.key_down("up")
-  for _ in 0..5 { tab.key_repeat("up") }
-  tab.key_up("up")
-  let_her_arrive(tab)
-  expect altimeter(tab) == "+3 = 3 up − 0 down"
-}
-
 test "choosing the wing that she's in doesn't snatch her back from the middle of a flight" {
   tab = open_page()
   tab.press("up")
