@@ -56,6 +56,10 @@ pub fn walk(tab: BrowserTab, headings: Str) {
 
 pub fn altimeter(tab: BrowserTab) -> Text { tab.texts(css(".altitude, .tally")).join(" = ") }
 
+pub fn camera(tab: BrowserTab) -> Text {
+  tab.attribute(css(".camera"), "transform") else panic("the camera has a transform")
+}
+
 pub fn count(tab: BrowserTab) -> Text { tab.texts(css(".count")).join("") }
 
 pub fn speakers(tab: BrowserTab) -> List<Text> { tab.texts(css(".doorstep .eyebrow")) }
@@ -117,6 +121,16 @@ pub fn wings_stars(tab: BrowserTab) -> List<Text> {
 pub fn resume(tab: BrowserTab, wing: Str, trail: Str) {
   tab.store(:local, "diary", "\{\"wing\":\"{wing}\",\"trails\":\{\"{wing}\":\"{trail}\"}}")
   tab.reload()
+}
+
+// Answers the tour of The Architect's Apology by shortest ways, and leaves its last welcome open.
+pub fn finish_the_last_tour(tab: BrowserTab) {
+  resume(
+    tab,
+    "The Architect's Apology",
+    "WSWNESWNENN" + "SSWNESWNESWSW" + "ENENNEE" + "WWSEENWWSSWSENWW",
+  )
+  walk(tab, "SENWSENWSENWSENENNEESWWN")
 }
 
 pub fn is_within(inner: BoundingBox, outer: BoundingBox) -> Bool {

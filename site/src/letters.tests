@@ -1,6 +1,7 @@
 import test_tabs { css, wait }
 import ./helpers {
-  NoLayout, altimeter, count, let_her_arrive, open_page, resume, shortest_ways, walk,
+  NoLayout, altimeter, count, finish_the_last_tour, let_her_arrive, open_page, resume,
+  shortest_ways, walk,
 }
 import ./plans { wings }
 import ./screen { Layout }
@@ -82,6 +83,17 @@ test "the fifth host ends the tour, and points to the next wing" {
   expect tab.has_text(css(".summary"), "found 4 of 5 shortest ways")
   tab.click("On to The Even Cloister")
   expect tab.texts(css(".wanted")) == ["Dovecote −12"] and tab.count(css(".welcome")) == 0
+}
+
+test "after the last wing's tour, she can stay for its sixth invitation" {
+  set_time_limit(120s)
+  tab = open_page()
+  finish_the_last_tour(tab)
+  expect tab.has_text(css(".summary"), "found 5 of 5 shortest ways")
+  tab.click("Stay in this wing")
+  expect tab.texts(css(".altitude, .invitation .eyebrow, .request b, .welcome"))
+    == ["+40", "Invitation 6", "Archive", "−39"]
+  expect count(tab) == "0 flights taken, 31 for a star"
 }
 
 test "she turns to face whoever is at the door" {

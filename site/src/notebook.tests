@@ -1,5 +1,5 @@
 import test_tabs { BrowserTab, css }
-import ./helpers { NoLayout, altimeter, let_her_arrive, open_page, walk }
+import ./helpers { NoLayout, altimeter, change_wing, let_her_arrive, open_page, walk }
 import ./screen { Layout }
 
 with test_tabs, Layout = NoLayout {}
@@ -19,6 +19,17 @@ test "a courtyard's rise is a secret until she has been round it, and is then no
   expect tab.texts(css(".medallion .rise")) == ["?", "−5"]
   expect tab.texts(css(".circuit strong, .circuit small, .circuit button"))
     == ["Well Court", "Drops clockwise", "−5", "+5"]
+}
+
+test "a level courtyard is noted, and has no lap buttons" {
+  tab = open_page()
+  change_wing(tab, "The Even Cloister")
+  walk(tab, "WNES")
+  expect altimeter(tab) == "0 = 4 up − 4 down"
+  expect tab.is_visible("New circuit: Yew Court, level either way round.")
+  expect tab.texts(css(".medallion text")) == ["Lime", "?", "Echo", "?", "Yew", "0"]
+  expect tab.texts(css(".circuit strong, .circuit small, .circuit button"))
+    == ["Yew Court", "Built the right way up"]
 }
 
 test "lap buttons add up to just what they say, even from a landing that's off the circuit" {

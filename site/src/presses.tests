@@ -5,8 +5,9 @@ import ./hands {
   Hand, click_on, gate_box, hold_at, let_go, middle, point_to, press_at, put_a_landing_at,
 }
 import ./helpers {
-  NoLayout, altimeter, count, expect_own_walk, found_notices, let_her_arrive, open_page,
-  open_still_window, open_window, resume, seek, speakers, try_again, walk,
+  NoLayout, altimeter, camera, count, expect_own_walk, finish_the_last_tour, found_notices,
+  let_her_arrive, open_page, open_still_window, open_window, resume, seek, speakers, try_again,
+  walk,
 }
 import ./screen { Layout }
 
@@ -80,6 +81,14 @@ test "a double tap in the list of wings leaves her at the new wing's gate" {
   tab.tap("Wing")
   press_twice(tab, :finger, role(:option, "The Even Cloister"))
   expect standing(tab) == "0 = 0 up − 0 down, 0 flights taken, 10 for a star"
+}
+
+test "a double click on the way on from the last wing's tour leaves her at the first wing's gate" {
+  set_time_limit(120s)
+  tab = open_still_window(:mouse, 1280, 720)
+  finish_the_last_tour(tab)
+  press_twice(tab, :mouse, "On to The Twin Courts")
+  expect standing(tab) == at_the_gate and tab.texts(css(".wing-name")) == ["The Twin Courts"]
 }
 
 // She's one flight from her host in a try, so every button that moves her is on the page.
@@ -275,6 +284,37 @@ test "a double tap that chooses a room doesn't walk her to a landing behind the 
   wait(1s)
   press_at(tab, :finger, point)
   expect tab.is_enabled("Stop")
+}
+
+test "all of where the form was is ignored for half a second after Seek it, but not after Cancel" {
+  set_time_limit(120s)
+  (button, delay, ending) = each(
+    ("Seek it", 200ms, at_the_gate),
+    ("Seek it", 1s, "+2 = 3 up − 1 down, 2 flights taken, 7 for a star"),
+    ("Cancel", 200ms, "+2 = 3 up − 1 down, 2 flights taken, 7 for a star"),
+  )
+  tab = open_still_window(:mouse, 1280, 720)
+  tab.click("Find a room")
+  tab.type("Altitude", "40")
+  tab.click(button)
+  wait(delay)
+  click_on(tab, :east_of_tea_house)
+  expect standing(tab) == ending
+}
+
+test "a drag from where a click has just closed a speech doesn't pan, and one a second later does" {
+  set_time_limit(120s)
+  (delay, does_pan) = each((200ms, false), (1s, true))
+  tab = open_still_window(:mouse, 1280, 720)
+  walk(tab, "NWN")
+  (x, y) = middle(tab.bounding_box(css(".doorstep")))
+  press_at(tab, :mouse, (x, y))
+  wait(delay)
+  hold_at(tab, :mouse, (x - 80.0, y))
+  tab.point_at(css("html"), x - 80.0, y - 100.0)
+  let_go(tab, :mouse)
+  expect (camera(tab) != "translate(0 0) scale(1.000)") == does_pan
+  expect standing(tab) == "+7 = 7 up − 0 down, 3 flights taken, 7 for a star"
 }
 
 fn hold_through_a_flight_north(tab: BrowserTab, hand: Hand, point: (F64, F64)) {

@@ -20,6 +20,22 @@ test "a reload keeps her height, her circuits and her invitation" {
   expect tab.texts(css(".wanted")) == ["Belfry +3"] and tab.count(css(".welcome")) == 0
 }
 
+test "the diary has just the turns of her own walk and of each try" {
+  set_time_limit(120s)
+  tab = open_page()
+  walk(tab, "NSNWNESWN")
+  tab.click("Try again")
+  walk(tab, "NN")
+  tab.click("Start again")
+  walk(tab, "NW")
+  expect tab.stored(:local, "diary")
+    == `{"wing":"","trails":{"The Twin Courts":"NSNWNESWN"},"tries":{"The Twin Courts":`
+      + `{"ended":[{"number":0,"after":9,"trail":"NN"}],`
+      + `"unfinished":{"number":0,"after":9,"trail":"NW"}}}}`
+  tab.reload()
+  expect altimeter(tab) == "+5 = 5 up − 0 down" and count(tab) == "2 flights taken, 7 for a star"
+}
+
 test "each wing has its own walk, even if she leaves in the middle of a flight" {
   tab = open_page()
   walk(tab, "N")

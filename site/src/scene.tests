@@ -3,7 +3,8 @@ import test_tabs { BrowserTab, css, wait }
 import ./diary
 import ./hands { click_on, gate_box, middle, point_to, press_at }
 import ./helpers {
-  altimeter, change_wing, count, is_within, let_her_arrive, open_page, resume, walk,
+  altimeter, camera, change_wing, count, is_within, let_her_arrive, open_page, open_window, resume,
+  walk,
 }
 import ./plans { wings }
 
@@ -45,9 +46,43 @@ test "a drag pans without walking, and a click then finds the landing where it n
 test "the drawing can't be dragged out of sight, and zooming out puts it back" {
   tab = open_page()
   for _ in 0..5 { drag_by(tab, 900.0) }
-  expect tab.attribute(css(".camera"), "transform") == "translate(1064 0) scale(1.000)"
+  expect camera(tab) == "translate(1064 0) scale(1.000)"
   tab.click("Zoom out")
-  expect tab.attribute(css(".camera"), "transform") == "translate(0 0) scale(1.000)"
+  expect camera(tab) == "translate(0 0) scale(1.000)"
+}
+
+fn expect_at_the_gate(tab: BrowserTab) {
+  expect tab.is_disabled("Stop") and altimeter(tab) == "0 = 0 up − 0 down"
+}
+
+test "a right click on a landing doesn't walk her" {
+  tab = open_window(:mouse, 1280, 720)
+  point_to(tab, :north_of_gate)
+  tab.right_click(css(".drawing"))
+  expect_at_the_gate(tab)
+}
+
+test "the wheel zooms in to 4 times and no further, and back out to 1" {
+  set_time_limit(120s)
+  tab = open_window(:mouse, 1280, 720)
+  for (turn, scale) in [(-500.0, "scale(4.000)"), (500.0, "scale(1.000)")] {
+    for _ in 0..12 { tab.scroll_by(css(".drawing"), 0.0, turn) }
+    expect camera(tab).ends_with(scale) and tab.is_disabled("Zoom in") == (turn < 0.0)
+    expect_at_the_gate(tab)
+  }
+}
+
+test "spreading two fingers to twice as far apart zooms to 2 times" {
+  set_time_limit(120s)
+  tab = open_window(:finger, 390, 844)
+  stage = css(".stage")
+  tab.finger_down(stage, 165.0, 250.0, finger: 1)
+  tab.finger_down(stage, 225.0, 250.0, finger: 2)
+  tab.finger_move(stage, 135.0, 250.0, finger: 1)
+  tab.finger_move(stage, 255.0, 250.0, finger: 2)
+  for finger in 1..=2 { tab.finger_up(finger: finger) }
+  expect camera(tab).ends_with("scale(2.000)")
+  expect_at_the_gate(tab)
 }
 
 test "the camera follows her when it's zoomed in" {
@@ -72,8 +107,8 @@ test "pointing at a landing shows the way there from where she is" {
 test "the keyboard can look round without walking" {
   tab = open_page()
   tab.press("shift+left")
-  expect tab.attribute(css(".camera"), "transform") == "translate(213 0) scale(1.000)"
-  expect tab.is_disabled("Stop") and altimeter(tab) == "0 = 0 up − 0 down"
+  expect camera(tab) == "translate(213 0) scale(1.000)"
+  expect_at_the_gate(tab)
 }
 
 test "at the closest zoom, the keyboard can bring every landing into the middle of the drawing" {
@@ -103,14 +138,14 @@ test "at the closest zoom, the keyboard can bring every landing into the middle 
     }
   }
 
-  expect tab.is_disabled("Stop") and altimeter(tab) == "0 = 0 up − 0 down"
+  expect_at_the_gate(tab)
 }
 
 test "another wing is shown whole, however the last was zoomed" {
   tab = open_page()
   tab.click("Zoom in")
   change_wing(tab, "The Even Cloister")
-  expect tab.attribute(css(".camera"), "transform") == "translate(0 0) scale(1.000)"
+  expect camera(tab) == "translate(0 0) scale(1.000)"
 }
 
 test "walking while zoomed in, in a window with no room for the drawing, doesn't spoil it" {
@@ -123,7 +158,7 @@ test "walking while zoomed in, in a window with no room for the drawing, doesn't
   tab.resize(1280, 720)
   wait(1s)
   before = tab.bounding_boxes(css(".inlay"))
-  expect (tab.attribute(css(".camera"), "transform") else "").ends_with("scale(2.000)")
+  expect camera(tab).ends_with("scale(2.000)")
   expect is_within(gate_box(tab), tab.bounding_box(css(".stage")))
 
   tab.point_at(css(".stage"), 600.0, 400.0)

@@ -1,3 +1,4 @@
+import ./diary
 import ./helpers { shortest_way }
 import ./invitations
 import ./plans { wings }
@@ -83,4 +84,12 @@ test "in every wing, a route of the fewest flights is found to each of the first
       from = to
     }
   }
+}
+
+test "of the two shortest ways to the fifth host of The Three Bells, it finds the westward one" {
+  wing = wings[2]
+  (from, to) = (invitations.nth(wing, 3).room, invitations.nth(wing, 4).room)
+  other = diary.read_route_from(wing, from.landing, "SWNESWNESWWW")
+  expect leads(other, from.landing, to.landing) and from.altitude + total_rise(other) == to.altitude
+  expect diary.spell(shortest_route(wing, from, to)) == "WSSWWNEESWWN"
 }

@@ -245,6 +245,20 @@ test "a way that she's shown earns nothing, and walking it by hand earns the sta
   expect has_room(tab, "Tea House +7")
 }
 
+test "of two shortest ways, she's always shown the same one" {
+  set_time_limit(120s)
+  tour = ["WWNEENESWNE", "WSWNESWNESENWSENWSWW", "EENWSEENWW", "ESWNESWNESWNEE", "WSSWWNEESWWN"]
+  tab = open_page()
+  resume(tab, "The Three Bells", tour.join(""))
+  try_again(tab, 5)
+  for control in ["Show me", "Stop"] { tab.click(control) }
+  let_her_arrive(tab)
+  expect tab.texts(css(".altitude")) == ["−33"]
+  tab.click("Show me")
+  let_her_arrive(tab)
+  expect altimeter(tab) == "−8 = 65 up − 73 down"
+}
+
 test "a lap that she's shown isn't noted" {
   tab = open_page()
   resume(tab, wings[0].name, "N" + "ENWS".repeat(3) + "ENWW" + "SEENWW".repeat(3))
