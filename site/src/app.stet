@@ -1,6 +1,5 @@
 import icons { Icon }
 import widgets/dialog
-import widgets/shortcuts
 import widgets/toasts
 import widgets/tooltips
 import ./altimeter { Altimeter }
@@ -18,23 +17,13 @@ import ./speech { Speech }
 
 with Layout = BrowserLayout {}
 
-var listener = shortcuts.Listener()
 var shows_side_view = false
-
-fn press(event: KeyEvent) {
-  order = @listener.press(event, controls.commands) else return
-  if presses.is_stray { return }
-
-  // A key that's held repeats faster than she walks, and mustn't pile up flights. Nor may the
-  // Escape that stopped her go on to close what's said when she arrives.
-  if not (event.repeat and (journey.is_walking or order == :stop)) { controls.obey(order) }
-}
 
 view Page() {
   <main
     class="light"
     class.tall={screen.is_tall}
-    on.keydown={press(event)}
+    on.keydown={controls.press_key(event)}
     on.pointerdown={presses.look_for_double(event)}
   >
     <div id="stage" tabindex="-1" class="stage weather-{journey.weather.name}">

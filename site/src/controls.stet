@@ -2,6 +2,7 @@
 import icons { Icon }
 import widgets/shortcuts { Command }
 import ./journey
+import ./presses
 import ./scene
 import ./speech
 import ./stairs { Heading }
@@ -23,7 +24,14 @@ pub const commands: List<Command<Order>> = [
   Command { id: :look(-1, 0), label: "Look left", keys: "shift+left" },
 ]
 
-pub fn obey(order: Order) {
+var listener = shortcuts.Listener()
+
+pub fn press_key(event: KeyEvent) {
+  order = @listener.press(event, commands) else return
+  if not presses.ignores_key(event, order == :stop) { obey(order) }
+}
+
+fn obey(order: Order) {
   match order {
     :head(heading) => journey.head(heading)
     :step_back => journey.step_back()

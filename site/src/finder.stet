@@ -2,10 +2,9 @@
 import icons { Icon }
 import widgets/dialog
 import ./journey
+import ./presses
 import ./rooms { how_far, room_at }
-import ./screen { Layout }
 import ./seeking { Refusal }
-import ./speech
 import ./stairs { Place }
 import ./words { signed }
 
@@ -43,11 +42,6 @@ action focus_her_room() {
 
   await next_draw()
   Window.focus("seeking")
-}
-
-// The form lies over the drawing, where the second half of a double click would walk her.
-fn guard_drawing(event: PointerEvent) {
-  if Layout.can_be_measured() { speech.note_closing(event, [".finder"]) }
 }
 
 view Form(on.close) {
@@ -92,7 +86,9 @@ view Form(on.close) {
       </p>
       <footer>
         <button type="button" on.click={on.close()}>"Cancel"</button>
-        <button class="primary" on.click={guard_drawing(event)}>"Seek it"</button>
+        <button class="primary" on.click={presses.note_closing_panel(event, [".finder"])}>
+          "Seek it"
+        </button>
       </footer>
     </form>
   </dialog.Dialog>

@@ -96,7 +96,7 @@ fn resume() {
   if newest.wing.name != @wing.name or is_back_to_nothing { forget_room() }
 
   // Or it may have brought her to her host.
-  if newest.errand().number != @errand.number { presses.spoil_all() }
+  if newest.errand().number != @errand.number { presses.note_arrival() }
   @visit = newest
   @ahead.clear()
   @gone = 0.0
@@ -262,7 +262,7 @@ fn stop_at_her_room() {
 // Nothing that was asked of her before she arrived, or half asked, takes her further.
 fn halt() {
   @ahead.clear()
-  presses.spoil_all()
+  presses.note_arrival()
 }
 
 fn announce(discovery: Discovery) {

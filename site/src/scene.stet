@@ -5,11 +5,11 @@ import extra/zoomable/buttons
 import ./building { Building }
 import ./journey
 import ./masonry
+import ./presses
 import ./residents { Resident }
 import ./screen { Layout }
 import ./shapes
 import ./signs { CourtyardSign, TowerSign }
-import ./speech
 import ./stairs { Landing }
 import ./treads { floor_of }
 import ./viewing { Sight, closest_scale }
@@ -118,7 +118,7 @@ pub view Scene() {
     role="img"
     aria-label="A drawing of {journey.wing.name}"
     on.pointerdown={
-      if event.button == 0 and not speech.was_just_at(event) { @pointers.press(event) }
+      if event.button == 0 and not presses.drawing_ignores(event) { @pointers.press(event) }
     }
     on.pointermove={move_pointer(event)}
     on.pointerup={lift_pointer(event)}

@@ -1,15 +1,10 @@
 // What's said over the drawing, by the first tip or by a resident at a door, and closing it.
 import icons { Icon }
-import page
 import ./help { FirstTip }
 import ./journey
 import ./letters { Doorstep }
-import ./presses { double_click_ms }
+import ./presses
 
-// Where a panel and its button were when a tap or a click closed them.
-data Closing { boxes: List<page.Rect>, time_stamp: F64 }
-
-var last_closing: Closing? = none
 var has_closed_tip = false
 var has_closed_doorstep = false
 
@@ -38,27 +33,8 @@ pub fn close() {
 }
 
 fn close_by_click(event: PointerEvent) {
-  note_closing(event, [".speech > *", ".speech .close"])
+  presses.note_closing_panel(event, [".speech > *", ".speech .close"])
   close()
-}
-
-// Remembers where the parts of a panel are, as this click closes it.
-pub fn note_closing(event: PointerEvent, selectors: [Str]) {
-  // A key that presses the button makes a click too, but counts none.
-  if event.click_count > 0 {
-    boxes = selectors.filter_map(it => page.rect(it))
-    @last_closing = Closing { boxes, time_stamp: event.time_stamp }
-  }
-}
-
-// Whether this press may be the second half of a double click on a panel that has now gone.
-pub fn was_just_at(press: PointerEvent) -> Bool {
-  closing = @last_closing else return false
-  press.time_stamp - closing.time_stamp < double_click_ms
-    and closing.boxes.any(
-      box => box.x <= press.client_x <= box.x + box.width
-        and box.y <= press.client_y <= box.y + box.height
-    )
 }
 
 pub view Speech() {
