@@ -7,6 +7,7 @@ import ./rooms { room_at }
 import ./screen
 import ./shapes
 import ./stairs { Landing, Place }
+import ./walking
 import ./words { signed }
 
 const heading_height = 18
@@ -75,7 +76,7 @@ pub view Chart() {
   // While she stands still, the map can be scrolled away from her.
   task follow_visitor {
     run while screen.is_tall
-    restart on journey.altitude, journey.is_walking, journey.wing.name, @top
+    restart on journey.altitude, walking.is_walking, journey.wing.name, @top
 
     await next_draw()
     await page.watch_rect("#chart", _ => center_her_line())

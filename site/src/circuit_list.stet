@@ -3,6 +3,7 @@ import icons { Icon }
 import ./circuits { Circuit, Turn }
 import ./journey
 import ./masonry
+import ./steering { steer }
 import ./visitor { Track }
 import ./words { signed }
 
@@ -44,7 +45,7 @@ view LapButton(circuit: Circuit, turn: Turn) {
     class="small"
     aria-label="{rise}: {turn.name} round {circuit.name}"
     disabled={journey.is_shown}
-    on.click={journey.lap(circuit, turn)}
+    on.click={_ = steer(:lap(circuit, turn))}
   >
     <Icon name={if turn == :clockwise { icons.rotate_cw } else { icons.rotate_ccw }}/>{rise}
   </button>

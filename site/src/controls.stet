@@ -6,17 +6,19 @@ import ./presses
 import ./scene
 import ./speech
 import ./stairs { Heading }
+import ./steering { Move, steer }
+import ./walking
 import ./words { signed }
 
-pub type Order = head(Heading) | step_back | retrace_all | stop | look(right: Int, down: Int)
+pub type Order = move(Move) | stop | look(right: Int, down: Int)
 
 pub const commands: List<Command<Order>> = [
-  Command { id: :head(:north), label: "Walk north ↗", keys: "up" },
-  Command { id: :head(:east), label: "Walk east ↘", keys: "right" },
-  Command { id: :head(:south), label: "Walk south ↙", keys: "down" },
-  Command { id: :head(:west), label: "Walk west ↖", keys: "left" },
-  Command { id: :step_back, label: "Step back", keys: "z" },
-  Command { id: :retrace_all, label: "Retrace all", keys: "r" },
+  Command { id: :move(:head(:north)), label: "Walk north ↗", keys: "up" },
+  Command { id: :move(:head(:east)), label: "Walk east ↘", keys: "right" },
+  Command { id: :move(:head(:south)), label: "Walk south ↙", keys: "down" },
+  Command { id: :move(:head(:west)), label: "Walk west ↖", keys: "left" },
+  Command { id: :move(:step_back), label: "Step back", keys: "z" },
+  Command { id: :move(:retrace_all), label: "Retrace all", keys: "r" },
   Command { id: :stop, label: "Stop, or close what's said", keys: "escape" },
   Command { id: :look(0, -1), label: "Look up", keys: "shift+up" },
   Command { id: :look(1, 0), label: "Look right", keys: "shift+right" },
@@ -33,16 +35,14 @@ pub fn press_key(event: KeyEvent) {
 
 fn obey(order: Order) {
   match order {
-    :head(heading) => journey.head(heading)
-    :step_back => journey.step_back()
-    :retrace_all => journey.retrace_all()
-    :stop => if journey.is_walking { journey.stop() } else { speech.close() }
+    :move(move) => _ = steer(move)
+    :stop => if walking.is_walking { walking.stop_at_next_landing() } else { speech.close() }
     :look(right, down) => scene.look(right, down)
   }
 }
 
 pub view Controls() {
-  can_go_back = not journey.is_shown and not journey.walk_at_end.thread.is_empty()
+  can_go_back = not journey.is_shown and not walking.walk_at_end.thread.is_empty()
 
   <div class="controls">
     <div class="compass" role="group" aria-label="Flights from here">
@@ -51,13 +51,13 @@ pub view Controls() {
       }
     </div>
     <div class="others">
-      <button disabled={not journey.is_walking} on.click={obey(:stop)}>
+      <button disabled={not walking.is_walking} on.click={obey(:stop)}>
         <Icon name={icons.hand}/>"Stop"
       </button>
-      <button disabled={not can_go_back} on.click={obey(:step_back)}>
+      <button disabled={not can_go_back} on.click={obey(:move(:step_back))}>
         <Icon name={icons.undo_2}/>"Step back"
       </button>
-      <button disabled={not can_go_back} on.click={obey(:retrace_all)}>
+      <button disabled={not can_go_back} on.click={obey(:move(:retrace_all))}>
         <Icon name={icons.rewind}/>"Retrace all"
       </button>
     </div>
@@ -65,14 +65,14 @@ pub view Controls() {
 }
 
 view Way(heading: Heading) {
-  live flight = journey.wing.exit(journey.bound_for, heading)
+  live flight = journey.wing.exit(walking.bound_for, heading)
 
   <button
     class="way {heading.name}"
     aria-label="Walk {heading.name}"
     aria-describedby="rise-{heading.name}"
     disabled={@flight is none or journey.is_shown}
-    on.click={obey(:head(heading))}
+    on.click={obey(:move(:head(heading)))}
   >
     <Icon name={icons.arrow_up_right}/>
     <span id="rise-{heading.name}">{@flight.map(it => signed(it.rise())) else ""}</span>

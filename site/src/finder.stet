@@ -6,6 +6,7 @@ import ./presses
 import ./rooms { how_far, room_at }
 import ./seeking { Refusal }
 import ./stairs { Place }
+import ./walking
 import ./words { signed }
 
 const allowed = "from {signed(-seeking.furthest)} to {signed(seeking.furthest)}"
@@ -120,11 +121,11 @@ pub view Seeking(room: Place) {
 
 fn directions(room: Place) -> Text {
   // A try or another tab can put her there without a flight of this tab's.
-  if not journey.is_walking and journey.walk.place() == room {
+  if not walking.is_walking and journey.walk.place() == room {
     return "You're at its door, but you have to walk there to find it. Step away and come back."
   }
 
-  rooms.directions_to_her_own(journey.wing, journey.walk_at_end.place(), room)
+  rooms.directions_to_her_own(journey.wing, walking.walk_at_end.place(), room)
 }
 
 // The button that had the focus goes with the room.

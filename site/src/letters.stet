@@ -7,8 +7,10 @@ import ./plans
 import ./residents { Portrait }
 import ./rooms { how_far, room_at }
 import ./stairs { Place }
+import ./steering { steer }
 import ./try_buttons { TryAgain, TryButtons }
 import ./visit { Call, Errand }
+import ./walking
 import ./words { signed }
 
 pub view Invitation(errand: Errand) {
@@ -46,8 +48,8 @@ pub view Invitation(errand: Errand) {
     <div class="row">
       <button
         class="small"
-        disabled={journey.bound_for == place.landing or journey.is_shown}
-        on.click={journey.go_on_to(place.landing)}
+        disabled={walking.bound_for == place.landing or journey.is_shown}
+        on.click={_ = steer(:go_on_to(place.landing))}
       >
         <Icon name={icons.door_open}/>"Go to the door"
       </button>
@@ -66,7 +68,7 @@ pub view Invitation(errand: Errand) {
         "This is only for watching, and earns nothing. Start again to walk it yourself."
       </p>
     } else if @shows_hint {
-      <p class="hint">{rooms.directions(journey.wing, journey.walk_at_end.place(), place)}</p>
+      <p class="hint">{rooms.directions(journey.wing, walking.walk_at_end.place(), place)}</p>
     }
   </section>
 }
@@ -98,7 +100,9 @@ pub view Welcome(call: Call) {
 
   <dialog.Dialog
     aria-label="You have arrived"
-    on.close={if journey.is_trying { try_buttons.go_back() } else { journey.take_leave() }}
+    on.close={
+      if journey.is_trying { try_buttons.leave_from_welcome() } else { journey.take_leave() }
+    }
   >
     <div class="welcome">
       <Portrait room={call.room}/>
@@ -125,7 +129,9 @@ view Farewell(children: view()) {
   if journey.is_trying or calls.size != journey.wing.tour.size {
     <div class="row">
       if journey.is_trying {
-        <button class="primary" on.click={try_buttons.go_back()}>"Back to my walk"</button>
+        <button class="primary" on.click={try_buttons.leave_from_welcome()}>
+          "Back to my walk"
+        </button>
       } else {
         <button class="primary" on.click={journey.take_leave()}>"Open the next invitation"</button>
       }

@@ -1,6 +1,7 @@
 // Tells a press that she meant from a stray one. All of the judging is here, in three guards:
 // - `is_stray` keeps a press from moving her, if it's the second half of a double click on
-//   something that has gone, or began before she arrived. A new button needs no other guard.
+//   something that has gone, or began before she arrived. steering.stet asks this for every move,
+//   so a new button needs no guard of its own.
 // - `ignores_key` keeps a key that's held down from doing anything.
 // - `drawing_ignores` keeps a press from walking or panning, anywhere that a panel was until a
 //   click closed it. That's only for a panel that calls `note_closing_panel`.
@@ -9,8 +10,8 @@
 // come and go.
 import browser
 import page
-import ./journey
 import ./screen { Layout }
+import ./walking
 
 // Both waits last this long.
 const double_click_ms = 500.0
@@ -42,7 +43,7 @@ pub var is_stray = false
 // A key that's held repeats faster than she walks, and mustn't pile up flights. Nor may the Escape
 // that stopped her go on to close what's said when she arrives.
 pub fn ignores_key(event: KeyEvent, is_escape: Bool) -> Bool {
-  @is_key_stray or (event.repeat and (journey.is_walking or is_escape))
+  @is_key_stray or (event.repeat and (walking.is_walking or is_escape))
 }
 
 pub fn drawing_ignores(press: PointerEvent) -> Bool {

@@ -11,9 +11,11 @@ import ./screen { Layout }
 import ./shapes
 import ./signs { CourtyardSign, TowerSign }
 import ./stairs { Landing }
+import ./steering { steer }
 import ./treads { floor_of }
 import ./viewing { Sight, closest_scale }
 import ./visitor { Track, Visitor }
+import ./walking
 
 var camera = Placement {}
 live frame = masonry.frame(journey.wing)
@@ -51,7 +53,7 @@ pub view Scene() {
 
   // The buttons zoom about the visitor, so that she stays in sight.
   fn zoom(scale: F64) {
-    (x, y) = journey.feet
+    (x, y) = walking.feet
     move_camera(Motion {
       x: @camera.x + x * @camera.scale,
       y: @camera.y + y * @camera.scale,
@@ -78,15 +80,17 @@ pub view Scene() {
 
   fn lift_pointer(event: PointerEvent) {
     @hovered = none
-    if @pointers.lift(event) and landing_under(event) is some(landing) { journey.go_to(landing) }
+    if @pointers.lift(event) and landing_under(event) is some(landing) {
+      _ = steer(:go_to(landing))
+    }
   }
 
   fn showing_visitor() -> Placement {
-    var placement = viewing.showing(@camera, @frame, journey.feet)
+    var placement = viewing.showing(@camera, @frame, walking.feet)
     drawing = page.rect(".drawing") else panic("the scene has a drawing")
     for selector in [".instruments", ".doorstep"] {
       panel = page.rect(selector) else continue
-      placement = viewing.clear_of(placement, @frame, journey.feet, panel, drawing)
+      placement = viewing.clear_of(placement, @frame, walking.feet, panel, drawing)
     }
 
     placement
@@ -94,14 +98,14 @@ pub view Scene() {
 
   // The camera trails her, so it goes on until it has caught up. A try moves her without a walk.
   task follow_visitor {
-    restart on if journey.is_walking { none } else { some(journey.walk.landing) }
+    restart on if walking.is_walking { none } else { some(journey.walk.landing) }
 
     loop {
       _ = await Window.next_frame()
       is_held = @pointers.count() > 0 or @camera == Placement {}
       wanted = if is_held { @camera } else { showing_visitor() }
       (across, down) = (wanted.x - @camera.x, wanted.y - @camera.y)
-      if across.hypot(down) < 5.0 and not journey.is_walking { return }
+      if across.hypot(down) < 5.0 and not walking.is_walking { return }
       @camera.x += across / 3.0
       @camera.y += down / 3.0
     }
@@ -146,7 +150,7 @@ view Contents(hovered: Landing?, sight: Sight) {
     <path class="chosen" d={shapes.top(:floor, floor_of(landing)).path}/>
   }
   <Track class="thread" route={journey.walk.thread}/>
-  <Track class="planned" route={hovered.map(it => journey.route_to(it)) else journey.ahead}/>
+  <Track class="planned" route={hovered.map(it => walking.route_to(it)) else walking.ahead}/>
   for courtyard in journey.wing.courtyards { <CourtyardSign courtyard={courtyard} sight={sight}/> }
   for tower in journey.wing.towers {
     <TowerSign tower={tower} sight={sight}/>

@@ -4,14 +4,15 @@ import ./help { FirstTip }
 import ./journey
 import ./letters { Doorstep }
 import ./presses
+import ./walking
 
 var has_closed_tip = false
 var has_closed_doorstep = false
 
 live shows_tip =
-  journey.walk_at_end.history.is_empty() and not journey.is_trying and not @has_closed_tip
+  walking.walk_at_end.history.is_empty() and not journey.is_trying and not @has_closed_tip
 
-live shows_doorstep = journey.is_at_a_door and not @has_closed_doorstep
+live shows_doorstep = walking.is_at_a_door and not @has_closed_doorstep
 
 task speak_at_each_stop {
   restart on journey.wing.name, journey.walk.history

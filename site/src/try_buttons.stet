@@ -1,7 +1,8 @@
 // The buttons that begin a second try, show its way, or leave it.
 import ./guest_book
 import ./journey
-import ./presses
+import ./steering { Move, steer }
+import ./walking
 
 // The button may be about to go, and on a phone the drawing may have been scrolled away.
 action focus_drawing() {
@@ -11,39 +12,33 @@ action focus_drawing() {
   Window.focus("stage")
 }
 
-fn begin(number: Size) {
-  if presses.is_stray { return }
+fn press(move: Move) {
+  if not steer(move) { return }
   guest_book.close()
-  journey.begin_try(number)
   focus_drawing()
 }
 
-fn show_the_way() {
-  if presses.is_stray { return }
-  journey.show_the_way()
-  focus_drawing()
-}
-
-pub fn go_back() {
+// This is how a try's welcome closes. It isn't a Move, since any press may close a dialog.
+pub fn leave_from_welcome() {
   journey.leave_try()
   focus_drawing()
 }
 
 pub view TryAgain(number: Size, ...button) {
-  <button disabled={journey.is_walking} on.click={begin(number)} ...>"Try again"</button>
+  <button disabled={walking.is_walking} on.click={press(:begin_try(number))} ...>
+    "Try again"
+  </button>
 }
 
 pub view TryButtons(number: Size) {
   <div class="try-buttons" role="group" aria-label="This try">
-    <button class="small" disabled={journey.is_walking} on.click={begin(number)}>
+    <button class="small" disabled={walking.is_walking} on.click={press(:begin_try(number))}>
       "Start again"
     </button>
-    <button class="small" disabled={journey.is_walking} on.click={show_the_way()}>"Show me"</button>
-    <button
-      class="small"
-      disabled={journey.is_walking}
-      on.click={if not presses.is_stray { go_back() }}
-    >
+    <button class="small" disabled={walking.is_walking} on.click={press(:show_the_way)}>
+      "Show me"
+    </button>
+    <button class="small" disabled={walking.is_walking} on.click={press(:leave_try)}>
       "Back to my walk"
     </button>
   </div>

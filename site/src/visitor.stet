@@ -1,18 +1,18 @@
 // The visitor, and the thread that she leaves behind her.
-import ./journey
 import ./stairs { Flight }
 import ./stride
 import ./treads { toward_viewer }
+import ./walking
 
 pub view Visitor() {
-  (x, y) = journey.feet
+  (x, y) = walking.feet
 
   <g
     class="visitor"
-    class.walking={journey.is_walking}
+    class.walking={walking.is_walking}
     transform="translate({x.to_fixed(0)} {y.to_fixed(0)})"
   >
-    <g transform="scale({if journey.faces_left { -1 } else { 1 }} 1)"><Figure/></g>
+    <g transform="scale({if walking.faces_left { -1 } else { 1 }} 1)"><Figure/></g>
   </g>
 }
 
