@@ -3,6 +3,7 @@ import widgets/dialog
 import widgets/toasts
 import widgets/tooltips
 import ./altimeter { Altimeter }
+import ./arriving
 import ./controls { Controls }
 import ./guest_book { GuestBook }
 import ./journey
@@ -39,7 +40,7 @@ view Page() {
     <Notebook/>
     if @shows_side_view { <SideView on.close={@shows_side_view = false}/> }
     <GuestBook/>
-    if journey.call is some(call) { <Welcome call={call}/> }
+    if arriving.call is some(call) { <Welcome call={call}/> }
     <dialog.ConfirmDialog/>
     <toasts.ToastList/>
     <tooltips.Tooltips/>

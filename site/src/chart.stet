@@ -3,6 +3,7 @@ import icons { Icon }
 import page
 import ./climate { layer, layer_height }
 import ./journey
+import ./own_room
 import ./rooms { room_at }
 import ./screen
 import ./shapes
@@ -66,7 +67,7 @@ pub view Chart() {
 
   // A way that she's shown can go beyond what she has reached, and her line has to stay on the map.
   live walked = journey.walk.range()
-  live sought = journey.sought else @wanted
+  live sought = own_room.sought else @wanted
   live ringed = (min(@wanted.altitude, @sought.altitude), max(@wanted.altitude, @sought.altitude))
   live lowest = layer(min(min(@reached.0, @walked.0), @ringed.0)) - 1
   live highest = layer(max(max(@reached.1, @walked.1), @ringed.1)) + 1
@@ -117,9 +118,9 @@ pub view Chart() {
         transform="translate(0 {level(journey.altitude)})"
       />
       for place in journey.visit.rooms key (column(place.landing), place.altitude) {
-        if place != @wanted and place != journey.sought { <Mark place={place}/> }
+        if place != @wanted and place != own_room.sought { <Mark place={place}/> }
       }
-      if journey.sought is some(place) and place != @wanted { <Mark place={place}/> }
+      if own_room.sought is some(place) and place != @wanted { <Mark place={place}/> }
       <Mark place={@wanted}/>
     </svg>
     <div class="bottom">
@@ -131,7 +132,7 @@ pub view Chart() {
     <span class="gold">"● host met"</span>
     <span class="gold">"★ shortest way"</span>
     <span class="red">"○ invited"</span>
-    if journey.sought is not none { <span class="blue">"○ sought"</span> }
+    if own_room.sought is not none { <span class="blue">"○ sought"</span> }
   </p>
 }
 
@@ -173,7 +174,7 @@ view Mark(place: Place) {
   room = room_at(journey.wing, place)
   calls = journey.visit.calls.filter(it => it.room == place)
   is_invited = place == journey.errand.room
-  is_sought = place == journey.sought
+  is_sought = place == own_room.sought
 
   // Who lives in a room of her own is for her to find out.
   is_known = not is_sought or is_invited or journey.visit.rooms.has(place)

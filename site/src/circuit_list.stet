@@ -4,6 +4,7 @@ import ./circuits { Circuit, Turn }
 import ./journey
 import ./masonry
 import ./steering { steer }
+import ./trying
 import ./visitor { Track }
 import ./words { signed }
 
@@ -44,7 +45,7 @@ view LapButton(circuit: Circuit, turn: Turn) {
   <button
     class="small"
     aria-label="{rise}: {turn.name} round {circuit.name}"
-    disabled={journey.is_shown}
+    disabled={trying.is_shown}
     on.click={_ = steer(:lap(circuit, turn))}
   >
     <Icon name={if turn == :clockwise { icons.rotate_cw } else { icons.rotate_ccw }}/>{rise}

@@ -7,6 +7,7 @@ import ./scene
 import ./speech
 import ./stairs { Heading }
 import ./steering { Move, steer }
+import ./trying
 import ./walking
 import ./words { signed }
 
@@ -42,7 +43,7 @@ fn obey(order: Order) {
 }
 
 pub view Controls() {
-  can_go_back = not journey.is_shown and not walking.walk_at_end.thread.is_empty()
+  can_go_back = not trying.is_shown and not walking.walk_at_end.thread.is_empty()
 
   <div class="controls">
     <div class="compass" role="group" aria-label="Flights from here">
@@ -71,7 +72,7 @@ view Way(heading: Heading) {
     class="way {heading.name}"
     aria-label="Walk {heading.name}"
     aria-describedby="rise-{heading.name}"
-    disabled={@flight is none or journey.is_shown}
+    disabled={@flight is none or trying.is_shown}
     on.click={obey(:move(:head(heading)))}
   >
     <Icon name={icons.arrow_up_right}/>

@@ -2,10 +2,12 @@
 import icons { Icon }
 import widgets/dialog
 import ./journey
+import ./own_room
 import ./presses
 import ./rooms { how_far, room_at }
 import ./seeking { Refusal }
 import ./stairs { Place }
+import ./trying
 import ./walking
 import ./words { signed }
 
@@ -53,7 +55,7 @@ view Form(on.close) {
   fn submit() {
     tower = journey.wing.towers.first_where(it => it.name == @tower_name)
       else panic("the form lists this wing's towers")
-    journey.seek(tower, @altitude) catch refusal {
+    own_room.seek(tower, @altitude) catch refusal {
       @problem = why_not(refusal)
       return
     }
@@ -97,7 +99,7 @@ view Form(on.close) {
 
 pub view Seeking(room: Place) {
   var shows_directions = false
-  live is_open = @shows_directions and not journey.is_shown
+  live is_open = @shows_directions and not trying.is_shown
 
   <div id="seeking" tabindex="-1" class="seeking" role="group" aria-label="Your own room">
     <p class="words">
@@ -107,7 +109,7 @@ pub view Seeking(room: Place) {
     <div class="buttons">
       <button
         class="small ghost"
-        disabled={journey.is_shown}
+        disabled={trying.is_shown}
         aria-expanded={@is_open}
         on.click={@shows_directions = not @shows_directions}
       >
@@ -130,6 +132,6 @@ fn directions(room: Place) -> Text {
 
 // The button that had the focus goes with the room.
 fn forget() {
-  journey.forget_room()
+  own_room.forget()
   Window.focus("find-a-room")
 }

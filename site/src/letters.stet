@@ -1,6 +1,7 @@
 // What the residents say to the visitor: by letter, at the door, and when she finds her host.
 import icons { Icon }
 import widgets/dialog
+import ./arriving
 import ./guest_book { GuestBookButton }
 import ./journey
 import ./plans
@@ -9,6 +10,7 @@ import ./rooms { how_far, room_at }
 import ./stairs { Place }
 import ./steering { steer }
 import ./try_buttons { TryAgain, TryButtons }
+import ./trying
 import ./visit { Call, Errand }
 import ./walking
 import ./words { signed }
@@ -48,22 +50,22 @@ pub view Invitation(errand: Errand) {
     <div class="row">
       <button
         class="small"
-        disabled={walking.bound_for == place.landing or journey.is_shown}
+        disabled={walking.bound_for == place.landing or trying.is_shown}
         on.click={_ = steer(:go_on_to(place.landing))}
       >
         <Icon name={icons.door_open}/>"Go to the door"
       </button>
       <button
         class="small ghost"
-        disabled={journey.is_shown}
-        aria-expanded={@shows_hint and not journey.is_shown}
+        disabled={trying.is_shown}
+        aria-expanded={@shows_hint and not trying.is_shown}
         on.click={@shows_hint = not @shows_hint}
       >
         <Icon name={icons.signpost}/>"Ask the way"
       </button>
     </div>
     if journey.is_trying { <TryButtons number={errand.number}/> }
-    if journey.is_shown {
+    if trying.is_shown {
       <p class="watching" role="status">
         "This is only for watching, and earns nothing. Start again to walk it yourself."
       </p>
@@ -101,7 +103,7 @@ pub view Welcome(call: Call) {
   <dialog.Dialog
     aria-label="You have arrived"
     on.close={
-      if journey.is_trying { try_buttons.leave_from_welcome() } else { journey.take_leave() }
+      if journey.is_trying { try_buttons.leave_from_welcome() } else { arriving.close_welcome() }
     }
   >
     <div class="welcome">
@@ -133,7 +135,9 @@ view Farewell(children: view()) {
           "Back to my walk"
         </button>
       } else {
-        <button class="primary" on.click={journey.take_leave()}>"Open the next invitation"</button>
+        <button class="primary" on.click={arriving.close_welcome()}>
+          "Open the next invitation"
+        </button>
       }
       children()
     </div>
@@ -151,7 +155,7 @@ view Farewell(children: view()) {
   </p>
   <button class="primary" on.click={journey.enter(next.name)}>"On to {next.name}"</button>
   <div class="row">
-    <button class="ghost" on.click={journey.take_leave()}>"Stay in this wing"</button>
+    <button class="ghost" on.click={arriving.close_welcome()}>"Stay in this wing"</button>
     children()
   </div>
 }

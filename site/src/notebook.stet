@@ -6,6 +6,8 @@ import ./footsteps { SoundButton }
 import ./help { HelpButton }
 import ./journey
 import ./letters { Invitation }
+import ./own_room
+import ./saving
 import ./wing_picker { WingPicker }
 
 pub view Notebook() {
@@ -16,7 +18,7 @@ pub view Notebook() {
       <SoundButton/>
       <HelpButton/>
     </div>
-    if journey.is_unsaved {
+    if saving.is_unsaved {
       <p class="unsaved" role="status">
         "Your walk isn't being saved. A reload goes back to the last saved one."
       </p>
@@ -25,7 +27,7 @@ pub view Notebook() {
     <section class="circuits"><h2 class="eyebrow">"Circuits"</h2><CircuitList/></section>
     <section class="map">
       <header><h2 class="eyebrow">"Map"</h2><FindButton key={journey.wing.name}/></header>
-      if journey.sought is some(room) { <Seeking room={room} key={room}/> }
+      if own_room.sought is some(room) { <Seeking room={room} key={room}/> }
       <Chart/>
     </section>
   </aside>

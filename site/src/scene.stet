@@ -13,6 +13,7 @@ import ./signs { CourtyardSign, TowerSign }
 import ./stairs { Landing }
 import ./steering { steer }
 import ./treads { floor_of }
+import ./trying
 import ./viewing { Sight, closest_scale }
 import ./visitor { Track, Visitor }
 import ./walking
@@ -64,7 +65,7 @@ pub view Scene() {
   }
 
   fn landing_under(event: PointerEvent) -> Landing? {
-    if journey.is_shown { return none }
+    if trying.is_shown { return none }
     at = try viewing.in_frame(Motion { x: event.x, y: event.y }, @frame, event.width, event.height)
     (x, y) = @camera.point_under(at.x, at.y)
     viewing.landing_at(journey.wing, x, y)

@@ -1,8 +1,10 @@
 // The moves that a key, a click or a button can ask of her within a wing.
+import ./arriving
 import ./circuits { Circuit, Turn }
 import ./journey
 import ./presses
 import ./stairs { Heading, Landing, retraced }
+import ./trying
 import ./walking
 
 pub type Move =
@@ -39,9 +41,9 @@ pub fn steer(move: Move) -> Bool {
       walking.stop_at_next_landing()
       walking.add_route(retraced(walking.walk_at_end.thread))
     }
-    :begin_try(number) => journey.begin_try(number)
-    :show_the_way => journey.show_the_way()
-    :leave_try => journey.leave_try()
+    :begin_try(number) => trying.begin(number)
+    :show_the_way => trying.show_the_way()
+    :leave_try => trying.leave()
   }
 
   true
@@ -52,6 +54,6 @@ pub fn steer(move: Move) -> Bool {
 fn is_possible(move: Move) -> Bool {
   match move {
     :begin_try(_) | :show_the_way | :leave_try => not walking.is_walking
-    else => not journey.is_shown and journey.call is none
+    else => not trying.is_shown and arriving.call is none
   }
 }

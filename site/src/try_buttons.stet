@@ -1,7 +1,7 @@
 // The buttons that begin a second try, show its way, or leave it.
 import ./guest_book
-import ./journey
 import ./steering { Move, steer }
+import ./trying
 import ./walking
 
 // The button may be about to go, and on a phone the drawing may have been scrolled away.
@@ -20,7 +20,7 @@ fn press(move: Move) {
 
 // This is how a try's welcome closes. It isn't a Move, since any press may close a dialog.
 pub fn leave_from_welcome() {
-  journey.leave_try()
+  trying.leave()
   focus_drawing()
 }
 

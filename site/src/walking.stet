@@ -1,4 +1,5 @@
 // The flights that she has yet to finish, and her progress along them from frame to frame.
+import ./arriving
 import ./journey
 import ./stairs { Flight, Landing }
 import ./stride { Stride }
@@ -64,7 +65,7 @@ task keep_walking {
 
     // A hidden tab gets no frames, and she waits for it to be shown again.
     seconds = min(now - last_frame, 100.0) / 1000.0
-    if advance(seconds) is some(flight) { journey.finish(flight) }
+    if advance(seconds) is some(flight) { arriving.finish(flight) }
     last_frame = now
   }
 }

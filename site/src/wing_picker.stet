@@ -4,6 +4,7 @@ import widgets/dialog
 import widgets/menus
 import ./journey
 import ./plans { wings }
+import ./saving
 import ./visit { Visit }
 import ./wing { Wing }
 
@@ -44,7 +45,7 @@ fn stars(visit: Visit) -> Text {
 
 // A wing that she isn't in stays as it is, so its walk is read just once, as the list opens.
 view SavedStars(wing: Wing) {
-  var earned = stars(journey.visit_to(wing))
+  var earned = stars(saving.visit_to(wing))
 
   {@earned}
 }
