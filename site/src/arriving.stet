@@ -1,12 +1,13 @@
 // What happens at the end of a flight: it's recorded, and she's told what she has found.
 import widgets/toasts
+import ./calls { Call }
 import ./journey
 import ./own_room
 import ./presses
 import ./rooms { room_at }
 import ./stairs { Flight }
 import ./trying
-import ./visit { Call, Discovery }
+import ./visit { Discovery }
 import ./walking
 import ./words
 
@@ -25,12 +26,7 @@ pub fn finish(flight: Flight) {
   }
 
   var discoveries = List<Discovery>()
-  if not journey.record(
-    it => discoveries = if it.retry is none { it.cross(flight) } else { it.cross_on_try(flight) }
-  ) {
-    return
-  }
-
+  if not journey.record(it => discoveries = it.cross(flight)) { return }
   for discovery in discoveries { announce(discovery) }
   if own_room.sought == journey.walk.place() { announce_her_own_room() }
 }

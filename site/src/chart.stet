@@ -62,7 +62,7 @@ fn edge_hiding_room() -> Edge? {
 
 pub view Chart() {
   var hiding: Edge? = none
-  live reached = journey.visit.reached
+  live reached = journey.visit.findings.reached
   live wanted = journey.errand.room
 
   // A way that she's shown can go beyond what she has reached, and her line has to stay on the map.
@@ -117,7 +117,7 @@ pub view Chart() {
         d="M0 -4l6 4l-6 4zM{towers_left} 0H{@width}"
         transform="translate(0 {level(journey.altitude)})"
       />
-      for place in journey.visit.rooms key (column(place.landing), place.altitude) {
+      for place in journey.visit.findings.rooms key (column(place.landing), place.altitude) {
         if place != @wanted and place != own_room.sought { <Mark place={place}/> }
       }
       if own_room.sought is some(place) and place != @wanted { <Mark place={place}/> }
@@ -177,7 +177,7 @@ view Mark(place: Place) {
   is_sought = place == own_room.sought
 
   // Who lives in a room of her own is for her to find out.
-  is_known = not is_sought or is_invited or journey.visit.rooms.has(place)
+  is_known = not is_sought or is_invited or journey.visit.findings.rooms.has(place)
 
   // Rooms that are one step apart have their heights on opposite sides, so both can be read.
   is_odd = place.altitude % 2 != 0

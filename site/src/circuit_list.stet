@@ -9,14 +9,14 @@ import ./visitor { Track }
 import ./words { signed }
 
 pub view CircuitList() {
-  if journey.visit.circuits.is_empty() {
+  if journey.visit.findings.circuits.is_empty() {
     <p class="aside">
       "No circuits yet. Walk all the way round a courtyard, and watch your altitude when you get back."
     </p>
     return
   }
   <ul>
-    for circuit in journey.visit.circuits {
+    for circuit in journey.visit.findings.circuits {
       <li class="circuit">
         <Sketch circuit={circuit}/>
         <div><strong>{circuit.name}</strong><small>{verdict(circuit.rise(:clockwise))}</small></div>

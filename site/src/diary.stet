@@ -1,12 +1,12 @@
 // What's kept in the browser. It's only the turns that she took, and everything else is found again
 // by walking them, so no saved text can put her at a height that she hasn't climbed to.
 import json { Json }
-import ./retry { Attempt }
 import ./stairs { Flight, Heading, Landing }
+import ./tries { Try }
 import ./visit { Visit }
 import ./wing { Wing }
 
-// An Attempt, with its route spelled out.
+// A Try, with its route spelled out.
 pub data SavedTry { number: Size, after: Size, trail: Text }
 pub SavedTry is Json
 
@@ -28,11 +28,14 @@ table letter(heading: Heading) -> Str {
 pub fn spell(route: [Flight]) -> Text { route.map(flight => letter(flight.heading())).join("") }
 
 pub fn tries_of(visit: Visit) -> Tries {
-  Tries { ended: visit.attempts.map(spell_try), unfinished: visit.unfinished().map(spell_try) }
+  Tries {
+    ended: visit.ended_tries.map(spell_try),
+    unfinished: visit.unfinished_try().map(spell_try),
+  }
 }
 
-fn spell_try(attempt: Attempt) -> SavedTry {
-  SavedTry { number: attempt.number, after: attempt.after, trail: spell(attempt.route) }
+fn spell_try(it: Try) -> SavedTry {
+  SavedTry { number: it.number, after: it.after, trail: spell(it.route) }
 }
 
 pub fn read_route(wing: Wing, trail: Str) -> List<Flight> {
@@ -69,7 +72,7 @@ pub fn read_route_from(wing: Wing, start: Landing, trail: Str) -> List<Flight> {
 // Each try is walked at its place in her own walk, so that the notebook keeps its order.
 pub fn Diary.visit_to(self, wing: Wing) -> Visit {
   // Whatever is saved of her tries, her own walk is just what its trail says.
-  claim result.walk.history == read_route(wing, @trails.get(wing.name) else "")
+  claim result.own.walk.history == read_route(wing, @trails.get(wing.name) else "")
 
   route = read_route(wing, @trails.get(wing.name) else "")
   tries = @tries.get(wing.name) else Tries {}
@@ -82,26 +85,27 @@ pub fn Diary.visit_to(self, wing: Wing) -> Visit {
 
   walk_on(edit visit, route)
   if tries.unfinished is some(saved) { try_again(edit visit, saved) }
-  if visit.unfinished() is none { visit.leave_try() }
+  if visit.unfinished_try() is none { visit.leave_try() }
   visit
 }
 
 // Walks whatever she hasn't yet of this route from the gate.
 fn walk_on(edit visit: Visit, route: [Flight]) {
-  claim visit.walk.history
-    == old visit.walk.history + route[min(old visit.walk.history.size, route.size)..]
+  require visit.current_try is none
+  claim visit.own.walk.history
+    == old visit.own.walk.history + route[min(old visit.own.walk.history.size, route.size)..]
 
-  for i in visit.walk.history.size..route.size { _ = visit.cross(route[i]) }
+  for i in visit.own.walk.history.size..route.size { _ = visit.cross(route[i]) }
 }
 
 // As with a trail, a damaged try is followed only as far as it makes sense.
 fn try_again(edit visit: Visit, saved: SavedTry) {
-  claim identical(visit.walk, old visit.walk)
+  claim identical(visit.own.walk, old visit.own.walk)
 
   if saved.number >= visit.calls.size { return }
   visit.begin_try(saved.number)
-  for flight in read_route_from(visit.wing, visit.present_walk().landing, saved.trail) {
-    if visit.unfinished() is none { break }
-    _ = visit.cross_on_try(flight)
+  for flight in read_route_from(visit.wing, visit.present().walk.landing, saved.trail) {
+    if visit.unfinished_try() is none { break }
+    _ = visit.cross(flight)
   }
 }

@@ -4,10 +4,10 @@ test "a visit is read back just as it was" (headings: List<Heading>) {
   for wing in wings {
     var visit = Visit(wing), diary = Diary {}
     for heading in headings {
-      if wing.exit(visit.walk.landing, heading) is some(flight) { _ = visit.cross(flight) }
+      if wing.exit(visit.own.walk.landing, heading) is some(flight) { _ = visit.cross(flight) }
     }
 
-    diary.trails[wing.name] = spell(visit.walk.history)
+    diary.trails[wing.name] = spell(visit.own.walk.history)
     expect diary.visit_to(wing) == visit
   }
 }
@@ -33,9 +33,9 @@ test "a saved try earns a star only by walking all the way, and stops at its hos
     (1, 11, "NWNESWN", 9),
   )
   visit = read(Tries { ended: [SavedTry { number, after, trail }] })
-  expect visit.calls.map(it => it.best) == [best] and visit.retry is none
+  expect visit.calls.map(it => it.best) == [best] and visit.current_try is none
 }
 
 test "no saved tries change her own walk" (tries: Tries) {
-  expect read(tries).walk == read(Tries {}).walk
+  expect read(tries).own.walk == read(Tries {}).own.walk
 }

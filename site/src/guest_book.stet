@@ -3,10 +3,10 @@ import fields
 import icons { Icon }
 import extra/data_table
 import widgets/dialog
+import ./calls { Call }
 import ./journey
 import ./rooms { room_at }
 import ./try_buttons { TryAgain }
-import ./visit { Call }
 import ./words { signed }
 
 data Entry { number: Int, host: Text, room: Text, best: Int, fewest: Int, star: Text }

@@ -12,10 +12,10 @@ import ./walking
 pub var visit = saving.latest_visit()
 pub live wing = @visit.wing
 pub live errand = @visit.errand()
-pub live is_trying = @visit.retry is not none
+pub live is_trying = @visit.current_try is not none
 
 // The walk that's drawn.
-pub live walk = trying.shown else @visit.present_walk()
+pub live walk = trying.shown else @visit.present().walk
 
 pub live tally = Tally(@walk, walking.under_way)
 pub live altitude = @tally.altitude
@@ -35,7 +35,7 @@ pub fn follow_the_diary() {
   newest = saving.latest_visit()
 
   // Another tab may have changed the wing, or started it over.
-  is_back_to_nothing = newest.walk.history.is_empty() and not @visit.walk.history.is_empty()
+  is_back_to_nothing = newest.own.walk.history.is_empty() and not @visit.own.walk.history.is_empty()
   if newest.wing.name != @wing.name or is_back_to_nothing { own_room.forget() }
 
   // Or it may have brought her to her host.

@@ -2,6 +2,7 @@
 import icons { Icon }
 import widgets/dialog
 import ./arriving
+import ./calls { Call, Errand }
 import ./guest_book { GuestBookButton }
 import ./journey
 import ./plans
@@ -11,7 +12,6 @@ import ./stairs { Place }
 import ./steering { steer }
 import ./try_buttons { TryAgain, TryButtons }
 import ./trying
-import ./visit { Call, Errand }
 import ./walking
 import ./words { signed }
 

@@ -21,7 +21,7 @@ pub fn latest_visit() -> Visit {
 // Returns false, and saves nothing, if another tab has saved something that this one hadn't heard.
 pub fn save(visit: Visit) -> Bool {
   (known, name) = (@saved.value, visit.wing.name)
-  (trail, tries) = (diary.spell(visit.walk.history), diary.tries_of(visit))
+  (trail, tries) = (diary.spell(visit.own.walk.history), diary.tries_of(visit))
   @saved.change(newest => {
     if newest != known { return false }
     newest.trails[name] = trail

@@ -23,7 +23,7 @@ fn at_least(pixels: F64, usual: F64, sight: Sight) -> F64 {
 pub view CourtyardSign(courtyard: Courtyard, sight: Sight) {
   middles = courtyard.ring.map(it => floor_of(it).middle())
   (x, y) = (middles.sum(it => it.x) / middles.size, middles.sum(it => it.y) / middles.size)
-  is_known = journey.visit.knows(words.courts([courtyard.name]))
+  is_known = journey.visit.findings.knows(words.courts([courtyard.name]))
   name_size = at_least(name_pixels, 34.0, sight)
   growth = name_size / 34.0
   (across, down) = (min(growth, widest_medallion), min(growth, tallest_medallion))

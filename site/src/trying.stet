@@ -20,7 +20,7 @@ pub fn show_the_way() {
   number = journey.errand.number
   if not switch_walks(it => it.begin_try(number)) { return }
   walking.add_route(solving.shortest_route(journey.wing, journey.walk.place(), journey.errand.room))
-  @shown = journey.visit.present_walk()
+  @shown = journey.visit.present().walk
 }
 
 pub fn add_shown_flight(flight: Flight) { @shown = walking.continued(journey.walk, [flight]) }

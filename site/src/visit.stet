@@ -1,52 +1,42 @@
-// All that the visitor has done and found in one wing.
+// All that the visitor has done in one wing: her own walk, her calls, her tries and her findings.
+// This keeps them in step. visit_proof.stet has what follows from its claims.
+import ./calls {
+  Call, Errand, are_judged_fairly, flights_in, have_earned_bests, is_scored, setting_out,
+}
 import ./circuits { Circuit, Turn }
-import ./footprints { Footprints }
+import ./findings { Findings }
 import ./invitations
-import ./retry { Attempt, Retry }
 import ./solving
 import ./stairs { Flight, Landing, Place, is_ring, takes, total_rise }
-import ./walk { Walk }
+import ./traced_walk { TracedWalk }
+import ./tries { CurrentTry, Try }
 import ./wing { Wing }
 
-// An invitation that she has answered, with the flights that it took and the fewest that would do.
-// `best` is the lowest count of this call and her finished tries.
-pub data Call { room: Place, flights: Int, fewest: Int, best: Int }
-
-// The invitation that she's answering, counted from 0, with the flights that it has taken so far.
-pub data Errand { number: Size, room: Place, flights: Int, fewest: Int }
+part visit_proof
 
 pub type Visit {
   pub readonly wing: Wing,
   // The wing's flights are listed just once, since each one that she takes is looked up.
   flights: List<Flight>,
   // Her own walk, which waits while she's on a try.
-  pub readonly walk: Walk,
-  footprints: Footprints,
+  pub readonly own: TracedWalk,
   pub readonly destination: Place,
   // The fewest flights to her destination, from where she got its invitation.
   fewest: Int,
-  pub readonly circuits: List<Circuit> = [],
-  // Each room whose door she has come to, in the order that she found them.
-  pub readonly rooms: List<Place> = [],
   pub readonly calls: List<Call> = [],
-  // The lowest and the highest that she has been, on her own walk or on a try.
-  pub readonly reached: (Int, Int) = (0, 0),
-  // The try that she's on. One that has reached its host stays here until she leaves it.
-  pub readonly retry: Retry? = none,
+  // A try that has reached its host stays here until she leaves it.
+  pub readonly current_try: CurrentTry? = none,
   // The tries that she has finished or given up, oldest first.
-  pub readonly attempts: List<Attempt> = [],
+  pub readonly ended_tries: List<Try> = [],
+  pub readonly findings: Findings,
 }
   claim every flight: Flight { @flights.has(flight) == @wing.has(flight) }
   // She got where she is from the gate, by the wing's own flights, and her thread lies along them.
-  claim @walk.start == @wing.gate
-  claim @wing.carries(@walk.history, @wing.entrance(), @walk.place())
-  claim @wing.carries(@walk.thread, @wing.entrance(), @walk.place())
-  claim @footprints.landing() == @walk.landing
-  claim every flight: Flight {
-    if @footprints.has(flight) { takes(@walk.history, flight) }
-  }
+  claim @own.walk.start == @wing.gate
+  claim @wing.carries(@own.walk.history, @wing.entrance(), @own.walk.place())
+  claim @wing.carries(@own.walk.thread, @wing.entrance(), @own.walk.place())
   // Each circuit in the notebook is a ring of the wing's flights, all of which she has walked.
-  claim every circuit in @circuits {
+  claim every circuit in @findings.circuits {
     is_ring(circuit.lap)
       and every flight in circuit.lap { @wing.has(flight) and @has_walked(flight) }
   }
@@ -54,45 +44,29 @@ pub type Visit {
   claim @wing.has_room(@destination)
   claim solving.is_fewest(@wing, setting_out(@wing, @calls, @calls.size), @destination, @fewest)
   // The flights that no call has counted yet are those that she has taken since the last one.
-  claim 0 <= flights_in(@calls) <= @walk.history.size
+  claim 0 <= flights_in(@calls) <= @own.walk.history.size
   claim @wing.carries(
-    @walk.history[flights_in(@calls)..],
+    @own.walk.history[flights_in(@calls)..],
     setting_out(@wing, @calls, @calls.size),
-    @walk.place(),
+    @own.walk.place(),
   )
-  // Each call is judged against the shortest way there from the one before.
-  claim every i, call in @calls {
-    solving.has_route(@wing, setting_out(@wing, @calls, i), call.room, call.flights)
-      and solving.is_fewest(@wing, setting_out(@wing, @calls, i), call.room, call.fewest)
-  }
+  claim are_judged_fairly(@wing, @calls)
   // A try goes on from her walk as it was when the invitation began, by the wing's own flights.
-  claim if @retry is some(it) {
-    it.attempt.number < @calls.size
-      and it.walk.history == @way_to_start(it.attempt.number) + it.attempt.route
-      and it.walk.start == @wing.gate
-      and @wing.carries(it.walk.thread, @wing.entrance(), it.walk.place())
-      and @wing.carries(
-        it.attempt.route,
-        setting_out(@wing, @calls, it.attempt.number),
-        it.walk.place(),
-      )
-      and if it.walk.place() == @calls[it.attempt.number].room {
-        it.attempt.route.is_empty() or @attempts.has(it.attempt)
+  claim if @current_try is some(it) {
+    it.so_far.number < @calls.size
+      and it.traced.walk.history == @way_to_start(it.so_far.number) + it.so_far.route
+      and it.traced.walk.start == @wing.gate
+      and @wing.carries(it.traced.walk.thread, @wing.entrance(), it.place())
+      and @wing.carries(it.so_far.route, setting_out(@wing, @calls, it.so_far.number), it.place())
+      and if it.place() == @calls[it.so_far.number].room {
+        it.so_far.route.is_empty() or @ended_tries.has(it.so_far)
       }
   }
   claim every number in 0..=@calls.size {
-    0 <= flights_in(@calls[..number]) <= @walk.history.size
+    0 <= flights_in(@calls[..number]) <= @own.walk.history.size
       and @wing.carries(@way_to_start(number), @wing.entrance(), setting_out(@wing, @calls, number))
   }
-  // Her best count is that of a way that she has walked, from the invitation's start to its room.
-  claim every i, call in @calls {
-    call.best == call.flights
-      or call.best < call.flights and any attempt in @attempts {
-        attempt.number == i
-          and attempt.route.size == call.best
-          and @wing.carries(attempt.route, setting_out(@wing, @calls, i), call.room)
-      }
-  }
+  claim have_earned_bests(@wing, @calls, @ended_tries)
   // Nothing that she does ever takes a star away.
   claim every method {
     every i, call in old @calls {
@@ -101,294 +75,160 @@ pub type Visit {
   }
 
 spec fn Visit.has_walked(self, flight: Flight) -> Bool {
-  takes(@walk.history, flight)
-    or (@retry is some(it) and takes(it.attempt.route, flight))
-    or any attempt in @attempts { takes(attempt.route, flight) }
+  takes(@own.walk.history, flight)
+    or (@current_try is some(it) and takes(it.so_far.route, flight))
+    or any ended in @ended_tries { takes(ended.route, flight) }
 }
 
 // Her own walk, up to where she got the invitation with this number.
 spec fn Visit.way_to_start(self, number: Int) -> [Flight] {
-  @walk.history[..flights_in(@calls[..number])]
-}
-
-spec fn flights_in(calls: [Call]) -> Int { calls.sum(it => it.flights) }
-
-// Where she was when she got the invitation with this number.
-spec fn setting_out(wing: Wing, calls: [Call], number: Int) -> Place {
-  if 0 < number <= calls.size { calls[number - 1].room } else { wing.entrance() }
+  @own.walk.history[..flights_in(@calls[..number])]
 }
 
 pub type Discovery = circuit(Circuit) | host(Call)
 
-pub fn Call.is_shortest(self) -> Bool { @flights == @fewest }
-
-pub fn Call.has_star(self) -> Bool { @best == @fewest }
-
-// A call earns its star just when no route would have taken fewer flights than she did.
-pub proof fn stars_are_fair(visit: Visit, number: Size) {
-  require number < visit.calls.size
-
-  spec call = visit.calls[number]
-  spec start = setting_out(visit.wing, visit.calls, number)
-  claim call.is_shortest() == every route: List<Flight> {
-    if visit.wing.carries(route, start, call.room) { route.size >= call.flights }
-  }
-
-  claim call.has_star() == every route: List<Flight> {
-    if visit.wing.carries(route, start, call.room) { route.size >= call.best }
-  }
-}
-
 pub fn Visit.new(wing: Wing) -> Visit {
-  claim result.walk.history.is_empty()
+  claim result.own.walk.history.is_empty()
 
   destination = invitations.nth(wing, 0).room
   Visit {
     wing,
     flights: wing.flights(),
-    walk: Walk(wing.gate),
-    footprints: Footprints(wing.gate),
+    own: TracedWalk(wing.gate),
     destination,
     fewest: solving.fewest_flights(wing, wing.entrance(), destination),
+    findings: Findings(),
   }
 }
 
 // The walk of the try that she's on, or else her own.
-pub fn Visit.present_walk(self) -> read Walk {
-  if @retry is some(it) { it.walk } else { @walk }
+pub fn Visit.present(self) -> read TracedWalk {
+  if @current_try is some(it) { it.traced } else { @own }
 }
 
 pub fn Visit.errand(self) -> Errand {
   spec start = setting_out(@wing, @calls, result.number)
-  claim match @retry {
-    some(it) => result.number == it.attempt.number
+  claim match @current_try {
+    some(it) => result.number == it.so_far.number
       and result.room == @calls[result.number].room
-      and result.flights == it.attempt.route.size
+      and result.flights == it.so_far.route.size
     none => result.number == @calls.size
       and result.room == @destination
-      and result.flights == @walk.history.size - flights_in(@calls)
+      and result.flights == @own.walk.history.size - flights_in(@calls)
   }
 
   claim solving.is_fewest(@wing, start, result.room, result.fewest)
 
-  if @retry is some(it) {
-    (number, flights) = (it.attempt.number, it.attempt.route.size)
+  if @current_try is some(it) {
+    (number, flights) = (it.so_far.number, it.so_far.route.size)
     return Errand { number, room: @calls[number].room, flights, fewest: @calls[number].fewest }
   }
 
-  flights = @walk.history.size - @calls.sum(it => it.flights)
+  flights = @own.walk.history.size - @calls.sum(it => it.flights)
   Errand { number: @calls.size, room: @destination, flights, fewest: @fewest }
 }
 
-// Walks one flight of her own walk, and returns what she finds at the end of it.
-pub fn Visit.cross(edit self, flight: Flight) -> List<Discovery> {
-  require @retry is none
-  claim @walk.history == old @walk.history + [flight] and @wing == old @wing
-
-  // She meets her host just when she's at the right door and the right height.
-  spec has_arrived = flight.to == old @destination.landing
-    and old @walk.altitude + flight.rise() == old @destination.altitude
-  claim result.any(it => it is :host(_)) == has_arrived
-  claim if not has_arrived { @calls == old @calls and @destination == old @destination }
-  claim if has_arrived {
-    @calls.last() is some(call)
-      and result.has(:host(call))
-      and @calls == old @calls + [call]
-      and call.room == old @destination
-      and call.best == call.flights
-      and flights_in(@calls) == @walk.history.size
-  }
-
-  // The notebook never loses anything, and the map gains just the room whose door she comes to.
-  claim every circuit in old @circuits { @circuits.has(circuit) }
-  claim every room: Place {
-    @rooms.has(room)
-      == ((old @rooms).has(room)
-        or (room == @walk.place() and @wing.towers.any(it => it.landing == flight.to)))
-  }
-
-  if not @flights.has(flight) { panic("a flight has to be one of the wing's") }
-  if not @walk.cross(flight) { panic("a flight has to start where she stands") }
-  spec since_last_call = (old @walk.history)[flights_in(@calls)..]
-  prove @walk.history[flights_in(@calls)..] == since_last_call + [flight]
-  prove @wing.carries(
-    @walk.history[flights_in(@calls)..],
-    setting_out(@wing, @calls, @calls.size),
-    @walk.place(),
-  )
-  @footprints.step_to(flight.to)
-  here = @walk.place()
-  var found = @note(here, circuits.closed_by(@wing, @footprints))
-  if here == @destination { found.push(:host(@pay_call())) }
-  found
-}
+pub fn Visit.stars(self) -> Int { @calls.count(it => it.has_star()) }
 
 // Puts her where this invitation began, in place of any try that she's on.
 pub fn Visit.begin_try(edit self, number: Size) {
   require number < @calls.size
-  claim identical(self, Visit { ..old self, retry: @retry, attempts: @attempts })
-  claim @retry is some(it) and it.attempt.number == number and it.attempt.route.is_empty()
+  claim identical(self, Visit { ..old self, current_try: @current_try, ended_tries: @ended_tries })
+  claim @current_try is some(it) and it.so_far.number == number and it.so_far.route.is_empty()
 
   @leave_try()
-  lead_in = @walk.history[..@calls[..number].sum(it => it.flights)]
-  @retry = Retry(number, @walk.history.size, @wing.gate, lead_in)
+  lead_in = @own.walk.history[..@calls[..number].sum(it => it.flights)]
+  @current_try = CurrentTry(number, @own.walk.history.size, @wing.gate, lead_in)
 }
 
 pub fn Visit.leave_try(edit self) {
-  claim identical(self, Visit { ..old self, retry: none, attempts: @attempts })
+  claim identical(self, Visit { ..old self, current_try: none, ended_tries: @ended_tries })
 
-  if @unfinished() is some(it) and not it.route.is_empty() { @attempts.push(it) }
-  @retry = none
+  if @unfinished_try() is some(it) and not it.route.is_empty() { @ended_tries.push(it) }
+  @current_try = none
 }
 
 // The try that she's on, unless it has reached its host.
-pub fn Visit.unfinished(self) -> Attempt? {
-  if @retry is some(it) and it.walk.place() != @calls[it.attempt.number].room {
-    it.attempt
+pub fn Visit.unfinished_try(self) -> Try? {
+  if @current_try is some(it) and it.place() != @calls[it.so_far.number].room {
+    it.so_far
   } else {
     none
   }
 }
 
-// Walks one flight of a try. If it finds the host, that call has this try's count.
-pub fn Visit.cross_on_try(edit self, flight: Flight) -> List<Discovery> {
-  require @unfinished() is not none
+// Walks one flight, on the try that she's on or else on her own walk, and returns what she finds at
+// the end of it. If that's the host of a try, the call has that try's count.
+pub fn Visit.cross(edit self, flight: Flight) -> List<Discovery> {
+  require @current_try is none or @unfinished_try() is not none
+  claim @wing == old @wing
 
-  // Her own walk and its invitation stay as they were, and of her calls only a best count changes.
-  claim identical(@walk, old @walk) and identical(@footprints, old @footprints)
-  claim @wing == old @wing and @destination == old @destination and @fewest == old @fewest
-  claim @calls.size == old @calls.size and flights_in(@calls) == flights_in(old @calls)
-  claim old @retry is some(before)
-    and @retry is some(now)
-    and now.attempt == Attempt { ..before.attempt, route: before.attempt.route + [flight] }
-
+  // She meets her host just when she's at the right door and the right height.
   spec errand = old @errand()
-  spec has_arrived = flight.to == errand.room.landing
-    and (old @retry)?.walk.altitude == errand.room.altitude - flight.rise()
+  spec left_at = (old @current_try)?.traced.walk.altitude else old @own.walk.altitude
+  spec altitude = left_at + flight.rise()
+  spec has_arrived = flight.to == errand.room.landing and altitude == errand.room.altitude
   claim result.any(it => it is :host(_)) == has_arrived
-  claim if has_arrived {
-    result.has(:host(Call { ..@calls[errand.number], flights: errand.flights + 1 }))
-  }
 
-  claim every i, call in old @calls {
-    @calls[i]
-      == if has_arrived and i == errand.number {
-        Call { ..call, best: min(call.best, errand.flights + 1) }
+  // Outside a try, the flight goes on her own walk, and meeting her host adds a call.
+  claim if old @current_try is none {
+    @current_try is none
+      and @own.walk.history == old @own.walk.history + [flight]
+      and if has_arrived {
+        @calls.last() is some(call)
+          and result.has(:host(call))
+          and @calls == old @calls + [call]
+          and call.room == old @destination
+          and call.best == call.flights
+          and flights_in(@calls) == @own.walk.history.size
       } else {
-        call
+        @calls == old @calls and @destination == old @destination
       }
   }
 
-  claim every circuit in old @circuits { @circuits.has(circuit) }
-  claim every room: Place {
-    @rooms.has(room)
-      == ((old @rooms).has(room)
-        or (room == @retry?.walk.place() and @wing.towers.any(it => it.landing == flight.to)))
+  // In a try, it goes on the try, and her own walk and its invitation stay as they were.
+  claim if old @current_try is some(before) {
+    @current_try is some(now)
+      and now.so_far == Try { ..before.so_far, route: before.so_far.route + [flight] }
+      and identical(@own, old @own)
+      and @destination == old @destination
+      and @fewest == old @fewest
+      and flights_in(@calls) == flights_in(old @calls)
+      and is_scored(old @calls, @calls, errand, has_arrived)
+      and if has_arrived {
+        result.has(:host(Call { ..@calls[errand.number], flights: errand.flights + 1 }))
+      }
   }
 
-  @extend_try(flight)
-  current = @retry else panic("she's on a try")
-  (number, flights) = (current.attempt.number, current.attempt.route.size)
-  proof footprints_of_a_try_are_walked(self)
-  var found = @note(current.walk.place(), circuits.closed_by(@wing, current.footprints))
-  if @unfinished() is none { found.push(:host(Call { ..@calls[number], flights })) }
+  // The notebook never loses anything, and the map gains just the room whose door she comes to.
+  claim @findings.follow_from(old @findings, @wing, flight.to, altitude)
+
+  if not @flights.has(flight) { panic("a flight has to be one of the wing's") }
+  met = if @current_try is none { @extend_own_walk(flight) } else { @extend_try(flight) }
+  prove (met is not none) == has_arrived and identical(@findings, old @findings)
+  prove @present().walk.landing == flight.to and @present().walk.altitude == altitude
+  var found = @take_notes()
+  if met is some(call) { found.push(:host(call)) }
   found
 }
 
-// Adds a flight to the try, and scores the try if that finishes it.
-fn Visit.extend_try(edit self, flight: Flight) {
-  proved require @unfinished() is not none
-  claim identical(self, Visit { ..old self, retry: @retry, attempts: @attempts, calls: @calls })
-  claim @calls.size == old @calls.size and flights_in(@calls) == flights_in(old @calls)
-  claim old @retry is some(before)
-    and @retry is some(now)
-    and now.attempt == Attempt { ..before.attempt, route: before.attempt.route + [flight] }
-    and now.walk.landing == flight.to
-    and now.walk.altitude == before.walk.altitude + flight.rise()
-    and every i, call in old @calls {
-      @calls[i]
-        == if i == now.attempt.number and now.walk.place() == call.room {
-          Call { ..call, best: min(call.best, now.attempt.route.size) }
-        } else {
-          call
-        }
-    }
+// Returns the call, if the flight brings her to her host.
+fn Visit.extend_own_walk(edit self, flight: Flight) -> Call? {
+  proved require @current_try is none and @wing.has(flight)
 
-  if not @flights.has(flight) { panic("a flight has to be one of the wing's") }
-  edit current = @retry else panic("she's on a try")
-  current.cross(flight)
-  number = current.attempt.number
+  @own.cross(flight)
+  spec since_last_call = (old @own.walk.history)[flights_in(@calls)..]
+  prove @own.walk.history[flights_in(@calls)..] == since_last_call + [flight]
   prove @wing.carries(
-    current.attempt.route,
-    setting_out(@wing, @calls, number),
-    current.walk.place(),
+    @own.walk.history[flights_in(@calls)..],
+    setting_out(@wing, @calls, @calls.size),
+    @own.walk.place(),
   )
-  if current.walk.place() != @calls[number].room { return }
-  @attempts.push(current.attempt)
-  @calls[number].best = min(@calls[number].best, current.attempt.route.size)
-  prove every i in 0..=@calls.size {
-    setting_out(@wing, @calls, i) == setting_out(@wing, old @calls, i)
-  }
-
-  prove @wing.carries(
-    @attempts[@attempts.size - 1].route,
-    setting_out(@wing, @calls, number),
-    @calls[number].room,
-  )
-  prove every attempt in old @attempts { @attempts.has(attempt) }
+  if @own.walk.place() == @destination { @pay_call() } else { none }
 }
-
-// Each flight of a try's walk is its own, or else one of hers that led to its start.
-proof fn footprints_of_a_try_are_walked(visit: Visit) {
-  claim every flight: Flight {
-    if visit.retry is some(it) and it.footprints.has(flight) {
-      visit.wing.has(flight) and visit.has_walked(flight)
-    }
-  }
-
-  if visit.retry is some(it) {
-    spec lead_in = visit.way_to_start(it.attempt.number)
-    prove every flight in lead_in { visit.walk.history.has(flight) }
-  }
-}
-
-// Writes in the notebook where a flight has brought her, and any circuit that it closed.
-fn Visit.note(edit self, here: Place, closed: Circuit?) -> List<Discovery> {
-  proved require if closed is some(circuit) {
-    is_ring(circuit.lap)
-      and every flight in circuit.lap { @wing.has(flight) and @has_walked(flight) }
-  }
-
-  @reached = (min(@reached.0, here.altitude), max(@reached.1, here.altitude))
-  if @wing.tower_at(here.landing) is not none and not @rooms.has(here) { @rooms.push(here) }
-  if closed is some(circuit) and not @knows(circuit.name) {
-    @circuits.push(circuit)
-    return [:circuit(circuit)]
-  }
-
-  []
-}
-
-// Any lap button's route can be walked, and comes back just as much higher as the button says.
-pub proof fn noted_circuits_can_be_lapped(
-  visit: Visit,
-  circuit: Circuit,
-  turn: Turn,
-  from: Landing,
-) {
-  require visit.circuits.has(circuit)
-
-  claim if circuits.round_trip(visit.wing, circuit, turn, from) returns trip {
-    visit.wing.allows(trip, from, from) and total_rise(trip) == circuit.rise(turn)
-  }
-}
-
-pub fn Visit.stars(self) -> Int { @calls.count(it => it.has_star()) }
-
-pub fn Visit.knows(self, circuit: Str) -> Bool { @circuits.any(it => it.name == circuit) }
 
 fn Visit.pay_call(edit self) -> Call {
-  proved require @retry is none and @walk.place() == @destination
+  proved require @current_try is none and @own.walk.place() == @destination
   claim identical(self, Visit {
     ..old self,
     calls: @calls,
@@ -397,7 +237,7 @@ fn Visit.pay_call(edit self) -> Call {
   })
 
   claim @calls == old @calls + [result] and result.room == old @destination
-  claim flights_in(@calls) == @walk.history.size
+  claim flights_in(@calls) == @own.walk.history.size
 
   flights = @errand().flights
   call = Call { room: @destination, flights, fewest: @fewest, best: flights }
@@ -405,4 +245,41 @@ fn Visit.pay_call(edit self) -> Call {
   @destination = invitations.nth(@wing, @calls.size).room
   @fewest = solving.fewest_flights(@wing, call.room, @destination)
   call
+}
+
+// If the flight finishes the try, this scores it, and returns the call with this try's count.
+fn Visit.extend_try(edit self, flight: Flight) -> Call? {
+  proved require @unfinished_try() is not none and @wing.has(flight)
+
+  edit current = @current_try else panic("she's on a try")
+  current.cross(flight)
+  (number, flights) = (current.so_far.number, current.so_far.route.size)
+  prove @wing.carries(current.so_far.route, setting_out(@wing, @calls, number), current.place())
+  if current.place() != @calls[number].room { return none }
+  @ended_tries.push(current.so_far)
+  @calls[number].best = min(@calls[number].best, flights)
+  prove every i in 0..=@calls.size {
+    setting_out(@wing, @calls, i) == setting_out(@wing, old @calls, i)
+  }
+
+  prove @wing.carries(
+    @ended_tries[@ended_tries.size - 1].route,
+    setting_out(@wing, @calls, number),
+    @calls[number].room,
+  )
+  prove every ended in old @ended_tries { @ended_tries.has(ended) }
+  Call { ..@calls[number], flights }
+}
+
+// Writes in the notebook where she is, and any new circuit that her last flight closed.
+fn Visit.take_notes(edit self) -> List<Discovery> {
+  claim identical(self, Visit { ..old self, findings: @findings })
+  claim not result.any(it => it is :host(_))
+  spec here = old @present().walk.place()
+  claim @findings.follow_from(old @findings, @wing, here.landing, here.altitude)
+
+  proof footprints_are_walked(self)
+  @findings.note_place(@wing, @present().walk.place())
+  circuit = circuits.closed_by(@wing, @present().footprints) else return []
+  if @findings.note_circuit(circuit) { [:circuit(circuit)] } else { [] }
 }

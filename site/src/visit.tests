@@ -5,6 +5,7 @@ import ./diary
 import ./helpers { shortest_way }
 import ./plans { wings }
 import ./stairs { leads, retraced, total_rise }
+import ./walk { Walk }
 import ./wing { Courtyard }
 import ./words
 
@@ -28,11 +29,11 @@ test "in every wing, the hints answer one invitation after another, well past th
     var visit = Visit(wing)
     for answered in 1..=12 {
       room = copy visit.destination
-      for flight in advised(wing, visit.walk.place(), room) {
+      for flight in advised(wing, visit.own.walk.place(), room) {
         if visit.calls.size < answered { _ = visit.cross(flight) }
       }
 
-      expect visit.walk.place() == room and visit.calls.size == answered
+      expect visit.own.walk.place() == room and visit.calls.size == answered
     }
 
     expect visit.calls.all(call => 0 < call.fewest <= call.flights)
@@ -46,7 +47,7 @@ test "The Even Cloister never invites her to a floor that its even loops can't r
     room = copy visit.destination
     expect (room.altitude - total_rise(wing.route(wing.gate, room.landing))) % 2 == 0
     expect room == invitations.nth(wing, answered - 1).room
-    for flight in advised(wing, visit.walk.place(), room) {
+    for flight in advised(wing, visit.own.walk.place(), room) {
       if visit.calls.size < answered { _ = visit.cross(flight) }
     }
   }
@@ -113,14 +114,14 @@ fn closed_by_the_rule(possible: [Circuit], history: [Flight]) -> Circuit? {
 
 // Walks one flight, and expects the notebook to gain just what the rule says.
 fn cross_by_the_rule(edit visit: Visit, possible: [Circuit], flight: Flight) {
-  before = copy visit.circuits
+  before = copy visit.findings.circuits
   announced = visit.cross(flight).filter(it => it is :circuit(_))
   wing = visit.wing
-  closed = closed_by_the_rule(possible, visit.walk.history)
+  closed = closed_by_the_rule(possible, visit.own.walk.history)
   due = possible.filter(it => it == closed and not before.any(known => known.name == it.name))
-  expect visit.circuits.map(it => it.name) == (before + due).map(it => it.name)
-  expect announced == visit.circuits[before.size..].map(it => Discovery.circuit(it))
-  for i, circuit in visit.circuits[before.size..] {
+  expect visit.findings.circuits.map(it => it.name) == (before + due).map(it => it.name)
+  expect announced == visit.findings.circuits[before.size..].map(it => Discovery.circuit(it))
+  for i, circuit in visit.findings.circuits[before.size..] {
     expect has_same_flights(due[i].lap, circuit.lap)
     for turn in circuits.Turn.all {
       expect leads(circuits.round_trip(wing, circuit, turn, wing.gate), wing.gate, wing.gate)
@@ -133,9 +134,9 @@ test "in every wing, a walk that keeps doubling back notes just what the rule sa
   for wing in wings {
     (flights, possible) = (wing.flights(), outlines(wing))
     var visit = Visit(wing)
-    while visit.walk.history.size < 80 {
-      thread = copy visit.walk.thread
-      exits = flights.filter(it => it.from == visit.walk.landing)
+    while visit.own.walk.history.size < 80 {
+      thread = copy visit.own.walk.thread
+      exits = flights.filter(it => it.from == visit.own.walk.landing)
       route: List<Flight> = if rng.below(12) == 0 {
         retraced(thread[rng.below(thread.size + 1)..])
       } else {
@@ -168,7 +169,7 @@ test "every ring in every wing is noted by the rule, from each of its landings a
         cross_by_the_rule(edit visit, possible, flight)
       }
 
-      for circuit in visit.circuits { names.add(circuit.name) }
+      for circuit in visit.findings.circuits { names.add(circuit.name) }
     }
 
     names.size
@@ -183,12 +184,12 @@ test "a side trip can be as long as she likes, and go round other courtyards" {
   trail = "NWNE" + "ESWN".repeat(200) + "SENW".repeat(200) + "SW"
   var visit = Visit(wings[0])
   for flight in diary.read_route(wings[0], trail) { _ = visit.cross(flight) }
-  expect visit.walk.history.size == trail.size
-  expect visit.circuits.map(it => (it.name, it.lap.size))
+  expect visit.own.walk.history.size == trail.size
+  expect visit.findings.circuits.map(it => (it.name, it.lap.size))
     == [("Fig and Well Courts", 6), ("Well Court", 4), ("Fig Court", 4)]
 }
 
-// A slow model of the ticket's rules for tries follows. It keeps each route whole, from the gate.
+// A slow model of the README's rules for tries follows. It keeps each route whole, from the gate.
 data Model {
   wing: Wing,
   own: List<Flight> = [],
@@ -248,8 +249,8 @@ fn expect_walk(walk: Walk, route: [Flight]) {
 }
 
 fn expect_alike(visit: Visit, model: Model) {
-  expect_walk(visit.walk, model.own)
-  expect_walk(visit.present_walk(), model.route())
+  expect_walk(visit.own.walk, model.own)
+  expect_walk(visit.present().walk, model.route())
   expect visit.destination == invitations.nth(model.wing, model.counts.size).room
 
   start = model.end_of(model.own[..model.starts[model.number()]])
@@ -258,8 +259,9 @@ fn expect_alike(visit: Visit, model: Model) {
     == Errand { number: model.number(), room: model.room(), flights: model.count(), fewest }
   expect visit.calls.map(it => (it.flights, some(it.best)))
     == model.counts.map(it => (it[0], it.min()))
-  expect visit.rooms == model.rooms and visit.circuits.map(it => it.name) == model.circuits
-  expect (some(visit.reached.0), some(visit.reached.1))
+  expect visit.findings.rooms == model.rooms
+    and visit.findings.circuits.map(it => it.name) == model.circuits
+  expect (some(visit.findings.reached.0), some(visit.findings.reached.1))
     == (model.heights.min(), model.heights.max())
 }
 
@@ -288,7 +290,7 @@ test "in every wing, any mix of walking and tries is as the model says, and is r
       }
 
       for flight in diary.read_route_from(wing, here.landing, letters) {
-        found = if model.trying is none { visit.cross(flight) } else { visit.cross_on_try(flight) }
+        found = visit.cross(flight)
         score = model.cross(possible, flight)
         expect found
             .filter_map(it => if it is :host(call) { some(call.flights) } else { none })
@@ -304,15 +306,15 @@ test "in every wing, any mix of walking and tries is as the model says, and is r
 
     expect_alike(visit, model)
     var saved = diary.Diary {}
-    saved.trails[wing.name] = diary.spell(visit.walk.history)
+    saved.trails[wing.name] = diary.spell(visit.own.walk.history)
     saved.tries[wing.name] = diary.tries_of(visit)
     expect saved.visit_to(wing) == visit
   }
 }
 
 fn go(edit visit: Visit, letters: Str) {
-  for flight in diary.read_route_from(visit.wing, visit.present_walk().landing, letters) {
-    _ = if visit.retry is none { visit.cross(flight) } else { visit.cross_on_try(flight) }
+  for flight in diary.read_route_from(visit.wing, visit.present().walk.landing, letters) {
+    _ = visit.cross(flight)
   }
 }
 
@@ -320,10 +322,10 @@ test "a try finishes a lap that was begun on the way to its start" {
   var visit = Visit(wings[0])
 
   go(edit visit, "NWNESWN" + "SENESWNESWNN")
-  before = visit.circuits.map(it => it.name)
+  before = visit.findings.circuits.map(it => it.name)
   visit.begin_try(1)
   go(edit visit, "EES")
-  expect before == ["Fig Court", "Well Court"] and visit.circuits.size == 2
+  expect before == ["Fig Court", "Well Court"] and visit.findings.circuits.size == 2
   go(edit visit, "W")
-  expect visit.circuits.map(it => it.name) == before + ["Fig and Well Courts"]
+  expect visit.findings.circuits.map(it => it.name) == before + ["Fig and Well Courts"]
 }
