@@ -4,7 +4,7 @@ import page
 import ./climate { layer, layer_height }
 import ./journey
 import ./own_room
-import ./rooms { room_at }
+import ./rooms { room_at, room_name }
 import ./screen
 import ./shapes
 import ./stairs { Landing, Place }
@@ -30,10 +30,8 @@ live step_height = if @gaps > 2 { 9 } else { 7 }
 fn level(altitude: Int) -> Int { -altitude * @step_height }
 
 fn column(door: Landing) -> Int {
-  towers = journey.wing.towers
-  index = towers.find_where(it => it.landing == door) else panic("a door is in a tower")
   (first, last) = (towers_left + tower_reach, @width - tower_reach)
-  first + (last - first) * index / @gaps
+  first + (last - first) * journey.wing.tower_number(door) / @gaps
 }
 
 fn ceiling(number: Int) -> Int {
@@ -139,7 +137,7 @@ pub view Chart() {
 view Beyond(edge: Edge, place: Place) {
   <p class="beyond">
     <Icon name={if edge == :top { icons.arrow_up } else { icons.arrow_down }}/>
-    "{room_at(journey.wing, place).tower} {signed(place.altitude)}"
+    {room_name(journey.wing, place)}
   </p>
 }
 
@@ -191,7 +189,7 @@ view Mark(place: Place) {
     transform="translate({column(place.landing)} {level(place.altitude)})"
     role="img"
     tabindex="0"
-    aria-label="{room.tower} {signed(place.altitude)}"
+    aria-label={room_name(journey.wing, place)}
     data-tip={if is_known { room.resident } else { "Not found yet" }}
   >
     if not is_invited and calls.any(it => it.has_star()) {

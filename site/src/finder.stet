@@ -4,7 +4,7 @@ import widgets/dialog
 import ./journey
 import ./own_room
 import ./presses
-import ./rooms { how_far, room_at }
+import ./rooms { how_far, room_name }
 import ./seeking { Refusal }
 import ./stairs { Place }
 import ./trying
@@ -12,10 +12,6 @@ import ./walking
 import ./words { signed }
 
 const allowed = "from {signed(-seeking.furthest)} to {signed(seeking.furthest)}"
-
-fn name_of(room: Place) -> Text {
-  "{room_at(journey.wing, room).tower} {signed(room.altitude)}"
-}
 
 fn why_not(refusal: Refusal) -> Text {
   match refusal {
@@ -25,7 +21,7 @@ fn why_not(refusal: Refusal) -> Text {
     :already_there => "You're standing at that room already."
     :out_of_reach(room) => {
       others = seeking.nearest_heights(journey.wing, room).map(it => signed(it))
-      "This wing's stairs never reach {name_of(room)}. Try {others.join(" or ")}."
+      "This wing's stairs never reach {room_name(journey.wing, room)}. Try {others.join(" or ")}."
     }
   }
 }
@@ -103,7 +99,7 @@ pub view Seeking(room: Place) {
 
   <div id="seeking" tabindex="-1" class="seeking" role="group" aria-label="Your own room">
     <p class="words">
-      <b>"Seeking {name_of(room)}"</b>
+      <b>"Seeking {room_name(journey.wing, room)}"</b>
       <span>{how_far(room.altitude - journey.altitude)}</span>
     </p>
     <div class="buttons">

@@ -5,9 +5,8 @@ import extra/data_table
 import widgets/dialog
 import ./calls { Call }
 import ./journey
-import ./rooms { room_at }
+import ./rooms { room_at, room_name }
 import ./try_buttons { TryAgain }
-import ./words { signed }
 
 data Entry { number: Int, host: Text, room: Text, best: Int, fewest: Int, star: Text }
 Entry is fields.Fields
@@ -17,11 +16,10 @@ var is_open = false
 pub fn close() { @is_open = false }
 
 fn entry(number: Size, call: Call) -> Entry {
-  room = room_at(journey.wing, call.room)
   Entry {
     number: number + 1,
-    host: room.resident,
-    room: "{room.tower} {signed(call.room.altitude)}",
+    host: room_at(journey.wing, call.room).resident,
+    room: room_name(journey.wing, call.room),
     best: call.best,
     fewest: call.fewest,
     star: if call.has_star() { "★" } else { "" },

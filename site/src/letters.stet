@@ -7,7 +7,7 @@ import ./guest_book { GuestBookButton }
 import ./journey
 import ./plans
 import ./residents { Portrait }
-import ./rooms { how_far, room_at }
+import ./rooms { how_far, room_at, room_name }
 import ./stairs { Place }
 import ./steering { steer }
 import ./try_buttons { TryAgain, TryButtons }
@@ -83,7 +83,7 @@ pub view Doorstep(place: Place, children: view()) {
   <div class="doorstep speaker">
     <Portrait room={place}/>
     <div>
-      <span class="eyebrow">"{room.resident} · {room.tower} {signed(place.altitude)}"</span>
+      <span class="eyebrow">"{room.resident} · {room_name(journey.wing, place)}"</span>
       <p class="remark">"“{room.remark}”"</p>
       if wanted.landing == place.landing and wanted != place {
         <p class="gap">

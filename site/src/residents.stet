@@ -13,11 +13,7 @@ table Coat | color: Literal {
   purple   | "#9a5bc9"
 }
 
-fn coat_at(door: Landing) -> Coat {
-  Coat.all[
-    journey.wing.towers.find_where(it => it.landing == door) else panic("a door is in a tower")
-  ]
-}
+fn coat_at(door: Landing) -> Coat { Coat.all[journey.wing.tower_number(door)] }
 
 // Each outline is of the right half, and is mirrored for the left.
 table ears(folk: Folk) -> Str {

@@ -8,13 +8,17 @@ import ./words { signed }
 pub data Room { tower: Text, resident: Text, remark: Text }
 
 pub fn room_at(wing: Wing, place: Place) -> Room {
-  tower =
-    wing.towers.find_where(it => it.landing == place.landing) else panic("a room is in a tower")
+  tower = wing.tower_number(place.landing)
   Room {
     tower: wing.towers[tower].name,
     resident: climate.resident(tower, place.altitude),
     remark: climate.remark(tower, place.altitude),
   }
+}
+
+// Such as "Attic +100".
+pub fn room_name(wing: Wing, place: Place) -> Text {
+  "{wing.towers[wing.tower_number(place.landing)].name} {signed(place.altitude)}"
 }
 
 pub fn how_far(rise: Int) -> Text {

@@ -1,5 +1,6 @@
 // The lettering on the drawing. It doesn't shrink as far as the drawing does.
 import ./journey
+import ./rooms { room_name }
 import ./towers
 import ./treads { floor_of }
 import ./viewing { Sight }
@@ -53,7 +54,7 @@ pub view TowerSign(tower: Tower, sight: Sight) {
   tip = towers.tip(tower)
   wanted = journey.errand.room
   is_wanted = wanted.landing == tower.landing
-  label = if is_wanted { "{tower.name} {signed(wanted.altitude)}" } else { tower.name }
+  label = if is_wanted { room_name(journey.wing, wanted) } else { tower.name }
   reach = 11 * label.char_count() + 26
   growth = at_least(if is_wanted { height_pixels } else { name_pixels }, 40.0, sight) / 40.0
 

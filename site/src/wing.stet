@@ -122,6 +122,11 @@ pub fn Wing.tower_at(self, landing: Landing) -> Tower? {
   @towers.first_where(tower => tower.landing == landing)
 }
 
+// Which of the towers has this door, counted from 0.
+pub fn Wing.tower_number(self, door: Landing) -> Size {
+  @towers.find_where(tower => tower.landing == door) else panic("a door is in a tower")
+}
+
 // The route with the fewest flights, whatever height it ends at.
 pub fn Wing.route(self, from: Landing, to: Landing) -> List<Flight> {
   claim @allows(result, from, to)
