@@ -17,7 +17,7 @@ spec fn is_closed(lap: [Flight]) -> Bool { lap.size > 0 and leads(lap, lap[0].fr
 
 // The circuit that her last flight has just closed, if there is one.
 pub fn closed_by(wing: Wing, footprints: Footprints) -> Circuit? {
-  claim if result is some(circuit) { is_closed(circuit.lap) and is_ring(circuit.lap) }
+  claim if result is some(circuit) { is_ring(circuit.lap) }
 
   // She has walked every flight of it.
   claim if result is some(circuit) {

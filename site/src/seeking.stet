@@ -1,6 +1,5 @@
 // Which rooms the visitor may pick for herself.
 import unicode
-import ./invitations
 import ./solving
 import ./stairs { Place, total_rise }
 import ./wing { Tower, Wing }
@@ -49,7 +48,7 @@ fn can_reach(wing: Wing, room: Place) -> Bool {
 
   // The search for laps would never end.
   if gap % spacing(wing) != 0 { return false }
-  way = invitations.way_to(wing, room.landing, solving.laps_to_rise(wing, gap))
+  way = wing.way_by_laps(room.landing, solving.laps_to_rise(wing, gap))
   total_rise(way) == room.altitude
 }
 

@@ -1,5 +1,6 @@
-// Two searches through the building's true heights. Each would go on forever if what it's asked for
-// couldn't be reached, so they're only asked about invitations.
+// Three searches through the building's true heights: for the count that earns a star, for the way
+// that she's shown, and for the laps that lead to her host or to a room of her own. Each would go
+// on forever if what it's asked for couldn't be reached, so its caller has to be sure of that.
 import ./stairs { Flight, Place }
 import ./wing { Wing }
 
@@ -119,7 +120,7 @@ pub fn laps_to_rise(wing: Wing, wanted: Int) -> List<Int> {
     }
   }
 
-  panic("an invitation's room can be reached")
+  panic("laps can make up the rise that's wanted")
 }
 
 proof fn adds_a_lap(before: [Int], after: [Int], rises: [Int], courtyard: Int) {

@@ -1,5 +1,5 @@
 // A wing of the building is one drawing, which repeats at every height.
-import ./stairs { Flight, Heading, Landing, Place, leads, through, total_rise }
+import ./stairs { Flight, Heading, Landing, Place, leads, retraced, total_rise }
 
 // Its landings are listed clockwise.
 pub data Courtyard { key name: Text, ring: List<Landing> } where ring.size >= 4
@@ -147,4 +147,28 @@ pub fn Wing.route(self, from: Landing, to: Landing) -> List<Flight> {
   }
 
   panic("a wing's landings are all joined")
+}
+
+// A route from the gate to this landing, by so many clockwise laps of each courtyard.
+pub fn Wing.way_by_laps(self, to: Landing, laps: [Int]) -> List<Flight> {
+  claim @allows(result, @gate, to)
+
+  var way = List<Flight>()
+  for i, courtyard in @courtyards {
+    invariant @allows(way, @gate, @gate)
+
+    trip = @lap_from_gate(courtyard, laps[i] > 0)
+    for _ in 0..laps[i].abs() { way.extend(trip) }
+  }
+
+  way + @route(@gate, to)
+}
+
+fn Wing.lap_from_gate(self, courtyard: Courtyard, is_clockwise: Bool) -> List<Flight> {
+  proved require @courtyards.has(courtyard)
+  claim @allows(result, @gate, @gate)
+
+  there = @route(@gate, courtyard.ring[0])
+  trip = there + courtyard.lap() + retraced(there)
+  if is_clockwise { trip } else { retraced(trip) }
 }
