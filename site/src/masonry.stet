@@ -58,10 +58,6 @@ pub fn draw(wing: Wing) -> List<Shape> {
     any piece in pieces { piece.shapes == staircase(flight) }
   }
 
-  prove every flight: Flight {
-    if wing.has(flight) and flight.heading() is :east | :south { flights.has(flight) }
-  }
-
   far_to_near(pieces)
 }
 

@@ -85,6 +85,7 @@ pub fn Wing.flights(self) -> List<Flight> {
 
   var flights = List<Flight>()
   for at, flight in planned {
+    // No planned flight is left out, and each comes with its reverse.
     invariant every it in planned[..at] { flights.has(it) }
     invariant every it in flights { flights.has(it.reversed()) }
 
