@@ -4,7 +4,7 @@ import ./diary
 import ./helpers {
   NoLayout, altimeter, change_wing, count, found_notices, guest_book, is_within, let_her_arrive,
   open_page, open_window, press_by_keys, resume, seek, shortest_ways, sought, start_over, try_again,
-  walk,
+  walk, window_box,
 }
 import ./plans { wings }
 import ./rooms { room_at }
@@ -310,7 +310,7 @@ test "on a phone, the form and the words for her own room fit, and come into sig
     with Layout = BrowserLayout {} {
   set_time_limit(240s)
   (width, height) = each((320, 568), (667, 331))
-  window = test_tabs.BoundingBox { x: 0.0, y: 0.0, width: F64(width), height: F64(height) }
+  window = window_box(width, height)
   tab = open_window(:finger, width, height)
   tab.tap("Find a room")
   tab.tap("Seek it")

@@ -133,6 +133,10 @@ pub fn finish_the_last_tour(tab: BrowserTab) {
   walk(tab, "SENWSENWSENWSENENNEESWWN")
 }
 
+pub fn window_box(width: Int, height: Int) -> BoundingBox {
+  BoundingBox { x: 0.0, y: 0.0, width: F64(width), height: F64(height) }
+}
+
 pub fn is_within(inner: BoundingBox, outer: BoundingBox) -> Bool {
   outer.x <= inner.x <= outer.x + outer.width - inner.width
     and outer.y <= inner.y <= outer.y + outer.height - inner.height

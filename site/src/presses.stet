@@ -2,7 +2,8 @@
 // - `is_stray` keeps a press from moving her, if it's the second half of a double click on
 //   something that has gone, or began before she arrived. steering.stet asks this for every move,
 //   so a new button needs no guard of its own.
-// - `ignores_key` keeps a key that's held down from doing anything.
+// - `ignores_key` keeps a held key from repeating while she walks or once she has arrived, and
+//   Escape from ever repeating.
 // - `drawing_ignores` keeps a press from walking or panning, anywhere that a panel was until a
 //   click closed it. That's only for a panel that calls `note_closing_panel`.
 //

@@ -1,10 +1,10 @@
 import json
 import random
-import test_tabs { BoundingBox, BrowserTab, css, wait }
+import test_tabs { BrowserTab, css, wait }
 import ./diary { Diary }
 import ./helpers {
   NoLayout, altimeter, change_wing, count, is_within, open_page, open_window, resume, start_over,
-  try_again, walk, wander,
+  try_again, walk, wander, window_box,
 }
 import ./plans { wings }
 import ./screen { Layout }
@@ -257,7 +257,7 @@ test "the line that says so is in sight by the invitation, and goes when a save 
   tab.click("Dismiss")
   expect says_unsaved(tab)
   (line, letter) = (tab.bounding_box(css(".unsaved")), tab.bounding_box(css(".invitation")))
-  expect is_within(line, BoundingBox { x: 0.0, y: 0.0, width: F64(width), height: F64(height) })
+  expect is_within(line, window_box(width, height))
   expect 0.0 <= letter.y - line.y - line.height < 20.0
   tab.set_storage_full(false)
   walk(tab, "N")

@@ -4,7 +4,7 @@ import ./hands { click_on }
 import ./helpers {
   NoLayout, altimeter, asked, change_wing, count, expect_own_walk, guest_book, is_within,
   let_her_arrive, open_page, open_window, press_by_keys, resume, shortest_ways, start_over,
-  try_again, walk, wings_stars,
+  try_again, walk, window_box, wings_stars,
 }
 import ./plans { wings }
 import ./screen { BrowserLayout, Layout }
@@ -330,7 +330,7 @@ test "on a phone, the book and a try's buttons fit, and a try brings her into si
     with Layout = BrowserLayout {} {
   set_time_limit(240s)
   (width, height) = each((320, 568), (667, 331))
-  window = test_tabs.BoundingBox { x: 0.0, y: 0.0, width: F64(width), height: F64(height) }
+  window = window_box(width, height)
   tab = open_window(:finger, width, height)
   resume(tab, wings[0].name, "NSNWNESWNEN")
   for _ in 0..2 { tab.tap("Zoom in") }
